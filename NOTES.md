@@ -1,0 +1,14 @@
+# Notes
+
+## Open questions
+- **Is an hour long enough to keep the byte counts?** The spec only says "afterward". They're kept in memory for an hour after a meeting ends, and a restart loses them.
+- **Should guessing also be limited across all addresses?** It's limited for each address only, since a shared limit would let one attacker lock everybody out. Someone with many addresses gets that many more guesses.
+
+## Rules that must always hold
+1. One misheard word never puts me through to somebody else: any two live codes differ in at least two words.
+2. My code joins only one pair.
+3. My misspelling is corrected only when it has a single closest word.
+4. Everything that I send before I finish arrives, unchanged and in order, and I can still listen afterward.
+5. A transfer that was cut short never looks finished.
+6. Nobody can keep guessing at my code.
+7. The byte counts are right, and only the two of us can ask for them.
