@@ -1,0 +1,70 @@
+// Callers for scenes, which run the real main on a simulated network and clock. They use plain
+// sockets, since a scene's named connections can't finish sending and keep listening.
+import net
+import tasks
+import server/scenarios
+import ./main
+
+pub fn with_relay(scene: fn()) {
+  scenarios.run(main.main, settings: ["--listen", "127.0.0.1:8090"], scene)
+}
+
+pub type Caller { pub socket: net.Conn }
+
+pub type Ending = open | finished | reset
+
+// Connects to the relay, and sends the first bytes.
+pub fn call(bytes: [u8]) -> Caller {
+  socket = net.connect("127.0.0.1", scenarios.port) catch e { panic("couldn't connect: {e}") }
+  caller = Caller { socket }
+  caller.send(bytes)
+  caller
+}
+
+pub fn Caller.send(self, bytes: [u8]) { expect Net.write(@socket, bytes) is :sent }
+
+pub fn Caller.finish(self) { Net.shutdown(@socket) }
+
+// Reads one line, and none of what follows it.
+pub fn Caller.line(self) -> Text {
+  var line = List<u8>()
+  while not line.ends_with("\n") {
+    expect tasks.limit_waits(30s, () => Net.read(@socket, edit line, 1)) is :ok(_)
+  }
+
+  line.utf8_lossy().trim_suffix("\n")
+}
+
+// Reads until the connection ends, or has been quiet for five seconds.
+pub fn Caller.bytes(self) -> (List<u8>, Ending) {
+  var bytes = List<u8>()
+  loop {
+    match tasks.limit_waits(5s, () => Net.read(@socket, edit bytes, 1 << 16)) {
+      :ok(_) => {}
+      :closed => return (bytes, :finished)
+      :malformed => return (bytes, :reset)
+      :timed_out | :canceled => return (bytes, :open)
+    }
+  }
+}
+
+pub fn Caller.hear(self) -> (Text, Ending) {
+  (bytes, ending) = @bytes()
+  (bytes.utf8_lossy(), ending)
+}
+
+// Makes a request that gets one line in reply, after which the relay hangs up.
+pub fn ask(request: Str) -> Text {
+  caller = call("{request}\n")
+  reply = caller.line()
+  expect caller.hear() == ("", :finished)
+  reply
+}
+
+// Returns a waiting opener and its code.
+pub fn open() -> (Caller, Text) {
+  opener = call("open\n")
+  line = opener.line()
+  code: Text = line.strip_prefix("code ") else panic("expected a code, but got {line}")
+  (opener, code)
+}

@@ -1,0 +1,44 @@
+// The words that codes are made of.
+
+// This has to be a prime, for the check word in code.stet to work.
+pub const word_count = 251
+
+// A position in the list of words.
+pub type Word = Int where 0 <= it < word_count
+
+pub fn spelling(word: Word) -> Str { spellings[word] }
+
+const spellings: [Str; word_count] = [
+  "acrobat", "alligator", "alphabet", "ambulance", "anchor", "apricot", "aquarium", "asteroid",
+  "astronaut", "autumn", "avalanche", "backpack", "balcony", "bamboo", "banana", "bathtub",
+  "beehive", "bicycle", "biscuit", "blanket", "blossom", "bookshelf", "boomerang", "bracelet",
+  "breakfast", "buffalo", "bulldozer", "butterfly", "camera", "caravan", "cardboard", "cathedral",
+  "champion", "cheetah", "chestnut", "chimney", "chocolate", "cinnamon", "clarinet", "coconut",
+  "compass", "computer", "costume", "cowboy", "crocodile", "crystal", "cucumber", "detective",
+  "diamond", "dinosaur", "dolphin", "domino", "driveway", "drumstick", "dumpling", "eclipse",
+  "electric", "elephant", "elevator", "emerald", "envelope", "evening", "explorer", "eyebrow",
+  "festival", "fireplace", "flamingo", "football", "fountain", "freckle", "furniture", "galaxy",
+  "garlic", "giraffe", "glacier", "goldfish", "gravity", "guitar", "gymnast", "haircut",
+  "harmonica", "harvest", "hazelnut", "hedgehog", "hexagon", "highway", "holiday", "homework",
+  "honeymoon", "horizon", "hospital", "hurricane", "iceberg", "insect", "internet", "inventor",
+  "island", "jellyfish", "juggler", "kangaroo", "keyboard", "kingdom", "kitchen", "landscape",
+  "lantern", "laptop", "laundry", "lavender", "lemonade", "leopard", "library", "lipstick",
+  "lollipop", "luggage", "macaroni", "magazine", "magnet", "mammoth", "mandolin", "meadow",
+  "medicine", "microwave", "midnight", "milkshake", "mirror", "molecule", "motorbike", "muffin",
+  "museum", "mushroom", "napkin", "necklace", "newspaper", "noodle", "notebook", "november",
+  "nutmeg", "oatmeal", "obstacle", "octopus", "office", "orchestra", "origami", "ostrich",
+  "overcoat", "oxygen", "oyster", "pancake", "parachute", "passport", "peacock", "pelican",
+  "penguin", "perfume", "picnic", "pillow", "pineapple", "platinum", "popcorn", "porcupine",
+  "postcard", "potato", "pretzel", "princess", "professor", "puzzle", "pyramid", "quarter",
+  "question", "quicksand", "rabbit", "railway", "rainbow", "raspberry", "rectangle", "reindeer",
+  "rocket", "rooftop", "rosemary", "sailboat", "sandwich", "satellite", "saturday", "sausage",
+  "saxophone", "scorpion", "seagull", "seaweed", "shepherd", "shoelace", "skeleton", "snowflake",
+  "spaceship", "sparrow", "spider", "spinach", "squirrel", "stadium", "starfish", "stopwatch",
+  "submarine", "suitcase", "sunflower", "sweater", "tadpole", "tangerine", "teaspoon",
+  "telescope", "tennis", "textbook", "tornado", "tortoise", "tractor", "traffic", "treasure",
+  "triangle", "trombone", "trophy", "trumpet", "turkey", "tuxedo", "twilight", "umbrella",
+  "uniform", "universe", "vacation", "vacuum", "vampire", "vanilla", "vegetable", "velvet",
+  "vinegar", "vitamin", "volcano", "voyage", "vulture", "waffle", "walrus", "wardrobe",
+  "warehouse", "waterfall", "wedding", "weekend", "whisper", "wildlife", "windmill", "wizard",
+  "workshop", "yesterday", "zigzag", "zombie",
+]
