@@ -68,3 +68,11 @@ pub fn open() -> (Caller, Text) {
   code: Text = line.strip_prefix("code ") else panic("expected a code, but got {line}")
   (opener, code)
 }
+
+// Returns an opener and a joiner who have both been told that they're joined.
+pub fn pair() -> (Caller, Caller) {
+  (opener, code) = open()
+  joiner = call("join {code}\n")
+  expect opener.line() == "joined" and joiner.line() == "joined"
+  (opener, joiner)
+}

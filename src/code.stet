@@ -24,7 +24,23 @@ pub fn random_code() -> Code {
 
 fn random_word() -> Word { clock.random_id(word_count) }
 
+// Returns a number that no other code has.
+pub fn Code.number(self) -> Int {
+  ((@words[0] * word_count + @words[1]) * word_count + @words[2]) * word_count + @words[3]
+}
+
 pub fn Code.spoken(self) -> Text { @words.map(word => words.spelling(word)).join(" ") }
+
+// Returns the code that has these words, or none if the check word doesn't fit the others.
+pub fn Code.from_words(heard: [Word; code_length]) -> Code? {
+  claim if result is some(code) { code.words == heard }
+  claim every code: Code {
+    if code.words == heard { result == code }
+  }
+
+  code = Code.new(heard[0], heard[1], heard[2], heard[3])
+  if code.words[4] == heard[4] { code } else { none }
+}
 
 pub proof fn codes_differ_in_two_words(a: Code, b: Code) {
   require a != b
@@ -35,3 +51,25 @@ pub proof fn codes_differ_in_two_words(a: Code, b: Code) {
 }
 
 expect Code.new(1, 0, 0, 1).spoken() == "alligator acrobat acrobat alligator apricot"
+
+test "a code with one wrong word, or two words swapped, isn't a code" (
+  a: Word,
+  b: Word,
+  c: Word,
+  d: Word,
+  other: Word,
+) {
+  code = Code.new(a, b, c, d)
+  expect Code.from_words(code.words) == code
+  for i in 0..code_length {
+    var misheard = copy code.words
+    misheard[i] = other
+    expect misheard == code.words or Code.from_words(misheard) is none
+
+    for j in 0..i {
+      var swapped = copy code.words
+      swapped.swap(i, j)
+      expect swapped == code.words or Code.from_words(swapped) is none
+    }
+  }
+}

@@ -24,7 +24,12 @@ fn main() {
       port => Console.line("listening on {address.line_with_port(port)}"),
       connection => talk.handle_connection(edit connection),
       talk.send_goodbye,
+      background: forget_old_meetings,
     )
     if not has_listened { tasks.quit(1) }
   }
+}
+
+fn forget_old_meetings() {
+  while tasks.sleep(1m) is :woke { Board.forget_old(Clock.monotonic()) }
 }

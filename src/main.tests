@@ -1,3 +1,4 @@
+import net
 import tasks
 import server/scenarios { checkpoint, send_sigterm, wait }
 import ./callers { ask, call, open, with_relay }
@@ -14,19 +15,28 @@ test "openers that call together each get five words of their own" {
 
 test "a code expires after ten minutes, even if its opener has finished sending" {
   with_relay(() => {
-    (opener, _) = open()
+    (opener, code) = open()
     wait(5m)
     if each(false, true) { opener.finish() }
     wait(290s)
     expect opener.hear() == ("", :open)
     wait(5s)
     expect opener.hear() == ("error expired nobody joined in time\n", :finished)
+    expect ask("join {code}").starts_with("error no-such-code ")
   })
 }
 
 test "a line that isn't a request is refused" {
   with_relay(() => {
-    for line in ["", "hello", "open sesame", "x".repeat(257)] {
+    for line in [
+      "",
+      "hello",
+      "open sesame",
+      "join",
+      "join a b c d",
+      "join a b c d e f",
+      "x".repeat(257),
+    ] {
       expect ask(line).starts_with("error bad-request ")
     }
 
@@ -43,5 +53,54 @@ test "a shutdown tells a waiting opener, and ends within two seconds" {
     expect since.exit_codes() == [0]
     expect checkpoint().at - since.at < 2000
     expect opener.hear() == ("error shutting-down try again later\n", :finished)
+  })
+}
+
+test "a code joins its own opener, whatever its case and hyphens" {
+  with_relay(() => {
+    (ann, _) = open()
+    (bob, code) = open()
+    joiner = call("Join {code.upper_ascii().replace(" ", "-")}\r\n")
+    expect joiner.line() == "joined" and bob.line() == "joined"
+    expect ann.hear() == ("", :open)
+  })
+}
+
+test "of several callers who bring one code together, only one is joined" {
+  with_relay(() => {
+    (opener, code) = open()
+    replies = simulate(only: [], () => tasks.map_index(3, _ => call("join {code}\n").line()))
+    expect replies.count(reply => reply.starts_with("joined")) == 1
+    expect replies.count(reply => reply.starts_with("error no-such-code ")) == 2
+    expect opener.line().starts_with("joined")
+    expect ask("join {code}").starts_with("error no-such-code ")
+  })
+}
+
+fn with_word(code: Str, position: Int, word: Str) -> Text {
+  var spoken = code.words().map(each => "{each}")
+  spoken[position] = word
+  spoken.join(" ")
+}
+
+test "a misheard word is refused, and the code still works" {
+  with_relay(() => {
+    (opener, code) = open()
+    position = each(0..5)
+    wrong = if code.words().get(position) == "walrus" { "waffle" } else { "walrus" }
+    expect ask("join {with_word(code, position, wrong)}").starts_with("error misheard ")
+    expect ask("join {with_word(code, position, "xyzzy")}")
+      == "error unknown-word {position + 1} ask for that word again"
+    expect opener.hear() == ("", :open)
+    expect call("join {code}\n").line().starts_with("joined")
+  })
+}
+
+test "a code is withdrawn when its opener's connection breaks" {
+  with_relay(() => {
+    (opener, code) = open()
+    net.reset(opener.socket)
+    wait(100ms)
+    expect ask("join {code}").starts_with("error no-such-code ")
   })
 }

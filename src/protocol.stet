@@ -1,22 +1,45 @@
 // The line that a caller begins with, and the lines that refuse it.
+import ./code { Code, code_length }
+import ./words { Word }
 
 pub const max_line_size = 256
 
-pub type Request = open
+pub type Request = open | join(typed: [Text; code_length])
 
-pub type Refusal = bad_request | expired | busy | shutting_down
+pub type Refusal =
+  | bad_request
+  | unknown_word(position: Int)
+  | misheard
+  | no_such_code
+  | expired
+  | busy
+  | shutting_down
 
 pub fn parse_request(line: [u8]) -> Request {
-  match line.utf8_lossy().lower_ascii().words().list() {
+  match line.utf8_lossy().lower_ascii().replace("-", " ").words().list() {
     ["open"] => :open
+    ["join", a, b, c, d, e] => :join([a, b, c, d, e])
     else => fail Refusal.bad_request
   }
+}
+
+// Returns the code that a joiner's words stand for.
+pub fn read_code(typed: [Text; code_length]) -> Code {
+  var heard: [Word; code_length] = [0; code_length]
+  for i in 0..code_length {
+    heard[i] = words.recognize(typed[i]) else fail Refusal.unknown_word(i + 1)
+  }
+
+  Code.from_words(heard) else fail Refusal.misheard
 }
 
 // The word after "error" is for programs, and the rest is for people.
 pub fn Refusal.line(self) -> Text {
   reason: Text = match self {
-    :bad_request => "bad-request say open"
+    :bad_request => "bad-request say open, or join and five words"
+    :unknown_word(position) => "unknown-word {position} ask for that word again"
+    :misheard => "misheard a word is wrong or out of place, so ask for them all again"
+    :no_such_code => "no-such-code nobody is waiting with that code"
     :expired => "expired nobody joined in time"
     :busy => "busy try again later"
     :shutting_down => "shutting-down try again later"

@@ -1,32 +1,81 @@
-// The meetings that all connections share. A meeting begins when an opener is given a code.
+// The meetings that all connections share. A meeting begins when an opener is given a code. It's
+// remembered for a while after it's over, so that its code isn't given out again soon.
 //
 // This is edited in place, so a panic here would end the server.
 must not panic
 
+import net
+import tasks
 import ./code { Code }
 
-pub shared port Board = Switchboard { open, end }
+const max_meetings = 250_000
+const remembered_for = 1h
+const changed = tasks.Notify.new()
 
-pub type Stage = waiting
+pub shared port Board = Switchboard {
+  open,
+  join,
+  take_joiner,
+  end,
+  forget_old,
+  is_waiting,
+  is_joined,
+}
 
-pub data Meeting { stage: Stage = :waiting }
+pub data Joiner { socket: net.ConnId }
+
+type Stage = waiting | joined | over(at: MonotonicTime)
+
+// `joiner` holds the second caller only until the opener's task takes it.
+type Meeting { stage: Stage = :waiting, joiner: Joiner? = none }
 
 pub type Switchboard { meetings: Map<Code, Meeting> = Map() }
+  claim @meetings.size <= max_meetings
 
 pub fn Switchboard.new() -> Switchboard { Switchboard {} }
 
-// Begins a meeting, or returns false if the code is taken.
-pub fn Switchboard.open(edit self, code: Code) -> Bool {
-  if @meetings.has(code) { return false }
+// This is woken when the code's meeting is joined, and when it ends.
+pub fn changes_to(code: Code) -> tasks.Notify { changed.derive(code.number()) }
+
+pub fn Switchboard.is_waiting(self, code: Code) -> Bool {
+  @meetings.get(code) is some(meeting) and meeting.stage is :waiting
+}
+
+pub fn Switchboard.is_joined(self, code: Code) -> Bool {
+  @meetings.get(code) is some(meeting) and meeting.stage is :joined
+}
+
+pub type Opening = opened | taken | full
+
+pub fn Switchboard.open(edit self, code: Code) -> Opening {
+  if @meetings.has(code) { return :taken }
+  if @meetings.size >= max_meetings { return :full }
   @meetings[code] = Meeting {}
+  :opened
+}
+
+// Returns false if nobody is waiting with this code.
+pub fn Switchboard.join(edit self, code: Code, joiner: Joiner) -> Bool {
+  edit meeting = @meetings.get(code) else return false
+  if meeting.stage is not :waiting { return false }
+  meeting.stage = :joined
+  meeting.joiner = joiner
+  changes_to(code).wake_all()
   true
 }
 
-pub fn Switchboard.end(edit self, code: Code) { @meetings.swap_remove(code) }
+pub fn Switchboard.take_joiner(edit self, code: Code) -> Joiner? {
+  edit meeting = @meetings.get(code) else return none
+  meeting.joiner.take()
+}
 
-test "a code is given to one opener at a time" {
-  var board = Switchboard.new()
-  code = Code.new(0, 1, 2, 3)
-  expect board.open(code)
-  expect not board.open(code)
+pub fn Switchboard.end(edit self, code: Code, now: MonotonicTime) {
+  edit meeting = @meetings.get(code) else return
+  meeting.stage = :over(now)
+  meeting.joiner = none
+  changes_to(code).wake_all()
+}
+
+pub fn Switchboard.forget_old(edit self, now: MonotonicTime) {
+  @meetings.retain((_, meeting) => not (meeting.stage is :over(at) and now - at >= remembered_for))
 }

@@ -1,10 +1,11 @@
 // Handles one connection: it reads the caller's request, and plays that caller's part.
 import net
 import tasks
+import server/config
 import server/listener
-import ./code { Code, random_code }
+import ./code { Code, code_length, random_code }
 import ./protocol { Refusal }
-import ./switchboard { Board }
+import ./switchboard { Board, Joiner }
 
 const code_lifetime = 10m
 
@@ -21,6 +22,7 @@ pub fn handle_connection(edit connection: listener.Connection) {
   {
     match protocol.parse_request(line) {
       :open => open(edit connection)
+      :join(typed) => join(edit connection, typed)
     }
   } catch Refusal(refusal) {
     connection.send(refusal.line())
@@ -28,29 +30,51 @@ pub fn handle_connection(edit connection: listener.Connection) {
 }
 
 // However the opener's connection ends, even in a panic, this is dropped, which ends the meeting.
-unique type Hold { code: Code } cleanup Board.end(code)
+unique type Hold { code: Code } cleanup end_meeting(code)
+
+fn end_meeting(code: Code) { Board.end(code, Clock.monotonic()) }
 
 fn hold_new_code() -> Hold {
+  if not config.has_memory_for_growth() { fail Refusal.busy }
   loop {
     code = random_code()
-    if Board.open(code) { return Hold { code } }
+    match Board.open(code) {
+      :opened => return Hold { code }
+      :taken => {}
+      :full => fail Refusal.busy
+    }
   }
 }
 
+// The opener's task runs the whole meeting, on both sockets.
 fn open(edit connection: listener.Connection) {
   hold = hold_new_code()
   connection.send("code {hold.code.spoken()}\n")
   connection.flush()
+
+  joiner = wait_for_joiner(edit connection, hold.code)
+  connection.send("joined\n")
+  _ = Net.write(joiner.socket, "joined\n")
+}
+
+fn wait_for_joiner(edit connection: listener.Connection, code: Code) -> Joiner {
   deadline = Clock.monotonic() + code_lifetime
-  nothing = tasks.Notify.new()
   loop {
+    if Board.take_joiner(code) is some(joiner) { return joiner }
     if Clock.monotonic() >= deadline { fail Refusal.expired }
     if listener.is_draining() { fail Refusal.shutting_down }
 
     // A shutdown doesn't end this wait, so it's short. An opener that has finished sending may
     // still be listening, so :peer_closed isn't a reason to give up.
-    _ = connection.wait_for(nothing, 1s, () => false)
+    _ = connection.wait_for(switchboard.changes_to(code), 1s, () => not Board.is_waiting(code))
   }
+}
+
+// Lends the joiner's socket to the opener's task, and keeps it open until the meeting is over.
+fn join(edit connection: listener.Connection, typed: [Text; code_length]) {
+  code = protocol.read_code(typed)
+  if not Board.join(code, Joiner { socket: connection.socket }) { fail Refusal.no_such_code }
+  _ = switchboard.changes_to(code).wait_until(forever, () => not Board.is_joined(code))
 }
 
 // The listener calls this whenever a connection ends, unless handle_connection returned normally.

@@ -8,6 +8,8 @@ pub type Word = Int where 0 <= it < word_count
 
 pub fn spelling(word: Word) -> Str { spellings[word] }
 
+pub fn recognize(typed: Str) -> Word? { spellings.find_where(spelling => spelling == typed) }
+
 const spellings: [Str; word_count] = [
   "acrobat", "alligator", "alphabet", "ambulance", "anchor", "apricot", "aquarium", "asteroid",
   "astronaut", "autumn", "avalanche", "backpack", "balcony", "bamboo", "banana", "bathtub",
