@@ -17,3 +17,4 @@
 - A code isn't given out again for an hour after its meeting ends or it expires, so a late joiner can't land in a newer meeting. After that it's as likely as any other of the 3.9 billion codes.
 - The relay remembers at most 250,000 meetings, counting those that ended in the last hour. Beyond that, `open` gets `error busy`, and nothing is forgotten early.
 - The relay can't tell an opener that closed its connection while waiting from one that only finished sending, so its code stays live. A reset withdraws the code.
+- A side's finish is passed on only once the other's computer has acknowledged all of its bytes.

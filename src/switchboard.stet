@@ -16,18 +16,39 @@ pub shared port Board = Switchboard {
   open,
   join,
   take_joiner,
+  record_finish,
   end,
   forget_old,
   is_waiting,
   is_joined,
+  is_done,
 }
 
-pub data Joiner { socket: net.ConnId }
+pub type Role = opener | joiner
+
+// `early_bytes` came behind the caller's request, and have already been read from its socket.
+pub data Party { socket: net.ConnId, early_bytes: List<u8> }
+
+// What one party has sent. It's finished once all of it has reached the other's computer.
+data Flow { is_finished: Bool = false }
 
 type Stage = waiting | joined | over(at: MonotonicTime)
 
-// `joiner` holds the second caller only until the opener's task takes it.
-type Meeting { stage: Stage = :waiting, joiner: Joiner? = none }
+type Meeting {
+  stage: Stage = :waiting,
+  joiner: Party? = none,  // This is only here until the opener's task takes it.
+  from_opener: Flow = Flow {},
+  from_joiner: Flow = Flow {},
+}
+
+fn Meeting.flow(self, sender: Role) -> edit Flow {
+  match sender {
+    :opener => @from_opener
+    :joiner => @from_joiner
+  }
+}
+
+fn Meeting.is_done(self) -> Bool { @from_opener.is_finished and @from_joiner.is_finished }
 
 pub type Switchboard { meetings: Map<Code, Meeting> = Map() }
   claim @meetings.size <= max_meetings
@@ -45,6 +66,11 @@ pub fn Switchboard.is_joined(self, code: Code) -> Bool {
   @meetings.get(code) is some(meeting) and meeting.stage is :joined
 }
 
+// Returns whether both parties have finished, and all of their bytes have arrived.
+pub fn Switchboard.is_done(self, code: Code) -> Bool {
+  @meetings.get(code) is some(meeting) and meeting.is_done()
+}
+
 pub type Opening = opened | taken | full
 
 pub fn Switchboard.open(edit self, code: Code) -> Opening {
@@ -55,7 +81,7 @@ pub fn Switchboard.open(edit self, code: Code) -> Opening {
 }
 
 // Returns false if nobody is waiting with this code.
-pub fn Switchboard.join(edit self, code: Code, joiner: Joiner) -> Bool {
+pub fn Switchboard.join(edit self, code: Code, take joiner: Party) -> Bool {
   edit meeting = @meetings.get(code) else return false
   if meeting.stage is not :waiting { return false }
   meeting.stage = :joined
@@ -64,9 +90,13 @@ pub fn Switchboard.join(edit self, code: Code, joiner: Joiner) -> Bool {
   true
 }
 
-pub fn Switchboard.take_joiner(edit self, code: Code) -> Joiner? {
+pub fn Switchboard.take_joiner(edit self, code: Code) -> Party? {
   edit meeting = @meetings.get(code) else return none
   meeting.joiner.take()
+}
+
+pub fn Switchboard.record_finish(edit self, code: Code, sender: Role) {
+  if edit @meetings.get(code) is some(meeting) { meeting.flow(sender).is_finished = true }
 }
 
 pub fn Switchboard.end(edit self, code: Code, now: MonotonicTime) {

@@ -3,9 +3,10 @@ import net
 import tasks
 import server/config
 import server/listener
+import ./carry
 import ./code { Code, code_length, random_code }
 import ./protocol { Refusal }
-import ./switchboard { Board, Joiner }
+import ./switchboard { Board, Party }
 
 const code_lifetime = 10m
 
@@ -53,11 +54,11 @@ fn open(edit connection: listener.Connection) {
   connection.flush()
 
   joiner = wait_for_joiner(edit connection, hold.code)
-  connection.send("joined\n")
-  _ = Net.write(joiner.socket, "joined\n")
+  carry.both_ways(hold.code, party_of(edit connection), joiner, "joined\n")
+  reset_unless_done(connection.socket, hold.code)
 }
 
-fn wait_for_joiner(edit connection: listener.Connection, code: Code) -> Joiner {
+fn wait_for_joiner(edit connection: listener.Connection, code: Code) -> Party {
   deadline = Clock.monotonic() + code_lifetime
   loop {
     if Board.take_joiner(code) is some(joiner) { return joiner }
@@ -73,8 +74,23 @@ fn wait_for_joiner(edit connection: listener.Connection, code: Code) -> Joiner {
 // Lends the joiner's socket to the opener's task, and keeps it open until the meeting is over.
 fn join(edit connection: listener.Connection, typed: [Text; code_length]) {
   code = protocol.read_code(typed)
-  if not Board.join(code, Joiner { socket: connection.socket }) { fail Refusal.no_such_code }
+  if not Board.join(code, party_of(edit connection)) { fail Refusal.no_such_code }
   _ = switchboard.changes_to(code).wait_until(forever, () => not Board.is_joined(code))
+  reset_unless_done(connection.socket, code)
+}
+
+fn party_of(edit connection: listener.Connection) -> Party {
+  early_bytes = copy connection.buffered()
+  connection.skip(early_bytes.size)
+  Party { socket: connection.socket, early_bytes }
+}
+
+// Left to itself, the listener would go on accepting the caller's bytes for a moment, and after a
+// normal return it would end the stream cleanly, as if it were whole.
+fn reset_unless_done(socket: net.Conn, code: Code) {
+  if Board.is_done(code) { return }
+  net.reset(socket)
+  fail listener.EndReason.aborted
 }
 
 // The listener calls this whenever a connection ends, unless handle_connection returned normally.

@@ -1,0 +1,76 @@
+// Carries bytes both ways between two sockets. Each direction reads a chunk only once it has
+// written the last, so a slow reader slows its sender and nothing piles up here.
+//
+// The stream is raw, so how it ends is all that tells a caller whether it's whole. A clean end is
+// passed on only when the sender has finished. Any other ending has to be a reset.
+import net
+import tasks
+import ./code { Code }
+import ./switchboard { Board, Party, Role }
+
+const chunk_size = 64 << 10
+const stall_limit = 1h  // how long a receiver may accept none of the bytes that are waiting for it
+
+// Neither direction can go on.
+data Broken {}
+
+// The receiver's connection is gone. What it had sent before that may still be on its way.
+data ReceiverGone {}
+
+// Sends each party the greeting, and then what the other sends. It returns once both directions
+// have ended, and leaves it to the caller to reset the sockets unless both finished.
+pub fn both_ways(code: Code, opener: Party, joiner: Party, greeting: Str) {
+  Net.reset_on_close(opener.socket)
+  Net.reset_on_close(joiner.socket)
+  _ = tasks.all(
+    () => one_way(code, :opener, opener, joiner.socket, greeting) catch ReceiverGone(_) {},
+    () => one_way(code, :joiner, joiner, opener.socket, greeting) catch ReceiverGone(_) {},
+  ) catch Broken(_) {
+    return
+  }
+}
+
+fn one_way(code: Code, role: Role, sender: Party, receiver: net.Conn, greeting: Str) {
+  write(receiver, greeting)
+
+  var chunk = copy sender.early_bytes
+  loop {
+    write(receiver, chunk)
+    chunk.clear()
+    match Net.read(sender.socket, edit chunk, chunk_size) {
+      :ok(_) => {}
+      :closed => break
+      :malformed | :canceled | :timed_out => fail Broken {}
+    }
+  }
+
+  wait_for_delivery(receiver)
+  Board.record_finish(code, role)
+  Net.shutdown(receiver)
+}
+
+fn write(receiver: net.Conn, bytes: [u8]) {
+  match net.write_counted(receiver, bytes, stall_limit).0 {
+    :sent => {}
+    :closed => fail ReceiverGone {}
+    :malformed | :canceled | :timed_out => fail Broken {}
+  }
+}
+
+// Waits until the receiver's computer has acknowledged all that was written. Until then, a reset
+// for the sake of the other direction would discard the end of this one. Nothing signals an
+// acknowledgment, so this polls.
+fn wait_for_delivery(receiver: net.Conn) {
+  var left = Net.unacked_bytes(receiver), deadline = Clock.monotonic() + stall_limit, pause = 1ms
+  while left > 0 {
+    if Net.peek(receiver) is :broken { fail ReceiverGone {} }
+    if Clock.monotonic() >= deadline or tasks.sleep(pause) is not :woke { fail Broken {} }
+    pause = min(pause * 2, 250ms)
+
+    before = replace(edit left, Net.unacked_bytes(receiver))
+    if left < before { deadline = Clock.monotonic() + stall_limit }
+  }
+
+  // A socket that has been closed has nothing unacknowledged either.
+  if not Net.is_open(receiver) { fail ReceiverGone {} }
+}

@@ -1,0 +1,147 @@
+import net
+import random
+import tasks
+import server/scenarios { checkpoint, send_sigterm, wait }
+import ./callers { Caller, call, open, pair, with_relay }
+
+with scenarios
+
+fn noise(seed: Int, size: Size) -> List<u8> {
+  var rng = random.new(seed)
+  rng.bytes(size)
+}
+
+test "either side can finish sending and keep listening" {
+  with_relay(() => {
+    (opener, joiner) = pair()
+    (first, second) = if each(false, true) { (opener, joiner) } else { (joiner, opener) }
+    first.send("question")
+    expect second.hear() == ("question", :open)
+    first.finish()
+    expect second.hear() == ("", :finished)
+
+    wait(2h)  // A pair may be silent for as long as it likes.
+    second.send("answer")
+    second.finish()
+    expect first.hear() == ("answer", :finished)
+  })
+}
+
+test "bytes that are sent before the other side arrives are kept for it" {
+  with_relay(() => {
+    opener = call("open\nearly ")
+    code = opener.line().trim_prefix("code ")
+    opener.send("and later")
+    opener.finish()
+    wait(1m)
+
+    joiner = call("join {code}\nhello")
+    joiner.finish()
+    expect joiner.line().starts_with("joined") and opener.line().starts_with("joined")
+    expect joiner.hear() == ("early and later", :finished)
+    expect opener.hear() == ("hello", :finished)
+  })
+}
+
+test "bytes that look like a request, HTTP or TLS are only carried" {
+  with_relay(() => {
+    payload: Str =
+      each("open\n", "GET / HTTP/1.1\r\nHost: a\r\n\r\n", "\u{16}\u{3}\u{1}\u{2}\u{0}\u{1}")
+    opener = call("open\n{payload}")
+    joiner = call("join {opener.line().trim_prefix("code ")}\n{payload}")
+    for caller in [opener, joiner] {
+      expect caller.line().starts_with("joined")
+      expect caller.hear() == (payload, :open)
+    }
+  })
+}
+
+// Sends all of `outgoing` while it reads, and returns what arrived before a clean end.
+fn trade(caller: Caller, outgoing: [u8]) -> List<u8> {
+  (_, (incoming, ending)) = tasks.all(
+    () => {
+      caller.send(outgoing)
+      caller.finish()
+    },
+    () => {
+      expect caller.line().starts_with("joined")
+      caller.bytes()
+    },
+  )
+  expect ending == :finished
+  incoming
+}
+
+test "pairs that send both ways at once each get just their partner's bytes" {
+  with_relay(() => simulate(only: [], () => tasks.each_index(2, i => {
+    (opener, code) = open()
+    joiner = call("join {code}\n")
+    (there, back) = (noise(i, 200_000), noise(10 + i, 150_000))
+    (to_opener, to_joiner) = tasks.all(() => trade(opener, there), () => trade(joiner, back))
+    expect to_joiner == there and to_opener == back
+  })))
+}
+
+test "a receiver that pauses for half an hour loses nothing" {
+  with_relay(() => {
+    (opener, joiner) = pair()
+    sent = noise(1, each(1000, 500_000))
+    (_, received) = tasks.all(
+      () => {
+        expect net.write_counted(opener.socket, sent, 1h).0 is :sent
+        opener.finish()
+      },
+      () => {
+        wait(30m)
+        joiner.bytes()
+      },
+    )
+    expect received == (sent, :finished)
+  })
+}
+
+test "a receiver that accepts nothing for an hour is cut off, and so is its sender" {
+  with_relay(() => {
+    (opener, joiner) = pair()
+    (outcome, _) =
+      tasks.all(() => net.write_counted(opener.socket, noise(1, 500_000), 2h).0, () => wait(62m))
+    expect outcome is :closed
+    expect joiner.bytes().1 == :reset
+  })
+}
+
+test "when one side's connection breaks, the other's is reset" {
+  with_relay(() => {
+    (opener, joiner) = pair()
+    (first, second) = if each(false, true) { (opener, joiner) } else { (joiner, opener) }
+    first.send("half of")
+    expect second.hear() == ("half of", :open)
+    net.reset(first.socket)
+    expect second.hear() == ("", :reset)
+  })
+}
+
+test "a shutdown resets a pair that hasn't finished, and adds nothing to its stream" {
+  with_relay(() => {
+    (opener, joiner) = pair()
+    since = checkpoint()
+    send_sigterm()
+    expect since.exit_codes() == [0]
+    expect opener.hear() == ("", :reset) and joiner.hear() == ("", :reset)
+  })
+}
+
+test "a shutdown gives a pair a moment to finish" {
+  with_relay(() => {
+    (opener, joiner) = pair()
+    _ = tasks.all(send_sigterm, () => {
+      wait(2s)
+      opener.send("bye")
+      opener.finish()
+      joiner.send("bye")
+      joiner.finish()
+    })
+
+    expect opener.hear() == ("bye", :finished) and joiner.hear() == ("bye", :finished)
+  })
+}
