@@ -16,5 +16,5 @@
 ## Other rules
 - A code isn't given out again for an hour after its meeting ends or it expires, so a late joiner can't land in a newer meeting. After that it's as likely as any other of the 3.9 billion codes.
 - The relay remembers at most 250,000 meetings, counting those that ended in the last hour. Beyond that, `open` gets `error busy`, and nothing is forgotten early.
-- The relay can't tell an opener that closed its connection while waiting from one that only finished sending, so its code stays live. A reset withdraws the code.
+- The relay can't tell an opener that closed its connection while waiting from one that only finished sending, so its code stays live. A reset withdraws the code, unless the opener had already sent over 64 KB, in which case the joiner is connected and then reset.
 - A side's finish is passed on only once the other's computer has acknowledged all of its bytes.

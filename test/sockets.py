@@ -1,0 +1,233 @@
+#!/usr/bin/env python3
+"""Runs the built relay on real sockets, for what a simulation can't show: the kernel's buffers
+and resets, large transfers and many callers."""
+import hashlib
+import itertools
+import os
+import random
+import socket
+import struct
+import subprocess
+import time
+from concurrent.futures import ThreadPoolExecutor
+
+PORT = int(os.environ["PORT"])
+MB = 1 << 20
+threads = ThreadPoolExecutor(4)
+
+
+def call(request, receive_buffer=None):
+    caller = socket.socket()
+    caller.settimeout(60)
+    if receive_buffer:
+        caller.setsockopt(socket.SOL_SOCKET, socket.SO_RCVBUF, receive_buffer)
+    caller.connect(("127.0.0.1", PORT))
+    caller.sendall(request.encode() + b"\n")
+    return caller
+
+
+def read_line(caller):
+    line = b""
+    while not line.endswith(b"\n"):
+        byte = caller.recv(1)
+        assert byte, f"the line ended early: {line}"
+        line += byte
+    return line.decode().strip()
+
+
+def expect_line(caller, word):
+    first, _, rest = read_line(caller).partition(" ")
+    assert first == word, f"expected {word}, but got {first} {rest}"
+    return rest
+
+
+def pair(joiner_buffer=None):
+    opener = call("open")
+    joiner = call("join " + expect_line(opener, "code"), joiner_buffer)
+    expect_line(opener, "joined")
+    expect_line(joiner, "joined")
+    return opener, joiner
+
+
+def read_all(caller):
+    """Returns what arrived, and whether it ended cleanly."""
+    received = bytearray()
+    try:
+        while chunk := caller.recv(MB):
+            received += chunk
+    except ConnectionResetError:
+        return received, False
+    return received, True
+
+
+def finish(caller, payload):
+    caller.sendall(payload)
+    caller.shutdown(socket.SHUT_WR)
+
+
+def reset(caller):
+    caller.setsockopt(socket.SOL_SOCKET, socket.SO_LINGER, struct.pack("ii", 1, 0))
+    caller.close()
+
+
+def send_until_refused(caller):
+    try:
+        for _ in range(2000):
+            caller.send(b"x" * 1000)
+            time.sleep(0.005)
+    except (BrokenPipeError, ConnectionResetError):
+        return
+    raise AssertionError("the sender was never told that its receiver had gone")
+
+
+def large_transfer_both_ways():
+    def send(caller):
+        block, digest = random.randbytes(MB), hashlib.sha1()
+        for number in range(512):
+            chunk = b"%8d" % number + block[8:]
+            digest.update(chunk)
+            caller.sendall(chunk)
+        caller.shutdown(socket.SHUT_WR)
+        return digest.digest()
+
+    def receive(caller):
+        digest = hashlib.sha1()
+        while chunk := caller.recv(MB):
+            digest.update(chunk)
+        return digest.digest()
+
+    opener, joiner = pair()
+    jobs = [(send, opener), (receive, joiner), (send, joiner), (receive, opener)]
+    digests = list(threads.map(lambda job: job[0](job[1]), jobs))
+    assert digests[0] == digests[1] and digests[2] == digests[3]
+
+
+def opener_sends_before_anyone_joins():
+    payload = random.randbytes(32 * MB)
+    opener = call("open")
+    code = expect_line(opener, "code")
+    sending = threads.submit(finish, opener, payload)
+    time.sleep(1.5)
+    joiner = call("join " + code)
+    expect_line(joiner, "joined")
+    assert read_all(joiner) == (payload, True)
+    sending.result()
+
+
+def opener_sends_and_leaves_before_anyone_joins():
+    payload = random.randbytes(90_000)
+    opener = call("open")
+    code = expect_line(opener, "code")
+    opener.sendall(payload)
+    opener.close()
+    time.sleep(0.3)
+    joiner = call("join " + code)
+    expect_line(joiner, "joined")
+    assert read_all(joiner) == (payload, True)
+
+
+def slow_reader_gets_the_end_after_both_have_finished():
+    payload = random.randbytes(60_000)
+    opener, joiner = pair(joiner_buffer=4096)
+    finish(joiner, b"")
+    finish(opener, payload)
+    assert read_all(opener) == (b"", True)
+    opener.close()
+    time.sleep(3)
+    assert read_all(joiner) == (payload, True)
+
+
+def sender_leaves_while_the_other_side_talks():
+    # The reply draws a reset from the closed socket, which mustn't cost the bytes before it.
+    payload = random.randbytes(60_000)
+    opener, joiner = pair(joiner_buffer=4096)
+    opener.sendall(payload)
+    opener.close()
+    for _ in range(3):
+        time.sleep(0.2)
+        joiner.sendall(b"are you there?")
+    assert read_all(joiner)[0] == payload
+    send_until_refused(joiner)
+
+
+def fill_buffers(caller):
+    caller.setblocking(False)
+    try:
+        while True:
+            caller.send(bytes(MB))
+    except BlockingIOError:
+        time.sleep(0.05)
+
+
+def broken_sender_never_looks_finished():
+    # The kernel reports a reset only once, so whatever meets it first could hide it from the read:
+    # a write in the other direction, or that direction's wait for delivery.
+    for other_side in ["is silent", "talks", "has finished"]:
+        opener, joiner = pair(joiner_buffer=4096)
+        fill_buffers(opener)
+        if other_side == "has finished":
+            finish(joiner, bytes(300_000))
+            time.sleep(0.1)
+        reset(opener)
+        if other_side == "talks":
+            joiner.sendall(b"are you there?")
+        time.sleep(0.4)
+        assert not read_all(joiner)[1], other_side
+
+
+def opener_that_broke_while_waiting_never_looks_finished():
+    # Past 64 KB of early bytes, the listener takes a reset for a close, so the code stays live.
+    for pause in [0, 1.2]:
+        opener = call("open")
+        code = expect_line(opener, "code")
+        fill_buffers(opener)
+        reset(opener)
+        time.sleep(pause)
+        received, is_clean = read_all(call("join " + code))
+        assert received.startswith(b"error no-such-code ") or not is_clean
+
+
+def many_pairs_at_once():
+    openers = [call("open") for _ in range(300)]
+    codes = [expect_line(opener, "code") for opener in openers]
+    for a, b in itertools.combinations(codes, 2):
+        assert sum(x != y for x, y in zip(a.split(), b.split())) >= 2
+
+    joiners = [call("join " + code) for code in codes]
+    for number, (opener, joiner) in enumerate(zip(openers, joiners)):
+        finish(opener, b"from opener %d" % number)
+        finish(joiner, b"from joiner %d" % number)
+    for number, (opener, joiner) in enumerate(zip(openers, joiners)):
+        expect_line(opener, "joined")
+        expect_line(joiner, "joined")
+        assert read_all(opener) == (b"from joiner %d" % number, True)
+        assert read_all(joiner) == (b"from opener %d" % number, True)
+
+
+def run(check):
+    began = time.monotonic()
+    check()
+    print(f"{check.__name__}: {time.monotonic() - began:.1f} s", flush=True)
+
+
+relay = subprocess.Popen(
+    [os.environ["PROGRAM"], "--listen", f"127.0.0.1:{PORT}"], stdout=subprocess.PIPE
+)
+try:
+    assert relay.stdout.readline().startswith(b"listening on ")
+    run(large_transfer_both_ways)
+    run(opener_sends_before_anyone_joins)
+    run(opener_sends_and_leaves_before_anyone_joins)
+    run(slow_reader_gets_the_end_after_both_have_finished)
+    run(sender_leaves_while_the_other_side_talks)
+    run(broken_sender_never_looks_finished)
+    run(opener_that_broke_while_waiting_never_looks_finished)
+    run(many_pairs_at_once)
+
+    # Even the death of the relay doesn't look like a finish.
+    sides = pair()
+    relay.kill()
+    assert [read_all(side) for side in sides] == [(b"", False)] * 2
+finally:
+    relay.kill()
+    relay.wait()
