@@ -96,6 +96,15 @@ test "a misheard word is refused, and the code still works" {
   })
 }
 
+test "a slip in every word is forgiven" {
+  with_relay(() => {
+    (opener, code) = open()
+    typed = code.words().map(word => "{word[..2]}{word[3..]}").join(" ")
+    expect call("join {typed}\n").line().starts_with("joined")
+    expect opener.line().starts_with("joined")
+  })
+}
+
 test "a code is withdrawn when its opener's connection breaks" {
   with_relay(() => {
     (opener, code) = open()

@@ -1,4 +1,6 @@
-// The words that codes are made of.
+// The words that codes are made of. Any two are at least four slips apart, so a word with one slip
+// is closer to itself than to any other.
+import ./slips
 
 // This has to be a prime, for the check word in code.stet to work.
 pub const word_count = 251
@@ -8,7 +10,10 @@ pub type Word = Int where 0 <= it < word_count
 
 pub fn spelling(word: Word) -> Str { spellings[word] }
 
-pub fn recognize(typed: Str) -> Word? { spellings.find_where(spelling => spelling == typed) }
+// Returns the word that was typed, or the single closest one if it was misspelled.
+pub fn recognize(typed: Str) -> Word? {
+  Word(try slips.single_closest(spellings.map(spelling => slips.count(typed, spelling))))
+}
 
 const spellings: [Str; word_count] = [
   "acrobat", "alligator", "alphabet", "ambulance", "anchor", "apricot", "aquarium", "asteroid",

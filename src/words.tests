@@ -1,0 +1,33 @@
+test "the words are lower-case letters, and at least four slips apart" {
+  for i, word in spellings {
+    expect word.bytes.all(letter => letter is 'a'..='z')
+    expect recognize(word) == i
+    for other in spellings[..i] { expect slips.count(word, other) >= 4 }
+  }
+}
+
+test "any word is recognized with a letter added, dropped, changed or swapped" (word: Word) {
+  right = spelling(word)
+  for at in 0..right.size {
+    (front, letter, back) = (right[..at], right[at..at + 1], right[at + 1..])
+    expect recognize("{front}e{letter}{back}") == word
+    expect recognize("{front}{back}") == word
+    expect recognize("{front}e{back}") == word
+    if back != "" {
+      expect recognize("{front}{back[..1]}{letter}{back[1..]}") == word
+    }
+  }
+}
+
+fn corrected(typed: Str) -> Text? { "{spelling(try recognize(typed))}" }
+
+expect corrected("dolfin") == "dolphin"
+expect corrected("kangeru") is none  // This is three slips from kangaroo.
+expect corrected("") is none
+
+test "a misspelling that's halfway between two words isn't corrected" {
+  expect slips.count("pockit", "rocket") == 2
+  expect slips.count("rackit", "rocket") == 2 and slips.count("rackit", "rabbit") == 2
+  expect corrected("pockit") == "rocket"
+  expect corrected("rackit") is none
+}
