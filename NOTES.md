@@ -18,3 +18,4 @@
 - The relay remembers at most 250,000 meetings, counting those that ended in the last hour. Beyond that, `open` gets `error busy`, and nothing is forgotten early.
 - The relay can't tell an opener that closed its connection while waiting from one that only finished sending, so its code stays live. A reset withdraws the code, unless the opener had already sent over 64 KB, in which case the joiner is connected and then reset.
 - A side's finish is passed on only once the other's computer has acknowledged all of its bytes.
+- Every well-formed `join` line that doesn't connect counts as a wrong guess, even for an unknown word. An address is one IPv4 address or one IPv6 /48, and local ones are limited too, so callers behind one proxy share their limits.

@@ -1,7 +1,7 @@
 import net
 import tasks
 import server/scenarios { checkpoint, send_sigterm, wait }
-import ./callers { ask, call, open, with_relay }
+import ./callers { ask, call, open, pair, with_relay }
 
 with scenarios
 
@@ -111,5 +111,45 @@ test "a code is withdrawn when its opener's connection breaks" {
     net.reset(opener.socket)
     wait(100ms)
     expect ask("join {code}").starts_with("error no-such-code ")
+  })
+}
+
+// This is a well-formed code, which a scene's few openers are all but sure not to have.
+const unused_code = "acrobat acrobat acrobat acrobat acrobat"
+
+fn guess_together(count: Size) -> List<Text> {
+  tasks.map_index(count, _ => call("join {unused_code}\n").line())
+}
+
+test "an address gets ten wrong guesses, even at once, and then one a minute" {
+  with_relay(() => {
+    (opener, code) = open()
+    replies = simulate(only: [], () => guess_together(12))
+    expect replies.count(reply => reply.starts_with("error no-such-code ")) == 10
+    expect replies.count(reply => reply.starts_with("error too-many-guesses ")) == 2
+
+    // The right code is refused too, and isn't used up.
+    expect ask("join {code}").starts_with("error too-many-guesses ")
+    wait(1m)
+    expect call("join {code}\n").line().starts_with("joined")
+    expect opener.line().starts_with("joined")
+  })
+}
+
+test "right codes neither cost guesses nor earn more" {
+  with_relay(() => {
+    _ = guess_together(9)
+    for _ in 0..12 { _ = pair() }
+    expect ask("join xyzzy b c d e").starts_with("error unknown-word ")
+    expect ask("join {unused_code}") == "error too-many-guesses 60 wait that many seconds"
+  })
+}
+
+test "an address gets 500 codes, and then one a second" {
+  with_relay(() => {
+    for _ in 0..500 { net.reset(open().0.socket) }
+    expect ask("open") == "error too-many-codes 1 wait that many seconds"
+    wait(1s)
+    _ = open()
   })
 }

@@ -11,6 +11,8 @@ pub type Refusal =
   | unknown_word(position: Int)
   | misheard
   | no_such_code
+  | too_many_guesses(wait_seconds: Int)
+  | too_many_codes(wait_seconds: Int)
   | expired
   | busy
   | shutting_down
@@ -40,6 +42,8 @@ pub fn Refusal.line(self) -> Text {
     :unknown_word(position) => "unknown-word {position} ask for that word again"
     :misheard => "misheard a word is wrong or out of place, so ask for them all again"
     :no_such_code => "no-such-code nobody is waiting with that code"
+    :too_many_guesses(seconds) => "too-many-guesses {seconds} wait that many seconds"
+    :too_many_codes(seconds) => "too-many-codes {seconds} wait that many seconds"
     :expired => "expired nobody joined in time"
     :busy => "busy try again later"
     :shutting_down => "shutting-down try again later"

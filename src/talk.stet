@@ -3,12 +3,17 @@ import net
 import tasks
 import server/config
 import server/listener
+import server/rate
 import ./carry
 import ./code { Code, code_length, random_code }
 import ./protocol { Refusal }
 import ./switchboard { Board, Party }
 
 const code_lifetime = 10m
+
+// These are for each address.
+const wrong_guesses = rate.Rate { name: "wrong guesses", n: 1, per: 1m, burst: 10 }
+const new_codes = rate.Rate { name: "new codes", n: 1, per: 1s, burst: 500 }
 
 pub const options: listener.Options = listener.Options {
   shutdown_timeout: 4s,
@@ -35,7 +40,11 @@ unique type Hold { code: Code } cleanup end_meeting(code)
 
 fn end_meeting(code: Code) { Board.end(code, Clock.monotonic()) }
 
-fn hold_new_code() -> Hold {
+fn hold_new_code(address: Str) -> Hold {
+  if not rate.spend(new_codes, address, 1) {
+    fail Refusal.too_many_codes(seconds_to_wait(new_codes, address))
+  }
+
   if not config.has_memory_for_growth() { fail Refusal.busy }
   loop {
     code = random_code()
@@ -49,7 +58,7 @@ fn hold_new_code() -> Hold {
 
 // The opener's task runs the whole meeting, on both sockets.
 fn open(edit connection: listener.Connection) {
-  hold = hold_new_code()
+  hold = hold_new_code("{connection.source()}")
   connection.send("code {hold.code.spoken()}\n")
   connection.flush()
 
@@ -73,10 +82,34 @@ fn wait_for_joiner(edit connection: listener.Connection, code: Code) -> Party {
 
 // Lends the joiner's socket to the opener's task, and keeps it open until the meeting is over.
 fn join(edit connection: listener.Connection, typed: [Text; code_length]) {
-  code = protocol.read_code(typed)
-  if not Board.join(code, party_of(edit connection)) { fail Refusal.no_such_code }
+  code = guess("{connection.source()}", typed, party_of(edit connection))
   _ = switchboard.changes_to(code).wait_until(forever, () => not Board.is_joined(code))
   reset_unless_done(connection.socket, code)
+}
+
+// Every guess is charged before it's looked at, and only one that joins a meeting is refunded. So
+// an address that's out of guesses learns nothing, even about a right one.
+fn guess(address: Str, typed: [Text; code_length], take joiner: Party) -> Code {
+  receipt = rate.try_charge(wrong_guesses, address, 1)
+    else fail Refusal.too_many_guesses(seconds_to_wait(wrong_guesses, address))
+
+  code = join_by_words(typed, joiner) catch refusal {
+    rate.commit(take receipt)
+    fail refusal
+  }
+
+  rate.refund(wrong_guesses, take receipt)
+  code
+}
+
+fn join_by_words(typed: [Text; code_length], take joiner: Party) -> Code {
+  code = protocol.read_code(typed)
+  if not Board.join(code, joiner) { fail Refusal.no_such_code }
+  code
+}
+
+fn seconds_to_wait(limit: rate.Rate, address: Str) -> Int {
+  rate.remaining(limit, address).wait_ms.ceil_div(1000)
 }
 
 fn party_of(edit connection: listener.Connection) -> Party {

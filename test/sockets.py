@@ -16,8 +16,10 @@ MB = 1 << 20
 threads = ThreadPoolExecutor(4)
 
 
-def call(request, receive_buffer=None):
+def call(request, receive_buffer=None, source=None):
     caller = socket.socket()
+    if source:
+        caller.bind((source, 0))
     caller.settimeout(60)
     if receive_buffer:
         caller.setsockopt(socket.SOL_SOCKET, socket.SO_RCVBUF, receive_buffer)
@@ -204,6 +206,17 @@ def many_pairs_at_once():
         assert read_all(joiner) == (b"from opener %d" % number, True)
 
 
+def one_guesser_does_not_lock_out_another_address():
+    code = expect_line(opener := call("open"), "code")
+    for _ in range(10):
+        guesser = call("join" + " acrobat" * 5, source="127.0.0.2")
+        assert expect_line(guesser, "error").startswith("no-such-code ")
+    guesser = call("join " + code, source="127.0.0.2")
+    assert expect_line(guesser, "error").startswith("too-many-guesses ")
+    expect_line(call("join " + code), "joined")
+    expect_line(opener, "joined")
+
+
 def run(check):
     began = time.monotonic()
     check()
@@ -223,6 +236,7 @@ try:
     run(broken_sender_never_looks_finished)
     run(opener_that_broke_while_waiting_never_looks_finished)
     run(many_pairs_at_once)
+    run(one_guesser_does_not_lock_out_another_address)
 
     # Even the death of the relay doesn't look like a finish.
     sides = pair()
