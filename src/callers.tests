@@ -71,8 +71,15 @@ pub fn open() -> (Caller, Text) {
 
 // Returns an opener and a joiner who have both been told that they're joined.
 pub fn pair() -> (Caller, Caller) {
+  (opener, joiner, _) = pair_with_ticket()
+  (opener, joiner)
+}
+
+pub fn pair_with_ticket() -> (Caller, Caller, Text) {
   (opener, code) = open()
   joiner = call("join {code}\n")
-  expect opener.line() == "joined" and joiner.line() == "joined"
-  (opener, joiner)
+  line = opener.line()
+  expect joiner.line() == line
+  ticket: Text = line.strip_prefix("joined ") else panic("expected a ticket, but got {line}")
+  (opener, joiner, ticket)
 }

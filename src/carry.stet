@@ -6,7 +6,7 @@
 import net
 import tasks
 import ./code { Code }
-import ./switchboard { Board, Party, Role }
+import ./switchboard { Board, Flow, Party, Role }
 
 const chunk_size = 64 << 10
 const stall_limit = 1h  // how long a receiver may accept none of the bytes that are waiting for it
@@ -31,11 +31,15 @@ pub fn both_ways(code: Code, opener: Party, joiner: Party, greeting: Str) {
 }
 
 fn one_way(code: Code, role: Role, sender: Party, receiver: net.Conn, greeting: Str) {
-  write(receiver, greeting)
+  require_sent(Net.write(receiver, greeting))
 
-  var chunk = copy sender.early_bytes
+  var chunk = copy sender.early_bytes, bytes = 0
   loop {
-    write(receiver, chunk)
+    (outcome, count) = net.write_counted(receiver, chunk, stall_limit)
+    bytes += count
+    Board.record_flow(code, role, Flow { bytes })
+    require_sent(outcome)
+
     chunk.clear()
     match Net.read(sender.socket, edit chunk, chunk_size) {
       :ok(_) => {}
@@ -45,12 +49,14 @@ fn one_way(code: Code, role: Role, sender: Party, receiver: net.Conn, greeting: 
   }
 
   wait_for_delivery(receiver)
-  Board.record_finish(code, role)
+
+  // This comes first, so that a receiver who has seen the end finds it in the counts.
+  Board.record_flow(code, role, Flow { bytes, is_finished: true })
   Net.shutdown(receiver)
 }
 
-fn write(receiver: net.Conn, bytes: [u8]) {
-  match net.write_counted(receiver, bytes, stall_limit).0 {
+fn require_sent(outcome: Net.write) {
+  match outcome {
     :sent => {}
     :closed => fail ReceiverGone {}
     :malformed | :canceled | :timed_out => fail Broken {}

@@ -1,7 +1,7 @@
 import net
 import tasks
 import server/scenarios { checkpoint, send_sigterm, wait }
-import ./callers { ask, call, open, pair, with_relay }
+import ./callers { ask, call, open, pair, pair_with_ticket, with_relay }
 
 with scenarios
 
@@ -61,7 +61,7 @@ test "a code joins its own opener, whatever its case and hyphens" {
     (ann, _) = open()
     (bob, code) = open()
     joiner = call("Join {code.upper_ascii().replace(" ", "-")}\r\n")
-    expect joiner.line() == "joined" and bob.line() == "joined"
+    expect joiner.line().starts_with("joined ") and bob.line().starts_with("joined ")
     expect ann.hear() == ("", :open)
   })
 }
@@ -151,5 +151,59 @@ test "an address gets 500 codes, and then one a second" {
     expect ask("open") == "error too-many-codes 1 wait that many seconds"
     wait(1s)
     _ = open()
+  })
+}
+
+test "the counts follow a meeting, and are kept for an hour after it" {
+  with_relay(() => {
+    (opener, joiner, ticket) = pair_with_ticket()
+    expect ask("counts {ticket}") == "counts opener 0 sending joiner 0 sending"
+
+    opener.send("hello")
+    opener.finish()
+    expect joiner.hear() == ("hello", :finished)
+    expect ask("counts {ticket}") == "counts opener 5 finished joiner 0 sending"
+
+    joiner.send("goodbye")
+    joiner.finish()
+    expect opener.hear() == ("goodbye", :finished)
+    for _ in 0..2 {
+      expect ask("counts {ticket}") == "counts opener 5 finished joiner 7 finished"
+      wait(59m)
+    }
+
+    expect ask("counts {ticket}").starts_with("error no-such-ticket ")
+  })
+}
+
+test "the counts say which side was cut short" {
+  with_relay(() => {
+    (opener, joiner, ticket) = pair_with_ticket()
+    opener.send("hello")
+    opener.finish()
+    joiner.send("good")
+    expect joiner.hear() == ("hello", :finished)
+    net.reset(joiner.socket)
+    expect opener.hear().1 == :reset
+    expect ask("counts {ticket}") == "counts opener 5 finished joiner 4 broken"
+  })
+}
+
+test "each ticket shows only its own meeting, with early bytes counted" {
+  with_relay(() => {
+    (ann, bob, other_ticket) = pair_with_ticket()
+    ann.finish()
+    bob.finish()
+
+    opener = call("open\nabc")
+    code = opener.line().trim_prefix("code ")
+    joiner = call("join {code}\nz")
+    ticket = joiner.line().trim_prefix("joined ")
+    expect joiner.hear() == ("abc", :open)
+
+    expect ask("counts {ticket}") == "counts opener 3 sending joiner 1 sending"
+    expect ask("counts {other_ticket}") == "counts opener 0 finished joiner 0 finished"
+    expect ask("counts {ticket[1..]}").starts_with("error no-such-ticket ")
+    expect ask("counts {code}").starts_with("error bad-request ")
   })
 }

@@ -1,5 +1,6 @@
 // The meetings that all connections share. A meeting begins when an opener is given a code. It's
-// remembered for a while after it's over, so that its code isn't given out again soon.
+// remembered for a while after it's over, so that its counts can be asked for, and so that its code
+// isn't given out again soon.
 //
 // This is edited in place, so a panic here would end the server.
 must not panic
@@ -16,12 +17,13 @@ pub shared port Board = Switchboard {
   open,
   join,
   take_joiner,
-  record_finish,
+  record_flow,
   end,
   forget_old,
   is_waiting,
   is_joined,
   is_done,
+  counts,
 }
 
 pub type Role = opener | joiner
@@ -30,7 +32,13 @@ pub type Role = opener | joiner
 pub data Party { socket: net.ConnId, early_bytes: List<u8> }
 
 // What one party has sent. It's finished once all of it has reached the other's computer.
-data Flow { is_finished: Bool = false }
+pub data Flow { bytes: Int = 0, is_finished: Bool = false }
+
+pub data Counts { from_opener: Flow, from_joiner: Flow, is_over: Bool }
+
+// A secret that both parties are given as they're joined. The code can't do this job, since it was
+// said aloud and is short enough to guess.
+pub type Ticket = Text
 
 type Stage = waiting | joined | over(at: MonotonicTime)
 
@@ -50,7 +58,7 @@ fn Meeting.flow(self, sender: Role) -> edit Flow {
 
 fn Meeting.is_done(self) -> Bool { @from_opener.is_finished and @from_joiner.is_finished }
 
-pub type Switchboard { meetings: Map<Code, Meeting> = Map() }
+pub type Switchboard { meetings: Map<Code, Meeting> = Map(), tickets: Map<Ticket, Code> = Map() }
   claim @meetings.size <= max_meetings
 
 pub fn Switchboard.new() -> Switchboard { Switchboard {} }
@@ -71,12 +79,22 @@ pub fn Switchboard.is_done(self, code: Code) -> Bool {
   @meetings.get(code) is some(meeting) and meeting.is_done()
 }
 
+pub fn Switchboard.counts(self, ticket: Str) -> Counts? {
+  meeting = try @meetings.get(try @tickets.get(ticket))
+  Counts {
+    from_opener: meeting.from_opener,
+    from_joiner: meeting.from_joiner,
+    is_over: meeting.stage is :over(_),
+  }
+}
+
 pub type Opening = opened | taken | full
 
-pub fn Switchboard.open(edit self, code: Code) -> Opening {
-  if @meetings.has(code) { return :taken }
+pub fn Switchboard.open(edit self, code: Code, ticket: Str) -> Opening {
+  if @meetings.has(code) or @tickets.has(ticket) { return :taken }
   if @meetings.size >= max_meetings { return :full }
   @meetings[code] = Meeting {}
+  @tickets[ticket] = code
   :opened
 }
 
@@ -95,8 +113,8 @@ pub fn Switchboard.take_joiner(edit self, code: Code) -> Party? {
   meeting.joiner.take()
 }
 
-pub fn Switchboard.record_finish(edit self, code: Code, sender: Role) {
-  if edit @meetings.get(code) is some(meeting) { meeting.flow(sender).is_finished = true }
+pub fn Switchboard.record_flow(edit self, code: Code, sender: Role, flow: Flow) {
+  if edit @meetings.get(code) is some(meeting) { meeting.flow(sender) = flow }
 }
 
 pub fn Switchboard.end(edit self, code: Code, now: MonotonicTime) {
@@ -108,4 +126,5 @@ pub fn Switchboard.end(edit self, code: Code, now: MonotonicTime) {
 
 pub fn Switchboard.forget_old(edit self, now: MonotonicTime) {
   @meetings.retain((_, meeting) => not (meeting.stage is :over(at) and now - at >= remembered_for))
+  @tickets.retain((_, code) => @meetings.has(code))
 }

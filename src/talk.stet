@@ -1,4 +1,5 @@
 // Handles one connection: it reads the caller's request, and plays that caller's part.
+import codec
 import net
 import tasks
 import server/config
@@ -7,7 +8,7 @@ import server/rate
 import ./carry
 import ./code { Code, code_length, random_code }
 import ./protocol { Refusal }
-import ./switchboard { Board, Party }
+import ./switchboard { Board, Party, Ticket }
 
 const code_lifetime = 10m
 
@@ -29,6 +30,9 @@ pub fn handle_connection(edit connection: listener.Connection) {
     match protocol.parse_request(line) {
       :open => open(edit connection)
       :join(typed) => join(edit connection, typed)
+      :counts(ticket) => {
+        connection.send(protocol.counts_line(Board.counts(ticket) else fail Refusal.no_such_ticket))
+      }
     }
   } catch Refusal(refusal) {
     connection.send(refusal.line())
@@ -36,7 +40,7 @@ pub fn handle_connection(edit connection: listener.Connection) {
 }
 
 // However the opener's connection ends, even in a panic, this is dropped, which ends the meeting.
-unique type Hold { code: Code } cleanup end_meeting(code)
+unique type Hold { code: Code, ticket: Ticket } cleanup end_meeting(code)
 
 fn end_meeting(code: Code) { Board.end(code, Clock.monotonic()) }
 
@@ -48,8 +52,9 @@ fn hold_new_code(address: Str) -> Hold {
   if not config.has_memory_for_growth() { fail Refusal.busy }
   loop {
     code = random_code()
-    match Board.open(code) {
-      :opened => return Hold { code }
+    ticket = codec.hex(Random.bytes(16))
+    match Board.open(code, ticket) {
+      :opened => return Hold { code, ticket }
       :taken => {}
       :full => fail Refusal.busy
     }
@@ -63,7 +68,7 @@ fn open(edit connection: listener.Connection) {
   connection.flush()
 
   joiner = wait_for_joiner(edit connection, hold.code)
-  carry.both_ways(hold.code, party_of(edit connection), joiner, "joined\n")
+  carry.both_ways(hold.code, party_of(edit connection), joiner, "joined {hold.ticket}\n")
   reset_unless_done(connection.socket, hold.code)
 }
 

@@ -5,6 +5,7 @@ import hashlib
 import itertools
 import os
 import random
+import re
 import socket
 import struct
 import subprocess
@@ -46,9 +47,13 @@ def expect_line(caller, word):
 def pair(joiner_buffer=None):
     opener = call("open")
     joiner = call("join " + expect_line(opener, "code"), joiner_buffer)
-    expect_line(opener, "joined")
-    expect_line(joiner, "joined")
-    return opener, joiner
+    ticket = expect_line(opener, "joined")
+    assert expect_line(joiner, "joined") == ticket
+    return opener, joiner, ticket
+
+
+def counts(ticket):
+    return expect_line(call("counts " + ticket), "counts")
 
 
 def read_all(caller):
@@ -98,10 +103,11 @@ def large_transfer_both_ways():
             digest.update(chunk)
         return digest.digest()
 
-    opener, joiner = pair()
+    opener, joiner, ticket = pair()
     jobs = [(send, opener), (receive, joiner), (send, joiner), (receive, opener)]
     digests = list(threads.map(lambda job: job[0](job[1]), jobs))
     assert digests[0] == digests[1] and digests[2] == digests[3]
+    assert counts(ticket) == f"opener {512 * MB} finished joiner {512 * MB} finished"
 
 
 def opener_sends_before_anyone_joins():
@@ -130,19 +136,21 @@ def opener_sends_and_leaves_before_anyone_joins():
 
 def slow_reader_gets_the_end_after_both_have_finished():
     payload = random.randbytes(60_000)
-    opener, joiner = pair(joiner_buffer=4096)
+    opener, joiner, ticket = pair(joiner_buffer=4096)
     finish(joiner, b"")
     finish(opener, payload)
     assert read_all(opener) == (b"", True)
     opener.close()
     time.sleep(3)
+    assert counts(ticket).endswith(" sending joiner 0 finished")
     assert read_all(joiner) == (payload, True)
+    assert counts(ticket) == "opener 60000 finished joiner 0 finished"
 
 
 def sender_leaves_while_the_other_side_talks():
     # The reply draws a reset from the closed socket, which mustn't cost the bytes before it.
     payload = random.randbytes(60_000)
-    opener, joiner = pair(joiner_buffer=4096)
+    opener, joiner, ticket = pair(joiner_buffer=4096)
     opener.sendall(payload)
     opener.close()
     for _ in range(3):
@@ -150,6 +158,7 @@ def sender_leaves_while_the_other_side_talks():
         joiner.sendall(b"are you there?")
     assert read_all(joiner)[0] == payload
     send_until_refused(joiner)
+    assert re.fullmatch(r"opener 60000 finished joiner \d+ broken", counts(ticket))
 
 
 def fill_buffers(caller):
@@ -165,7 +174,7 @@ def broken_sender_never_looks_finished():
     # The kernel reports a reset only once, so whatever meets it first could hide it from the read:
     # a write in the other direction, or that direction's wait for delivery.
     for other_side in ["is silent", "talks", "has finished"]:
-        opener, joiner = pair(joiner_buffer=4096)
+        opener, joiner, ticket = pair(joiner_buffer=4096)
         fill_buffers(opener)
         if other_side == "has finished":
             finish(joiner, bytes(300_000))
@@ -175,6 +184,7 @@ def broken_sender_never_looks_finished():
             joiner.sendall(b"are you there?")
         time.sleep(0.4)
         assert not read_all(joiner)[1], other_side
+        assert re.match(r"opener \d+ broken ", counts(ticket)), other_side
 
 
 def opener_that_broke_while_waiting_never_looks_finished():
@@ -239,7 +249,7 @@ try:
     run(one_guesser_does_not_lock_out_another_address)
 
     # Even the death of the relay doesn't look like a finish.
-    sides = pair()
+    sides = pair()[:2]
     relay.kill()
     assert [read_all(side) for side in sides] == [(b"", False)] * 2
 finally:
