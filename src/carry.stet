@@ -31,6 +31,11 @@ pub fn both_ways(code: Code, opener: Party, joiner: Party, greeting: Str) {
 }
 
 fn one_way(code: Code, role: Role, sender: Party, receiver: net.Conn, greeting: Str) {
+  // A clean end is passed on only if the sender finished, and every write before it succeeded.
+  claim before Net.shutdown(_) {
+    last Net.read returned :closed and every net.write_counted returned wrote { wrote.0 is :sent }
+  }
+
   require_sent(Net.write(receiver, greeting))
 
   var chunk = copy sender.early_bytes, bytes = 0

@@ -28,10 +28,28 @@ pub fn parse_request(line: [u8]) -> Request {
   }
 }
 
+spec fn is_right_except(wrong: Int, typed: [Text; code_length], meant: Code) -> Bool {
+  every i in 0..code_length { i == wrong or words.recognize(typed[i]) == meant.words[i] }
+}
+
 // Returns the code that a joiner's words stand for.
 pub fn read_code(typed: [Text; code_length]) -> Code {
+  // Whatever was typed for one word, the other four can only lead to the code that was meant.
+  claim every meant: Code {
+    every wrong in 0..code_length {
+      if succeeds and is_right_except(wrong, typed, meant) { result == meant }
+    }
+  }
+
+  // A code whose words are all recognized is accepted.
+  claim every meant: Code {
+    if is_right_except(-1, typed, meant) { succeeds and result == meant }
+  }
+
   var heard: [Word; code_length] = [0; code_length]
   for i in 0..code_length {
+    invariant every done in 0..i { words.recognize(typed[done]) == heard[done] }
+
     heard[i] = words.recognize(typed[i]) else fail Refusal.unknown_word(i + 1)
   }
 

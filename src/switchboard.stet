@@ -60,6 +60,12 @@ fn Meeting.is_done(self) -> Bool { @from_opener.is_finished and @from_joiner.is_
 
 pub type Switchboard { meetings: Map<Code, Meeting> = Map(), tickets: Map<Ticket, Code> = Map() }
   claim @meetings.size <= max_meetings
+  // A code that has been joined, or whose meeting is over, never waits for a joiner again.
+  claim every method {
+    every code: Code {
+      if (old @meetings).has(code) and not (old self).is_waiting(code) { not @is_waiting(code) }
+    }
+  }
 
 pub fn Switchboard.new() -> Switchboard { Switchboard {} }
 
@@ -91,6 +97,10 @@ pub fn Switchboard.counts(self, ticket: Str) -> Counts? {
 pub type Opening = opened | taken | full
 
 pub fn Switchboard.open(edit self, code: Code, ticket: Str) -> Opening {
+  // A code is never given out while it belongs to another meeting.
+  claim if result is :opened { not (old @meetings).has(code) and @is_waiting(code) }
+  claim if result is not :opened { identical(self, old self) }
+
   if @meetings.has(code) or @tickets.has(ticket) { return :taken }
   if @meetings.size >= max_meetings { return :full }
   @meetings[code] = Meeting {}
@@ -100,6 +110,16 @@ pub fn Switchboard.open(edit self, code: Code, ticket: Str) -> Opening {
 
 // Returns false if nobody is waiting with this code.
 pub fn Switchboard.join(edit self, code: Code, take joiner: Party) -> Bool {
+  claim result == (old self).is_waiting(code)
+  claim if result {
+    @is_joined(code) and identical(@meetings[code].joiner, old joiner)
+  }
+
+  // Nobody is put into another code's meeting, or into one that already has its pair.
+  claim every other: Code {
+    if other != code or not result { identical(@meetings.get(other), (old @meetings).get(other)) }
+  }
+
   edit meeting = @meetings.get(code) else return false
   if meeting.stage is not :waiting { return false }
   meeting.stage = :joined
@@ -125,6 +145,11 @@ pub fn Switchboard.end(edit self, code: Code, now: MonotonicTime) {
 }
 
 pub fn Switchboard.forget_old(edit self, now: MonotonicTime) {
+  // A meeting is forgotten only once it has been over for an hour.
+  claim every code, meeting in old @meetings {
+    @meetings.has(code) or (meeting.stage is :over(at) and now - at >= 1h)
+  }
+
   @meetings.retain((_, meeting) => not (meeting.stage is :over(at) and now - at >= remembered_for))
   @tickets.retain((_, code) => @meetings.has(code))
 }

@@ -24,6 +24,10 @@ pub const options: listener.Options = listener.Options {
 }
 
 pub fn handle_connection(edit connection: listener.Connection) {
+  // A connection gets at most one guess, and only after it has been charged for it.
+  claim Board.join.calls.size <= 1
+  claim before Board.join(_, _) { rate.try_charge(wrong_guesses, _, 1) returned some(_) }
+
   connection.mark_idle()
   line = connection.read_line(protocol.max_line_size)
   {
