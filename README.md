@@ -1,3 +1,71 @@
 # Meet by Spoken Code
 
-A TCP relay that joins two callers by a code of five words.
+A TCP relay for two people on the phone whose computers can't reach each other. One calls the relay and reads five words aloud. The other calls in with those words, and the relay carries raw bytes both ways.
+
+## Run it
+
+    stet build
+    tmp/main --listen 127.0.0.1:9000
+
+To serve other machines, listen on `0.0.0.0:9000`. With the small client in examples/, Ann sends a file:
+
+    $ examples/meet.py 127.0.0.1:9000 open < README.md
+    code walrus dolphin pretzel volcano zigzag
+
+Bob types the words that she reads out, slips and all, and either of them asks for the counts with the ticket that both were given. Your words, ticket and counts will differ.
+
+    $ examples/meet.py 127.0.0.1:9000 join walrus dolfin pretsel volcano zigzag < /dev/null > /tmp/received.md
+    joined 6f1c0d2e9ab34c57a8e0b1f2d3c4e5f6
+    $ examples/meet.py 127.0.0.1:9000 counts 6f1c0d2e9ab34c57a8e0b1f2d3c4e5f6
+    counts opener 4096 finished joiner 0 finished
+
+Nothing is encrypted, so encrypt whatever the relay or the network mustn't read. The relay saves nothing. At SIGTERM, pairs get about three seconds to finish.
+
+## The protocol
+
+A caller has a minute to begin one line, of at most 256 bytes and ending in LF or CR LF. Case doesn't matter, and hyphens count as spaces.
+
+| Request | Reply |
+|-|-|
+| `open` | `code` and five words, and once somebody joins, `joined TICKET` |
+| `join` and five words | `joined TICKET` |
+| `counts TICKET` | `counts opener BYTES STATE joiner BYTES STATE` |
+
+After the `joined` line, every byte is the other side's. You may send right behind your request, and those bytes wait for your partner.
+
+- **To finish sending,** shut down your socket's sending side. The other side reads a clean end, and can go on sending. Read to the end before you close, or your own system may drop what it hasn't sent.
+- **If a transfer is cut short,** the receiver's connection is reset, and doesn't end cleanly.
+- **The counts** are the bytes that the relay has passed on from each side. A side is `finished` once it has finished sending and the other's computer has acknowledged every byte. Until then it's `sending`, or `broken` if the meeting ended first, in which case some of those bytes may not have arrived. The counts are kept for an hour after the meeting.
+- **A code** is four random words out of 251, and a check word. It lasts ten minutes.
+- **A misspelling** may have up to two slips, each a letter that's added, dropped, changed, or swapped with the next.
+- **A pair** may be silent for any time, but is cut off if one side accepts none of the bytes that are waiting for it for an hour.
+
+A refusal is one line, `error REASON` and some advice, after which the relay hangs up.
+
+| Reason | Meaning |
+|-|-|
+| `unknown-word N` | The Nth word has no single closest word within two slips |
+| `misheard` | The words don't fit their check word |
+| `no-such-code` | The code is used, expired or was never given out |
+| `too-many-guesses SECONDS` | An address gets 10 wrong guesses, and then one a minute |
+| `too-many-codes SECONDS` | An address gets 500 codes, and then one a second |
+| `expired` | Nobody joined in time |
+| `no-such-ticket` | The ticket is wrong, or its counts have been forgotten |
+| `bad-request`, `busy`, `shutting-down` | As they say |
+
+## What's proved, and what's tested
+
+Proved:
+- Any two different codes differ in at least two words. If four of the typed words are recognized rightly, then whatever the fifth is, they're read as the code that was meant or refused. If all five are, they're read as that code.
+- A typed word is only taken for one that's within two slips and strictly closer than every other. Counting the slips is only tested, against a plain version.
+- A join succeeds just when its code is waiting, and changes no other meeting. A code that has been joined doesn't wait again, and isn't given out again, until its meeting has been over for an hour. That the two sockets are then the ones connected is only tested.
+- A connection gets at most one guess at the meetings, and only after it has been charged for it. The size of the allowance, and whose it is, are only tested.
+- The copying loop passes on a clean end only after it has read the sender's, and every write of the sender's bytes has succeeded. That every other ending is a reset is only tested.
+- The code that keeps the shared meetings can't panic.
+
+Only tested, on a simulated network and on real sockets:
+- Bytes arrive unchanged and in order, including with early senders, slow readers and a side that has finished.
+- The byte counts, and that a ticket shows only its own meeting.
+- The time limits, the quotas and shutting down.
+
+slow/limits.py, which is run by hand, fills the relay with 250,000 meetings and 8,000 waiting callers, which takes about 150 MB.
