@@ -41,7 +41,8 @@ pub fn read_code(typed: [Text; code_length]) -> Code {
     }
   }
 
-  // A code whose words are all recognized is accepted.
+  // A code is accepted just when all of its words are recognized.
+  claim if succeeds { is_right_except(-1, typed, result) }
   claim every meant: Code {
     if is_right_except(-1, typed, meant) { succeeds and result == meant }
   }

@@ -66,6 +66,10 @@ pub type Switchboard { meetings: Map<Code, Meeting> = Map(), tickets: Map<Ticket
       if (old @meetings).has(code) and not (old self).is_waiting(code) { not @is_waiting(code) }
     }
   }
+  // Only its age lets a meeting be forgotten, and so frees its code.
+  claim every method except [forget_old] {
+    every code, _ in old @meetings { @meetings.has(code) }
+  }
 
 pub fn Switchboard.new() -> Switchboard { Switchboard {} }
 
@@ -138,6 +142,8 @@ pub fn Switchboard.record_flow(edit self, code: Code, sender: Role, flow: Flow) 
 }
 
 pub fn Switchboard.end(edit self, code: Code, now: MonotonicTime) {
+  claim if @meetings.get(code) is some(ended) { ended.stage == :over(now) }
+
   edit meeting = @meetings.get(code) else return
   meeting.stage = :over(now)
   meeting.joiner = none

@@ -28,6 +28,9 @@ pub fn handle_connection(edit connection: listener.Connection) {
   claim Board.join.calls.size <= 1
   claim before Board.join(_, _) { rate.try_charge(wrong_guesses, _, 1) returned some(_) }
 
+  // The code that it tries is the one that its words were read as.
+  claim before Board.join(code, _) { last protocol.read_code returned heard and heard == code }
+
   connection.mark_idle()
   line = connection.read_line(protocol.max_line_size)
   {
