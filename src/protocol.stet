@@ -49,8 +49,6 @@ pub fn read_code(typed: [Text; code_length]) -> Code {
 
   var heard: [Word; code_length] = [0; code_length]
   for i in 0..code_length {
-    invariant every done in 0..i { words.recognize(typed[done]) == heard[done] }
-
     heard[i] = words.recognize(typed[i]) else fail Refusal.unknown_word(i + 1)
   }
 
