@@ -1,21 +1,21 @@
 # Notes
 
 ## Open questions
-- **Is an hour long enough to keep the byte counts?** The spec only says "afterward". They're kept in memory for an hour after a meeting ends, and a restart loses them.
-- **Should guessing also be limited across all addresses?** It's limited for each address only, since a shared limit would let one attacker lock everybody out. Someone with many addresses gets that many more guesses.
+None.
 
 ## Rules that must always hold
 1. One misheard word never puts me through to somebody else: any two live codes differ in at least two words.
 2. My code joins only one pair.
 3. My misspelling is corrected only when it has a single closest word.
 4. Everything that I send before I finish arrives, unchanged and in order, and I can still listen afterward.
-5. A transfer that was cut short never looks finished.
+5. With the example client, a transfer that was cut short never looks finished, at either end or in the counts. With another client, that holds if it does what README.md asks.
 6. Nobody can keep guessing at my code.
 7. The byte counts are right, and only the two of us can ask for them.
 
 ## Other rules
 - A code isn't given out again for an hour after its meeting ends or it expires, so a late joiner can't land in a newer meeting. After that it's as likely as any other of the 3.9 billion codes.
 - The relay remembers at most 250,000 meetings, counting those that ended in the last hour. Beyond that, `open` gets `error busy`, and nothing is forgotten early.
-- The relay can't tell an opener that closed its connection while waiting from one that only finished sending, so its code stays live. A reset withdraws the code, unless the opener had already sent over 64 KB, in which case the joiner is connected and then reset.
+- The counts are only kept in memory, so a restart loses them.
+- Guesses are limited for each address only, since a shared limit would let one attacker lock everybody out.
 - A side's finish is passed on only once the other's computer has acknowledged all of its bytes.
 - Every well-formed `join` line that doesn't connect counts as a wrong guess, even for an unknown word. An address is one IPv4 address or one IPv6 /48, and local ones are limited too, so callers behind one proxy share their limits.
