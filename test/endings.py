@@ -118,6 +118,16 @@ def opener_cannot_read_its_input():
     assert counts(ticket).startswith("counts opener 0 broken ")
 
 
+def receiver_is_interrupted_before_anything_is_sent():
+    sender, receiver, ticket = pair("opener")
+    wait_for_counts(ticket, "joiner 0 finished")
+    receiver.send_signal(SIGINT)
+    receiver.wait()
+    sender.give(bytes(5000))
+    sender.stdin.close()
+    sender.expect_failure("cut short")
+
+
 def opener_is_interrupted_while_it_waits():
     opener = Client("open", stdin=DEVNULL)
     code = opener.expect_line("code")
@@ -297,6 +307,7 @@ try:
     run(opener_is_interrupted_half_way)
     run(joiner_is_killed_half_way)
     run(opener_cannot_read_its_input)
+    run(receiver_is_interrupted_before_anything_is_sent)
     run(opener_is_interrupted_while_it_waits)
     run(output_is_not_read_for_three_seconds)
     run(both_inputs_are_empty)
