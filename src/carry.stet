@@ -36,6 +36,15 @@ fn one_way(code: Code, role: Role, sender: Party, receiver: net.Conn, greeting: 
     last Net.read returned :closed and every net.write_counted returned wrote { wrote.0 is :sent }
   }
 
+  // A sender takes `finished` in the counts as its receipt, so that also has to wait for delivery.
+  claim before Board.record_flow(_, _, flow) {
+    if flow.is_finished {
+      last Net.read returned :closed
+        and every net.write_counted returned wrote { wrote.0 is :sent }
+        and wait_for_delivery(receiver) returned _
+    }
+  }
+
   require_sent(Net.write(receiver, greeting))
 
   var chunk = copy sender.early_bytes, bytes = 0

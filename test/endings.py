@@ -56,19 +56,19 @@ class Client(subprocess.Popen):
             self.expect_failure(number.name, status=-number)
 
 
-def pair(sender_role, sending={}, receiving={"stdin": DEVNULL}):
+def pair(sender_role, sending={}, receiving={"stdin": DEVNULL}, port=PORT):
     """Joins two clients that have these options. Returns the sender, the receiver and the ticket."""
     order = 1 if sender_role == "opener" else -1
     opening, joining = [sending, receiving][::order]
-    opener = Client("open", **opening)
-    joiner = Client("join", opener.expect_line("code"), **joining)
+    opener = Client("open", port=port, **opening)
+    joiner = Client("join", opener.expect_line("code"), port=port, **joining)
     ticket = opener.expect_line("joined")
     assert joiner.expect_line("joined") == ticket
     return *[opener, joiner][::order], ticket
 
 
-def counts(ticket):
-    with socket.create_connection(("127.0.0.1", PORT)) as caller:
+def counts(ticket, port=PORT):
+    with socket.create_connection(("127.0.0.1", port)) as caller:
         caller.sendall(f"counts {ticket}\n".encode())
         return caller.makefile().readline().strip()
 
@@ -80,8 +80,8 @@ def side(ticket, role):
     return int(joiner_bytes), joiner_state
 
 
-def wait_for_counts(ticket, words):
-    while words not in counts(ticket):
+def wait_for_counts(ticket, words, port=PORT):
+    while words not in counts(ticket, port):
         time.sleep(0.005)
 
 
@@ -266,6 +266,97 @@ def ignored_signal_stays_ignored():
     receiver.expect_success()
 
 
+def bytes_for_a_stopped_receiver_never_look_sent(role, number, reply, size):
+    source = Source()
+    sender, receiver, ticket = pair(role, {"stdin": source.reader}, {})
+    source.writer.sendall(b"first half")
+    assert receiver.stdout.read(10) == b"first half"
+    if reply == "finished":
+        receiver.stdin.close()
+        wait_for_counts(ticket, " 0 finished")
+    receiver.send_signal(number)
+    receiver.expect_stopped_by(number)
+
+    source.writer.sendall(bytes(size))
+    source.end()
+    sender.expect_failure("cut short")
+    assert side(ticket, role)[1] == "broken"
+
+
+def sender_waits_for_bytes_that_are_on_their_way(role, fate):
+    """This much fits in the buffers along the way, but not in the receiver's own."""
+    payload, port = random.randbytes(1_000_000), PORT + 1
+    children.append(own_relay := start_relay(port))
+    sender, receiver, ticket = pair(role, {"stdin": file_of(payload)}, port=port)
+    wait_for_counts(ticket, " 0 finished", port)
+    time.sleep(0.3)
+    assert " sending" in counts(ticket, port) and sender.poll() is None
+
+    match fate:
+        case "receiver reads":
+            assert receiver.stdout.read() == payload
+            sender.expect_success()
+            receiver.expect_success()
+        case "receiver is killed":
+            receiver.kill()
+            sender.expect_failure("cut short")
+        case "receiver's output is closed":
+            receiver.stdout.close()
+            receiver.expect_failure("cut short")
+            sender.expect_failure("cut short")
+        case "relay is killed":
+            own_relay.kill()
+            sender.expect_failure("meet.py: ")
+            receiver.stdout.read()
+            receiver.expect_failure("cut short")
+
+
+def against_a_stand_in(sent, answers):
+    """Joins a client to a stand-in for the relay, which takes its input, sends it a reply and gives
+    these answers to `counts`, in turn. Returns the client, once it has written out the reply."""
+    with socket.create_server(("127.0.0.1", 0)) as server:
+        client = Client("join", "a b c d e", stdin=file_of(sent), port=server.getsockname()[1])
+        meeting = server.accept()[0]
+        meeting.sendall(b"joined 123\n")
+        assert meeting.makefile("rb").read() == b"join a b c d e\n" + sent
+        client.expect_line("joined")
+
+        server.settimeout(10)
+        for answer in answers:
+            try:
+                asker = server.accept()[0]
+            except TimeoutError:
+                raise AssertionError(f"it didn't ask for {answer!r}")
+            with asker, asker.makefile("rb") as request:
+                assert request.readline() == b"counts 123\n"
+                if answer is None:
+                    assert request.read() == b""
+                else:
+                    asker.sendall(answer.encode())
+
+    # Whatever became of its own bytes, it still writes out the other side's.
+    time.sleep(0.2)
+    with meeting:
+        meeting.sendall(b"reply")
+    assert client.stdout.read() == b"reply"
+    return client
+
+
+def sender_succeeds_only_if_the_relay_confirms_every_byte():
+    def joiner(flow):
+        return f"counts opener 5 finished joiner {flow}\n"
+
+    busy, unknown = "error busy try again later\n", "error no-such-ticket it's wrong\n"
+    against_a_stand_in(b"hello", [joiner("5 sending"), busy, joiner("5 finished")]).expect_success()
+    against_a_stand_in(b"", []).expect_success()
+    for answers in [joiner("5 sending"), joiner("5 broken")], [joiner("4 finished")]:
+        against_a_stand_in(b"hello", answers).expect_failure("cut short")
+
+    # The relay has gone, has forgotten, hangs up, stops part-way through its line, or is silent.
+    for answers in [joiner("5 sending")], [unknown], [""], [joiner("5 finished")[:-4]], [None]:
+        against_a_stand_in(b"hello", answers).expect_failure("couldn't find out")
+
+
 def time_out(*_):
     raise AssertionError("it took over a minute")
 
@@ -322,6 +413,11 @@ try:
     run_each(output_that_cannot_be_written_is_a_failure, ROLES, ["/dev/full", "closed"])
     run(closed_standard_error_changes_no_bytes)
     run(ignored_signal_stays_ignored)
+
+    run_each(bytes_for_a_stopped_receiver_never_look_sent, ROLES, SIGNALS, replies, [1, 50_000])
+    fates = ["receiver reads", "receiver is killed", "receiver's output is closed", "relay is killed"]
+    run_each(sender_waits_for_bytes_that_are_on_their_way, ROLES, fates)
+    run(sender_succeeds_only_if_the_relay_confirms_every_byte)
 finally:
     relay.kill()
     relay.wait()
