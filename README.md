@@ -19,7 +19,12 @@ Bob types the words that she reads out, slips and all, and either of them asks f
     $ examples/meet.py 127.0.0.1:9000 counts 6f1c0d2e9ab34c57a8e0b1f2d3c4e5f6
     counts opener 4096 finished joiner 0 finished
 
-Nothing is encrypted, so encrypt whatever the relay or the network mustn't read. The relay saves nothing. At SIGTERM, pairs get about three seconds to finish.
+The client exits with 0 only if it has written out all that the other side sent, and all of its own input has reached the other's computer. Otherwise, or if it can't find out, it says so in one line on standard error, and exits with 1 or dies of the signal that stopped it. If it's stopped while it waits, it gives up its code. There are two things that it can't see:
+
+- Whether the other side saved the bytes that reached its computer. The other client's status says that.
+- Whether a program that feeds it through a pipe has failed, since that looks like the end of its input.
+
+Nothing is encrypted, so encrypt whatever the relay or the network mustn't read. The relay saves nothing. At SIGTERM, pairs get about three seconds to finish, but the counts can't be asked for any more, so a client that's sending then can't find out whether its input arrived.
 
 ## The protocol
 
@@ -59,6 +64,7 @@ A refusal is one line, `error REASON` and some advice, after which the relay han
 
 - Before you send your request, turn on `SO_LINGER` with a time of 0, so that any death is a reset. Shut down your sending side only once you've sent everything, and turn `SO_LINGER` off only when the transfer is over.
 - Wait for `joined` before you send or finish. A reset then gives up your code. If you've already finished, or sent over 64 KB, the code stays live, and a joiner is joined to nobody.
+- A clean end from the other side says nothing about your own bytes. To know that they arrived, ask for the counts until your side is no longer `sending`, and check that it's `finished`.
 
 A tunnel or proxy on the way has to pass a reset on as a reset.
 
@@ -70,11 +76,14 @@ Proved:
 - A join succeeds just when its code is waiting, and changes no other meeting. A code that has been joined doesn't wait again, and isn't given out again, until its meeting has been over for an hour. That the two sockets are then the ones connected is only tested.
 - A connection gets at most one guess at the meetings, and only after it has been charged for it. The size of the allowance, and whose it is, are only tested.
 - The copying loop passes on a clean end only after it has read the sender's, and every write of the sender's bytes has succeeded. That every other ending is a reset is only tested.
+- The copying loop records a side as `finished` only on those same terms, and after its wait for the receiver's acknowledgment has succeeded. That the wait lasts until every byte is acknowledged is only tested.
 - The code that keeps the shared meetings can't panic.
 
 Only tested, on a simulated network and on real sockets:
 - Bytes arrive unchanged and in order, including with early senders, slow readers and a side that has finished.
 - The byte counts, and that a ticket shows only its own meeting.
 - The time limits, the quotas and shutting down.
+
+The example client is only tested. test/endings.py runs it at both ends, stops either end or the relay in many ways, and checks the clients' statuses and the counts.
 
 slow/limits.py, which is run by hand, fills the relay with 250,000 meetings and 8,000 waiting callers, which takes about 150 MB.

@@ -5,17 +5,21 @@
     meet.py HOST:PORT join WORD WORD WORD WORD WORD
     meet.py HOST:PORT counts TICKET
 
-The relay's own lines go to standard error. It exits with 1 if it's refused or cut short.
+The relay's own lines go to standard error. It exits with 0 only if it has written out all that the
+other side sent, and all of its own input has reached the other's computer.
 """
 import contextlib
 import os
+import re
 import signal
 import socket
 import struct
 import sys
 import threading
+import time
 
 STOP_SIGNALS = [signal.SIGINT, signal.SIGTERM, signal.SIGHUP]
+COUNTS_PATIENCE = 10  # how many seconds the relay may be silent or busy when it's asked for counts
 last_word = threading.RLock()  # This is never released, so only one thread reports a failure.
 
 
@@ -28,17 +32,21 @@ def say(line):
     write_all(2, f"{line}\n".encode())
 
 
+def give_up(reason):
+    """A failure in either direction ends the program, whatever the other is waiting for."""
+    try:
+        last_word.acquire()
+        say(f"meet.py: {reason}")
+    finally:
+        os._exit(1)
+
+
 @contextlib.contextmanager
 def exit_on_error(meaning):
-    """A failure in either direction ends the program, whatever the other is waiting for."""
     try:
         yield
     except OSError as error:
-        try:
-            last_word.acquire()
-            say(f"meet.py: {meaning}: {error}")
-        finally:
-            os._exit(1)
+        give_up(f"{meaning}: {error}")
 
 
 def stop(number, _frame):
@@ -56,10 +64,14 @@ def reset_on_close(relay, is_on):
 
 
 def send_input(relay):
+    """Returns how many bytes there were."""
+    sent = 0
     with exit_on_error("the transfer was cut short while sending"):
         while chunk := os.read(0, 1 << 16):
             relay.sendall(chunk)
+            sent += len(chunk)
         relay.shutdown(socket.SHUT_WR)
+    return sent
 
 
 def receive_output(incoming):
@@ -69,28 +81,69 @@ def receive_output(incoming):
             write_all(1, chunk)
 
 
-def meet(address, request):
-    host, _, port = address.rpartition(":")
-    relay = socket.create_connection((host, int(port)))
-    reset_on_close(relay, True)
-    relay.sendall(" ".join(request).encode() + b"\n")
-    incoming = relay.makefile("rb")
+def ask_counts(address, ticket):
+    deadline = time.monotonic() + COUNTS_PATIENCE
+    while True:
+        with socket.create_connection(address, COUNTS_PATIENCE) as relay:
+            relay.sendall(f"counts {ticket}\n".encode())
+            line = relay.makefile("rb").readline().decode()
+        if not line.startswith("error busy") or time.monotonic() >= deadline:
+            return line
+        time.sleep(1)
 
-    kind = "code"
-    while kind == "code":
-        line = incoming.readline().decode().strip() or "error the relay hung up"
-        say(line)
-        kind = line.split()[0]
-    if kind != "joined":
-        sys.exit(0 if kind == "counts" else 1)
 
+def wait_for_delivery(address, ticket, role, sent):
+    """Returns whether every byte reached the other's computer. Only the counts say, so this polls."""
+    pause = 0.01
+    while True:
+        line = ask_counts(address, ticket)
+        flow = re.search(rf" {role} (\d+) (sending|finished|broken)\s", line)
+        if not flow:
+            raise ConnectionError(line.strip() or "the relay hung up")
+        if flow[2] != "sending":
+            return flow[2] == "finished" and int(flow[1]) == sent
+        time.sleep(pause)
+        pause = min(pause * 2, 1)
+
+
+def transfer(relay, incoming, address, ticket, role):
     # Ctrl-C also ends a program that feeds this one, which looks like the end of the input. So the
     # thread that sends is the one that takes signals, and it's stopped before it can finish.
     receiver = threading.Thread(target=receive_output, args=(incoming,), daemon=True)
     receiver.start()
-    send_input(relay)
-    receiver.join()
+    sent = send_input(relay)
+
+    # This asks at once, since the counts could be forgotten before a slow output has been written.
+    # But whatever the answer, the other side's bytes are written out first.
+    with exit_on_error("couldn't find out whether the input arrived"):
+        try:
+            has_arrived = sent == 0 or wait_for_delivery(address, ticket, role, sent)
+        finally:
+            receiver.join()
+    if not has_arrived:
+        give_up("the transfer was cut short: some of the input may not have arrived")
     reset_on_close(relay, False)
+
+
+def meet(host_and_port, request):
+    host, _, port = host_and_port.rpartition(":")
+    address = (host, int(port))
+    relay = socket.create_connection(address)
+    reset_on_close(relay, True)
+    relay.sendall(" ".join(request).encode() + b"\n")
+    incoming = relay.makefile("rb")
+
+    role = "joiner"
+    while True:
+        line = incoming.readline().decode().strip() or "error the relay hung up"
+        say(line)
+        kind, _, rest = line.partition(" ")
+        if kind == "code":
+            role = "opener"
+        elif kind == "joined":
+            return transfer(relay, incoming, address, rest, role)
+        else:
+            sys.exit(0 if kind == "counts" else 1)
 
 
 if len(sys.argv) < 3:
