@@ -58,6 +58,24 @@ def stop(number, _frame):
         signal.raise_signal(number)
 
 
+def repeat_signal(wakeups):
+    """Python puts off a signal that comes just before a blocking call, so this interrupts the call."""
+    signal.pthread_sigmask(signal.SIG_BLOCK, STOP_SIGNALS)
+    number = os.read(wakeups, 1)[0]
+    time.sleep(1)
+    os.kill(os.getpid(), number)
+
+
+def handle_signals():
+    wakeups, waker = os.pipe()
+    os.set_blocking(waker, False)
+    signal.set_wakeup_fd(waker)
+    threading.Thread(target=repeat_signal, args=(wakeups,), daemon=True).start()
+    for number in STOP_SIGNALS:
+        if signal.getsignal(number) != signal.SIG_IGN:
+            signal.signal(number, stop)
+
+
 def reset_on_close(relay, is_on):
     """While this is on, even SIGKILL resets the connection, and can't pass for a finish."""
     relay.setsockopt(socket.SOL_SOCKET, socket.SO_LINGER, struct.pack("ii", is_on, 0))
@@ -155,9 +173,6 @@ for stream, mode in (sys.stdin, os.O_WRONLY), (sys.stdout, os.O_RDONLY), (sys.st
     if stream is None:
         os.open(os.devnull, mode)
 
-for number in STOP_SIGNALS:
-    if signal.getsignal(number) != signal.SIG_IGN:
-        signal.signal(number, stop)
-
+handle_signals()
 with exit_on_error("couldn't talk to the relay"):
     meet(sys.argv[1], sys.argv[2:])
