@@ -37,6 +37,10 @@ class Client(subprocess.Popen):
         self.stdin.write(payload)
         self.stdin.flush()
 
+    def pause(self):
+        self.send_signal(SIGSTOP)
+        os.waitpid(self.pid, os.WUNTRACED)
+
     def ending(self):
         """Waits for it to exit. Returns its status, and the lines that haven't been read yet."""
         return self.wait(), self.stderr.read().decode().splitlines()
@@ -193,8 +197,7 @@ def only_a_whole_input_looks_finished(role, size, reply, fate):
             sender.expect_stopped_by(number)
         case ("signal to its whole pipeline", number):
             # The program that feeds it dies too. Pausing it makes it meet both at once.
-            sender.send_signal(SIGSTOP)
-            os.waitpid(sender.pid, os.WUNTRACED)
+            sender.pause()
             sender.send_signal(number)
             source.end()
             sender.send_signal(SIGCONT)
@@ -217,6 +220,25 @@ def sender_is_stopped_at_full_speed(role, number):
     receiver.stdout.read()
     receiver.expect_failure("cut short")
     assert side(ticket, role)[1] == "broken"
+
+
+def only_ctrl_d_finishes_a_terminal(role, fate):
+    keyboard, terminal = os.openpty()
+    sender, receiver, ticket = pair(role, {"stdin": terminal})
+    os.write(keyboard, b"hello\n")
+    assert receiver.stdout.read(6) == b"hello\n"
+    if fate == "Ctrl-D":
+        os.write(keyboard, b"\x04")
+        sender.expect_success()
+        receiver.expect_success()
+    else:
+        # A read that begins after the hangup gets no error, and SIGHUP may come later or never.
+        sender.pause()
+        os.close(keyboard)
+        sender.send_signal(SIGCONT)
+        receiver.expect_failure("cut short")
+        sender.expect_failure("cut short")
+        assert side(ticket, role) == (6, "broken")
 
 
 def stopped_opener_gives_up_its_code(number, size):
@@ -408,6 +430,7 @@ try:
     replies = ["finished", "still open"]
     run_each(only_a_whole_input_looks_finished, ROLES, [0, 300_000], replies, fates)
     run_each(sender_is_stopped_at_full_speed, ROLES, SIGNALS)
+    run_each(only_ctrl_d_finishes_a_terminal, ROLES, ["Ctrl-D", "hangup"])
     run_each(stopped_opener_gives_up_its_code, SIGNALS, [0, 300_000])
     run_each(closed_input_is_not_an_empty_one, ROLES)
     run_each(output_that_cannot_be_written_is_a_failure, ROLES, ["/dev/full", "closed"])
