@@ -20,6 +20,7 @@ import time
 
 STOP_SIGNALS = [signal.SIGINT, signal.SIGTERM, signal.SIGHUP]
 COUNTS_PATIENCE = 10  # how many seconds the relay may be silent or busy when it's asked for counts
+INPUT_IS_TERMINAL = os.isatty(0)
 last_word = threading.RLock()  # This is never released, so only one thread reports a failure.
 
 
@@ -88,6 +89,8 @@ def send_input(relay):
         while chunk := os.read(0, 1 << 16):
             relay.sendall(chunk)
             sent += len(chunk)
+        if INPUT_IS_TERMINAL and not os.isatty(0):
+            raise OSError("the terminal hung up")  # That reads just like Ctrl-D.
         relay.shutdown(socket.SHUT_WR)
     return sent
 
