@@ -11,6 +11,7 @@ other side sent, and all of its own input has reached the other's computer.
 import contextlib
 import os
 import re
+import select
 import signal
 import socket
 import struct
@@ -82,21 +83,26 @@ def reset_on_close(relay, is_on):
     relay.setsockopt(socket.SOL_SOCKET, socket.SO_LINGER, struct.pack("ii", is_on, 0))
 
 
-def send_input(relay):
-    """Returns how many bytes there were."""
+def send_input(relay, may_receive):
+    """Returns how many bytes there were. An empty input is finished before anything is received."""
     sent = 0
     with exit_on_error("the transfer was cut short while sending"):
+        if not select.select([0], [], [], 0)[0]:
+            may_receive.set()
         while chunk := os.read(0, 1 << 16):
+            may_receive.set()
             relay.sendall(chunk)
             sent += len(chunk)
         if INPUT_IS_TERMINAL and not os.isatty(0):
             raise OSError("the terminal hung up")  # That reads just like Ctrl-D.
         relay.shutdown(socket.SHUT_WR)
+    may_receive.set()
     return sent
 
 
-def receive_output(incoming):
+def receive_output(incoming, may_receive):
     signal.pthread_sigmask(signal.SIG_BLOCK, STOP_SIGNALS)
+    may_receive.wait()
     with exit_on_error("the transfer was cut short while receiving"):
         while chunk := incoming.read1(1 << 16):
             write_all(1, chunk)
@@ -130,9 +136,10 @@ def wait_for_delivery(address, ticket, role, sent):
 def transfer(relay, incoming, address, ticket, role):
     # Ctrl-C also ends a program that feeds this one, which looks like the end of the input. So the
     # thread that sends is the one that takes signals, and it's stopped before it can finish.
-    receiver = threading.Thread(target=receive_output, args=(incoming,), daemon=True)
+    may_receive = threading.Event()
+    receiver = threading.Thread(target=receive_output, args=(incoming, may_receive), daemon=True)
     receiver.start()
-    sent = send_input(relay)
+    sent = send_input(relay, may_receive)
 
     # This asks at once, since the counts could be forgotten before a slow output has been written.
     # But whatever the answer, the other side's bytes are written out first.

@@ -97,7 +97,6 @@ def file_of(payload):
 
 def opener_is_interrupted_half_way():
     opener, joiner, ticket = pair("opener")
-    wait_for_counts(ticket, "joiner 0 finished")
     opener.give(b"first half")
     assert joiner.stdout.read(10) == b"first half"
     opener.send_signal(SIGINT)
@@ -107,7 +106,6 @@ def opener_is_interrupted_half_way():
 
 def joiner_is_killed_half_way():
     joiner, opener, ticket = pair("joiner")
-    wait_for_counts(ticket, "opener 0 finished")
     joiner.give(b"first half")
     assert opener.stdout.read(10) == b"first half"
     joiner.send_signal(SIGKILL)
