@@ -61,7 +61,7 @@ def stop(number, _frame):
 
 
 def repeat_signal(wakeups):
-    """Python puts off a signal that comes just before a blocking call, so this interrupts the call."""
+    """Python puts off a signal that comes just before a blocking call, so this sends it again."""
     signal.pthread_sigmask(signal.SIG_BLOCK, STOP_SIGNALS)
     number = os.read(wakeups, 1)[0]
     time.sleep(1)
@@ -120,7 +120,7 @@ def ask_counts(address, ticket):
 
 
 def wait_for_delivery(address, ticket, role, sent):
-    """Returns whether every byte reached the other's computer. Only the counts say, so this polls."""
+    """Returns whether every byte reached the other's computer. It polls the counts to learn."""
     pause = 0.01
     while True:
         line = ask_counts(address, ticket)

@@ -61,7 +61,7 @@ class Client(subprocess.Popen):
 
 
 def pair(sender_role, sending={}, receiving={"stdin": DEVNULL}, port=PORT):
-    """Joins two clients that have these options. Returns the sender, the receiver and the ticket."""
+    """Joins two clients with these options. Returns the sender, the receiver and the ticket."""
     order = 1 if sender_role == "opener" else -1
     opening, joining = [sending, receiving][::order]
     opener = Client("open", port=port, **opening)
@@ -324,6 +324,12 @@ def sender_waits_for_bytes_that_are_on_their_way(role, fate):
             receiver.stdout.close()
             receiver.expect_failure("cut short")
             sender.expect_failure("cut short")
+        case "sender is killed":
+            # How it ends depends on whether the relay had taken it all yet.
+            sender.kill()
+            is_whole = receiver.stdout.read() == payload
+            is_finished = "broken" not in counts(ticket, port)
+            assert receiver.wait() == (0 if is_finished else 1) and (is_whole or not is_finished)
         case "relay is killed":
             own_relay.kill()
             sender.expect_failure("meet.py: ")
@@ -436,7 +442,8 @@ try:
     run(ignored_signal_stays_ignored)
 
     run_each(bytes_for_a_stopped_receiver_never_look_sent, ROLES, SIGNALS, replies, [1, 50_000])
-    fates = ["receiver reads", "receiver is killed", "receiver's output is closed", "relay is killed"]
+    fates = ["receiver reads", "receiver is killed", "receiver's output is closed"]
+    fates += ["sender is killed", "relay is killed"]
     run_each(sender_waits_for_bytes_that_are_on_their_way, ROLES, fates)
     run(sender_succeeds_only_if_the_relay_confirms_every_byte)
 finally:
