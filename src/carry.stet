@@ -30,11 +30,69 @@ pub fn both_ways(code: Code, opener: Party, joiner: Party, greeting: Str) {
   }
 }
 
+spec fn bytes_written() -> Int {
+  net.write_counted.calls.sum(call => if call.result is some(wrote) { wrote.1 } else { 0 })
+}
+
 fn one_way(code: Code, role: Role, sender: Party, receiver: net.Conn, greeting: Str) {
+  // The receiver is written the greeting, the early bytes, and then just what each read gave.
+  claim before Net.write(to, line) {
+    identical(to, receiver) and line == greeting.bytes and Net.write never called
+  }
+
+  claim before net.write_counted(to, written, _) {
+    identical(to, receiver)
+      and Net.write returned :sent
+      and if Net.read called {
+        last Net.read(_, got, _) returned :ok(size) and written == got and got.size == size
+      } else {
+        written == sender.early_bytes
+      }
+  }
+
+  // Writes and reads take turns, so no chunk is skipped or repeated, and none follows a gap.
+  claim before net.write_counted(_, _, _) { net.write_counted.calls.size == Net.read.calls.size }
+  claim before Net.read(from, _, _) {
+    identical(from.id(), sender.socket)
+      and net.write_counted.calls.size == Net.read.calls.size + 1
+      and every net.write_counted returned wrote { wrote.0 is :sent }
+  }
+
+  // The count is the number of bytes that were written, and goes to this side of this meeting.
+  claim before Board.record_flow(meeting, side, flow) {
+    meeting == code and side == role and flow.bytes == bytes_written()
+  }
+
+  // No write goes uncounted, even one that was cut short.
+  claim after net.write_counted returned _ { Board.record_flow called }
+
+  // Nothing else reads or writes a socket, or closes one.
+  claim never uses network.io except [
+    Net.write,
+    net.write_counted,
+    Net.read,
+    Net.shutdown,
+    Net.unacked_bytes,
+    Net.peek,
+    Net.is_open,
+  ]
+
   // A clean end is passed on only if the sender finished, and every write before it succeeded.
   claim before Net.shutdown(_) {
     last Net.read returned :closed and every net.write_counted returned wrote { wrote.0 is :sent }
   }
+
+  // It only stops early if a socket or a wait fails. Otherwise the finish is counted, and then
+  // passed on to the receiver alone, so that the sender can still listen.
+  claim before Net.shutdown(to) {
+    identical(to, receiver) and last Board.record_flow(_, _, flow) returned _ and flow.is_finished
+  }
+
+  claim if succeeds { Net.shutdown called }
+  claim succeeds
+    or require_sent failed _
+    or wait_for_delivery failed _
+    or (last Net.read returned outcome and outcome is :malformed | :canceled | :timed_out)
 
   // A sender takes `finished` in the counts as its receipt, so that also has to wait for delivery.
   claim before Board.record_flow(_, _, flow) {
@@ -70,6 +128,8 @@ fn one_way(code: Code, role: Role, sender: Party, receiver: net.Conn, greeting: 
 }
 
 fn require_sent(outcome: Net.write) {
+  claim succeeds == (outcome is :sent)
+
   match outcome {
     :sent => {}
     :closed => fail ReceiverGone {}
@@ -81,6 +141,10 @@ fn require_sent(outcome: Net.write) {
 // for the sake of the other direction would discard the end of this one. Nothing signals an
 // acknowledgment, so this polls.
 fn wait_for_delivery(receiver: net.Conn) {
+  claim if succeeds {
+    last Net.unacked_bytes(receiver) returned 0 and last Net.is_open(receiver) returned true
+  }
+
   var left = Net.unacked_bytes(receiver), deadline = Clock.monotonic() + stall_limit, pause = 1ms
   while left > 0 {
     if Net.peek(receiver) is :broken { fail ReceiverGone {} }
