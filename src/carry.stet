@@ -20,6 +20,23 @@ data ReceiverGone {}
 // Sends each party the greeting, and then what the other sends. It returns once both directions
 // have ended, and leaves it to the caller to reset the sockets unless both finished.
 pub fn both_ways(code: Code, opener: Party, joiner: Party, greeting: Str) {
+  // Each side's bytes go to the other side, and are counted as its own.
+  claim before one_way(meeting, role, sender, receiver, line) {
+    meeting == code and line == greeting and match role {
+      :opener => identical(sender, opener) and identical(receiver.id(), joiner.socket)
+      :joiner => identical(sender, joiner) and identical(receiver.id(), opener.socket)
+    }
+  }
+
+  claim one_way(role: :opener).calls.size <= 1 and one_way(role: :joiner).calls.size <= 1
+
+  // From the first byte on, any ending but a finish that's passed on is a reset.
+  claim before one_way(_, _, _, _, _) {
+    Net.reset_on_close(opener.socket) called and Net.reset_on_close(joiner.socket) called
+  }
+
+  claim never uses network.io except [one_way, Net.reset_on_close]
+
   Net.reset_on_close(opener.socket)
   Net.reset_on_close(joiner.socket)
   _ = tasks.all(

@@ -66,6 +66,12 @@ pub type Switchboard { meetings: Map<Code, Meeting> = Map(), tickets: Map<Ticket
       if (old @meetings).has(code) and not (old self).is_waiting(code) { not @is_waiting(code) }
     }
   }
+  // A meeting's joiner can only be one who joined it with its code.
+  claim every method except [join] {
+    every code, meeting in @meetings {
+      meeting.joiner is none or identical(meeting.joiner, (old @meetings).get(code)?.joiner)
+    }
+  }
   // Only its age lets a meeting be forgotten, and so frees its code.
   claim every method except [forget_old] {
     every code, _ in old @meetings { @meetings.has(code) }
@@ -86,6 +92,11 @@ pub fn Switchboard.is_joined(self, code: Code) -> Bool {
 
 // Returns whether both parties have finished, and all of their bytes have arrived.
 pub fn Switchboard.is_done(self, code: Code) -> Bool {
+  claim result
+    == (@meetings.get(code) is some(found)
+      and found.from_opener.is_finished
+      and found.from_joiner.is_finished)
+
   @meetings.get(code) is some(meeting) and meeting.is_done()
 }
 
@@ -133,6 +144,10 @@ pub fn Switchboard.join(edit self, code: Code, take joiner: Party) -> Bool {
 }
 
 pub fn Switchboard.take_joiner(edit self, code: Code) -> Party? {
+  // It's this code's joiner, and nobody can take it a second time.
+  claim identical(result, (old @meetings).get(code)?.joiner)
+  claim @meetings.get(code)?.joiner is none
+
   edit meeting = @meetings.get(code) else return none
   meeting.joiner.take()
 }

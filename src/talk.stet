@@ -28,8 +28,49 @@ pub fn handle_connection(edit connection: listener.Connection) {
   claim Board.join.calls.size <= 1
   claim before Board.join(_, _) { rate.try_charge(wrong_guesses, _, 1) returned some(_) }
 
-  // The code that it tries is the one that its words were read as.
-  claim before Board.join(code, _) { last protocol.read_code returned heard and heard == code }
+  // The code that it tries is the one that its own words were read as, and the socket that it
+  // offers is its own.
+  claim before Board.join(code, joiner) {
+    last protocol.parse_request returned :join(typed)
+      and last protocol.read_code(spelled) returned heard
+      and spelled == typed
+      and heard == code
+      and last party_of returned own
+      and identical(joiner, own)
+      and identical(joiner.socket, old connection.socket)
+  }
+
+  claim before protocol.parse_request(request) {
+    last listener.Connection.read_line returned line and line == request
+  }
+
+  // Nothing but the request is taken from a caller's bytes before they're handed over.
+  claim before party_of(handed) {
+    last listener.Connection.read_line returned line
+      and handed.consumed
+        == (old connection).consumed + line + listener.line_ending(handed.had_crlf)
+  }
+
+  // Nor is any lost, unless in an opener's wait, about which the listener claims nothing.
+  claim before party_of(handed) {
+    if (old connection).has_lost_nothing() and wait_for_joiner never called {
+      handed.has_lost_nothing()
+    }
+  }
+
+  // Once a caller is in a pair, no line of the relay's own gets mixed into its stream.
+  claim before listener.Connection.send(_, _) {
+    carry.both_ways never called and Board.join never returned true
+  }
+
+  // A meeting that isn't done on both sides ends in a reset, for the opener and for the joiner.
+  claim after carry.both_ways(code, _, _, _) returned _ {
+    reset_unless_done(old connection.socket, code) called
+  }
+
+  claim after Board.join(code, _) returned true {
+    reset_unless_done(old connection.socket, code) called
+  }
 
   connection.mark_idle()
   line = connection.read_line(protocol.max_line_size)
@@ -70,6 +111,20 @@ fn hold_new_code(address: Str) -> Hold {
 
 // The opener's task runs the whole meeting, on both sockets.
 fn open(edit connection: listener.Connection) {
+  // The pair is this caller, and whoever joined with the code that this caller was given.
+  claim before carry.both_ways(code, opener, joiner, greeting) {
+    last Board.open(opened, ticket) returned :opened
+      and opened == code
+      and greeting == "joined {ticket}\n"
+      and last party_of returned own
+      and identical(opener, own)
+      and identical(opener.socket, old connection.socket)
+      and last Board.take_joiner(code) returned some(taken)
+      and identical(joiner, taken)
+  }
+
+  claim carry.both_ways.calls.size <= 1
+
   hold = hold_new_code("{connection.source()}")
   connection.send("code {hold.code.spoken()}\n")
   connection.flush()
@@ -125,6 +180,10 @@ fn seconds_to_wait(limit: rate.Rate, address: Str) -> Int {
 }
 
 fn party_of(edit connection: listener.Connection) -> Party {
+  // All that was read ahead is handed over with the socket.
+  claim identical(result.socket, old connection.socket)
+  claim result.early_bytes == (old connection).buffered()
+
   early_bytes = copy connection.buffered()
   connection.skip(early_bytes.size)
   Party { socket: connection.socket, early_bytes }
@@ -133,6 +192,8 @@ fn party_of(edit connection: listener.Connection) -> Party {
 // Left to itself, the listener would go on accepting the caller's bytes for a moment, and after a
 // normal return it would end the stream cleanly, as if it were whole.
 fn reset_unless_done(socket: net.Conn, code: Code) {
+  claim Board.is_done(code) returned true or (net.reset(socket) called and fails :aborted)
+
   if Board.is_done(code) { return }
   net.reset(socket)
   fail listener.EndReason.aborted
