@@ -19,6 +19,11 @@ pub fn Code.new(a: Word, b: Word, c: Word, d: Word) -> Code {
 }
 
 pub fn random_code() -> Code {
+  // Each of the four words is a draw of its own from all 251, so every code is equally likely.
+  claim before clock.random_id(limit) { limit == 251 }
+  claim clock.random_id.calls.size == 4
+    and every i in 0..4 { clock.random_id.calls[i].result == result.words[i] }
+
   Code.new(random_word(), random_word(), random_word(), random_word())
 }
 
@@ -70,6 +75,18 @@ test "a code with one wrong word, or two words swapped, isn't a code" (
       var swapped = copy code.words
       swapped.swap(i, j)
       expect swapped == code.words or Code.from_words(swapped) is none
+    }
+  }
+}
+
+test "random codes have every word in every position, and no two positions go together" {
+  codes = List.filled_by(10_000, _ => random_code().words)
+  for i in 0..code_length {
+    expect Set.of(codes.map(code => code[i])).size == 251
+
+    // 10,000 fair draws from the 63,001 pairs give 9,247 different ones, give or take 25.
+    for j in 0..i {
+      expect Set.of(codes.map(code => (code[i], code[j]))).size > 9_050
     }
   }
 }

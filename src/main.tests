@@ -13,6 +13,20 @@ test "openers that call together each get five words of their own" {
   })
 }
 
+test "the codes and tickets that callers are given vary in every word and every digit" {
+  with_relay(() => {
+    codes = List.filled_by(300, _ => open().1.words().map(word => "{word}"))
+
+    // 300 fair draws from 251 words give 175 different ones, give or take 5.
+    for at in 0..5 { expect Set.of(codes.map(code => code[at])).size > 145 }
+
+    wait(5m)  // This restores the address's allowance of codes.
+    tickets = List.filled_by(300, _ => pair_with_ticket().2)
+    expect tickets.all(ticket => ticket.size == 32)
+    for at in 0..32 { expect Set.of(tickets.map(ticket => ticket[at])).size == 16 }
+  })
+}
+
 test "a code expires after ten minutes, even if its opener has finished sending" {
   with_relay(() => {
     (opener, code) = open()

@@ -93,6 +93,14 @@ unique type Hold { code: Code, ticket: Ticket } cleanup end_meeting(code)
 fn end_meeting(code: Code) { Board.end(code, Clock.monotonic()) }
 
 fn hold_new_code(address: Str) -> Hold {
+  // A meeting gets a random code as it was drawn, and a ticket that spells out 16 random bytes.
+  claim before Board.open(code, ticket) {
+    last random_code returned drawn
+      and code == drawn
+      and last Random.bytes(16) returned secret
+      and codec.hex_decoded(ticket) == some(secret)
+  }
+
   if not rate.spend(new_codes, address, 1) {
     fail Refusal.too_many_codes(seconds_to_wait(new_codes, address))
   }

@@ -1,6 +1,7 @@
 #!/usr/bin/env python3
 """Runs the built relay on real sockets, for what a simulation can't show: the kernel's buffers
 and resets, large transfers and many callers."""
+import contextlib
 import hashlib
 import itertools
 import os
@@ -15,6 +16,19 @@ from concurrent.futures import ThreadPoolExecutor
 PORT = int(os.environ["PORT"])
 MB = 1 << 20
 threads = ThreadPoolExecutor(4)
+
+
+@contextlib.contextmanager
+def running_relay():
+    relay = subprocess.Popen(
+        [os.environ["PROGRAM"], "--listen", f"127.0.0.1:{PORT}"], stdout=subprocess.PIPE
+    )
+    try:
+        assert relay.stdout.readline().startswith(b"listening on ")
+        yield relay
+    finally:
+        relay.kill()
+        relay.wait()
 
 
 def call(request, receive_buffer=None, source=None):
@@ -227,17 +241,22 @@ def one_guesser_does_not_lock_out_another_address():
     expect_line(opener, "joined")
 
 
+def each_start_draws_different_secrets():
+    secrets = []
+    for _ in range(2):
+        with running_relay():
+            secrets += [expect_line(call("open"), "code"), pair()[2]]
+    assert len(set(secrets)) == 4, secrets
+
+
 def run(check):
     began = time.monotonic()
     check()
     print(f"{check.__name__}: {time.monotonic() - began:.1f} s", flush=True)
 
 
-relay = subprocess.Popen(
-    [os.environ["PROGRAM"], "--listen", f"127.0.0.1:{PORT}"], stdout=subprocess.PIPE
-)
-try:
-    assert relay.stdout.readline().startswith(b"listening on ")
+run(each_start_draws_different_secrets)
+with running_relay() as relay:
     run(large_transfer_both_ways)
     run(opener_sends_before_anyone_joins)
     run(opener_sends_and_leaves_before_anyone_joins)
@@ -252,6 +271,3 @@ try:
     sides = pair()[:2]
     relay.kill()
     assert [read_all(side) for side in sides] == [(b"", False)] * 2
-finally:
-    relay.kill()
-    relay.wait()
