@@ -76,6 +76,23 @@ pub type Switchboard { meetings: Map<Code, Meeting> = Map(), tickets: Map<Ticket
   claim every method except [forget_old] {
     every code, _ in old @meetings { @meetings.has(code) }
   }
+  // A ticket is made with its meeting, leads to no other, and lasts just as long.
+  claim every _, code in @tickets { @meetings.has(code) }
+  claim every method {
+    every ticket, code in old @tickets {
+      @tickets.get(ticket) == if @meetings.has(code) { some(code) } else { none }
+    }
+  }
+  claim every method except [open] {
+    every ticket, _ in @tickets { (old @tickets).has(ticket) }
+  }
+  // A meeting's counts start at nothing, and only `record_flow` changes them.
+  claim every method except [record_flow] {
+    every code, meeting in @meetings {
+      meeting.from_opener == ((old @meetings).get(code)?.from_opener else Flow {})
+        and meeting.from_joiner == ((old @meetings).get(code)?.from_joiner else Flow {})
+    }
+  }
 
 pub fn Switchboard.new() -> Switchboard { Switchboard {} }
 
@@ -101,11 +118,26 @@ pub fn Switchboard.is_done(self, code: Code) -> Bool {
 }
 
 pub fn Switchboard.counts(self, ticket: Str) -> Counts? {
+  // A ticket shows its own meeting's counts, and anything else shows nothing.
+  claim (result is not none) == @tickets.has(ticket)
+  claim if result is some(shown) {
+    own = @meetings[@tickets[ticket]]
+    shown.from_opener == own.from_opener
+      and shown.from_joiner == own.from_joiner
+      and shown.is_over == (own.stage is :over(_))
+  }
+
   meeting = try @meetings.get(try @tickets.get(ticket))
   Counts {
     from_opener: meeting.from_opener,
     from_joiner: meeting.from_joiner,
     is_over: meeting.stage is :over(_),
+  }
+}
+
+spec fn is_same_except(code: Code, before: Switchboard, after: Switchboard) -> Bool {
+  every other: Code {
+    other == code or identical(after.meetings.get(other), before.meetings.get(other))
   }
 }
 
@@ -115,6 +147,19 @@ pub fn Switchboard.open(edit self, code: Code, ticket: Str) -> Opening {
   // A code is never given out while it belongs to another meeting.
   claim if result is :opened { not (old @meetings).has(code) and @is_waiting(code) }
   claim if result is not :opened { identical(self, old self) }
+
+  // It's only refused if the code or the ticket is in use, or there's no room.
+  claim (result is :taken) == ((old @meetings).has(code) or (old @tickets).has(ticket))
+  claim if result is :full { (old @meetings).size >= 250_000 }
+
+  // The new meeting has this ticket and no other, and the other meetings are left alone.
+  claim if result is :opened {
+    @tickets.get(ticket) == code and every other, to in @tickets {
+      other == ticket or (to != code and (old @tickets).has(other))
+    }
+  }
+
+  claim is_same_except(code, old self, self)
 
   if @meetings.has(code) or @tickets.has(ticket) { return :taken }
   if @meetings.size >= max_meetings { return :full }
@@ -147,17 +192,29 @@ pub fn Switchboard.take_joiner(edit self, code: Code) -> Party? {
   // It's this code's joiner, and nobody can take it a second time.
   claim identical(result, (old @meetings).get(code)?.joiner)
   claim @meetings.get(code)?.joiner is none
+  claim is_same_except(code, old self, self)
 
   edit meeting = @meetings.get(code) else return none
   meeting.joiner.take()
 }
 
 pub fn Switchboard.record_flow(edit self, code: Code, sender: Role, flow: Flow) {
+  // It changes that side's count in that meeting, and nothing else.
+  claim if (old @meetings).get(code) is some(was) {
+    identical(@meetings[code], match sender {
+      :opener => Meeting { ..was, from_opener: flow }
+      :joiner => Meeting { ..was, from_joiner: flow }
+    })
+  }
+
+  claim is_same_except(code, old self, self)
+
   if edit @meetings.get(code) is some(meeting) { meeting.flow(sender) = flow }
 }
 
 pub fn Switchboard.end(edit self, code: Code, now: MonotonicTime) {
   claim if @meetings.get(code) is some(ended) { ended.stage == :over(now) }
+  claim is_same_except(code, old self, self)
 
   edit meeting = @meetings.get(code) else return
   meeting.stage = :over(now)
@@ -166,9 +223,13 @@ pub fn Switchboard.end(edit self, code: Code, now: MonotonicTime) {
 }
 
 pub fn Switchboard.forget_old(edit self, now: MonotonicTime) {
-  // A meeting is forgotten only once it has been over for an hour.
+  // A meeting is forgotten once it has been over for an hour, and until then it's left alone.
   claim every code, meeting in old @meetings {
-    @meetings.has(code) or (meeting.stage is :over(at) and now - at >= 1h)
+    if meeting.stage is :over(at) and now - at >= 1h {
+      not @meetings.has(code)
+    } else {
+      identical(@meetings.get(code), some(meeting))
+    }
   }
 
   @meetings.retain((_, meeting) => not (meeting.stage is :over(at) and now - at >= remembered_for))
