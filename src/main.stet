@@ -6,6 +6,8 @@ import cli
 import net
 import tasks
 import server/listener
+import ./code { Code }
+import ./protocol
 import ./switchboard { Board, Switchboard }
 import ./talk
 
@@ -33,3 +35,39 @@ fn main() {
 fn forget_old_meetings() {
   while tasks.sleep(1m) is :woke { Board.forget_old(Clock.monotonic()) }
 }
+
+// A connection only asks about its own meeting, or the one whose ticket it brought. Those answers
+// don't depend on other meetings (`switchboard.answers_hide_other_meetings`), so it has nothing of
+// theirs to give away.
+claim before Board.is_waiting(code) inside talk.handle_connection { is_own(code) }
+claim before Board.is_joined(code) inside talk.handle_connection { is_own(code) }
+claim before Board.is_done(code) inside talk.handle_connection { is_own(code) }
+claim before Board.take_joiner(code) inside talk.handle_connection { is_own(code) }
+claim before Board.record_flow(code, _, _) inside talk.handle_connection { is_own(code) }
+
+claim before Board.counts(ticket) inside talk.handle_connection {
+  last protocol.parse_request returned :counts(brought) and brought == ticket
+}
+
+// Whether this connection opened or joined the code's meeting.
+spec fn is_own(code: Code) -> Bool {
+  Switchboard.open(_, code) returned :opened or Switchboard.join(_, code) returned true
+}
+
+// Opening and joining are under `handle_connection`'s claims, and ending and forgetting answer
+// nothing. Before you add an operation here, give it a rule above and a place in that lemma.
+claim never uses Board.open except [talk.handle_connection]
+claim never uses Board.join except [talk.handle_connection]
+
+claim never uses Board except [
+  Board.is_waiting,
+  Board.is_joined,
+  Board.is_done,
+  Board.take_joiner,
+  Board.record_flow,
+  Board.counts,
+  Board.open,
+  Board.join,
+  talk.end_meeting,
+  Board.forget_old,
+]

@@ -235,3 +235,16 @@ pub fn Switchboard.forget_old(edit self, now: MonotonicTime) {
   @meetings.retain((_, meeting) => not (meeting.stage is :over(at) and now - at >= remembered_for))
   @tickets.retain((_, code) => @meetings.has(code))
 }
+
+// Whatever other meetings there are, and whatever their codes and tickets, the answers about one
+// code or one ticket are the same. The claims of `join` and `take_joiner` say so of theirs.
+pub proof fn answers_hide_other_meetings(a: Switchboard, b: Switchboard, code: Code, ticket: Str) {
+  require identical(a.meetings.get(code), b.meetings.get(code))
+
+  claim a.is_waiting(code) == b.is_waiting(code)
+  claim a.is_joined(code) == b.is_joined(code)
+  claim a.is_done(code) == b.is_done(code)
+  claim if a.tickets.get(ticket) == code and b.tickets.get(ticket) == code {
+    a.counts(ticket) == b.counts(ticket)
+  }
+}

@@ -72,6 +72,29 @@ pub fn handle_connection(edit connection: listener.Connection) {
     reset_unless_done(old connection.socket, code) called
   }
 
+  // It's only sent its own code, the counts for its ticket, or a refusal.
+  claim before listener.Connection.send(_, bytes) {
+    (last Board.open(own, _) returned :opened and bytes == "code {own.spoken()}\n".bytes)
+      or (last Board.counts returned some(counts) and bytes == protocol.counts_line(counts).bytes)
+      or (last Refusal.line returned line and bytes == line.bytes)
+  }
+
+  // A code that was drawn and found taken is somebody else's, so no later refusal holds a number.
+  claim before Refusal.line(refusal) {
+    if Board.open called { refusal is :busy | :expired | :shutting_down }
+  }
+
+  // Nothing else reads or writes its socket.
+  claim never uses network.io except [
+    listener.Connection.read_line,
+    listener.Connection.send,
+    listener.Connection.flush,
+    listener.Connection.wait_for,
+    listener.Connection.source,
+    carry.both_ways,
+    net.reset,
+  ]
+
   connection.mark_idle()
   line = connection.read_line(protocol.max_line_size)
   {
@@ -100,6 +123,9 @@ fn hold_new_code(address: Str) -> Hold {
       and last Random.bytes(16) returned secret
       and codec.hex_decoded(ticket) == some(secret)
   }
+
+  // The meeting that a Hold ends is its own.
+  claim if succeeds { Board.open(result.code, result.ticket) returned :opened }
 
   if not rate.spend(new_codes, address, 1) {
     fail Refusal.too_many_codes(seconds_to_wait(new_codes, address))
