@@ -5,8 +5,11 @@ import tasks
 import server/scenarios
 import ./main
 
+// This is the address of `scenarios.main_host()`, which other simulated machines can call too.
+const relay_address: net.Host = "10.0.0.1"
+
 pub fn with_relay(scene: fn()) {
-  scenarios.run(main.main, settings: ["--listen", "127.0.0.1:8090"], scene)
+  scenarios.run(main.main, settings: ["--listen", "0.0.0.0:8090"], scene)
 }
 
 pub type Caller { pub socket: net.Conn }
@@ -15,7 +18,7 @@ pub type Ending = open | finished | reset
 
 // Connects to the relay, and sends the first bytes.
 pub fn call(bytes: [u8]) -> Caller {
-  socket = net.connect("127.0.0.1", scenarios.port) catch e { panic("couldn't connect: {e}") }
+  socket = net.connect(relay_address, scenarios.port) catch e { panic("couldn't connect: {e}") }
   caller = Caller { socket }
   caller.send(bytes)
   caller

@@ -1,6 +1,6 @@
 import net
 import tasks
-import server/scenarios { checkpoint, send_sigterm, wait }
+import server/scenarios { checkpoint, host, move_clock, send_sigterm, wait }
 import ./callers { ask, call, open, pair, pair_with_ticket, with_relay }
 
 with scenarios
@@ -159,12 +159,83 @@ test "right codes neither cost guesses nor earn more" {
   })
 }
 
+test "every kind of wrong guess costs one, and nothing else does" {
+  with_relay(() => {
+    (request, refusal, cost) = each(
+      ("join {unused_code}", "no-such-code", 1),
+      ("join acrobat acrobat acrobat acrobat walrus", "misheard", 1),
+      ("join xyzzy b c d e", "unknown-word", 1),
+      ("join a b c d", "bad-request", 0),
+      ("counts 0", "no-such-ticket", 0),
+    )
+    for _ in 0..3 {
+      expect call("{request}\n").line().starts_with("error {refusal} ")
+    }
+
+    expect guesses_left() == 10 - 3 * cost
+  })
+}
+
+// Guesses wrongly until it's refused, and returns how many guesses were looked at.
+fn guesses_left() -> Int {
+  guess_together(12).count(reply => reply.starts_with("error no-such-code "))
+}
+
+test "guessing all the time earns one guess a minute, and waiting saves up only ten" {
+  with_relay(() => {
+    expect guesses_left() == 10
+    for _ in 0..10 {
+      wait(59s)
+      expect guesses_left() == 0
+      wait(1s)
+      expect guesses_left() == 1
+    }
+
+    wait(24h)
+    expect guesses_left() == 10
+  })
+}
+
+test "neither a new code, a right guess nor a change of date restores any guesses" {
+  with_relay(() => {
+    _ = guess_together(9)
+    _ = pair()
+    move_clock(24h)
+    expect guesses_left() == 1
+  })
+}
+
+test "a guesser that resets its connection at once is still charged" {
+  with_relay(() => {
+    for _ in 0..4 {
+      guesser = call("join {unused_code}\n")
+      wait(10ms)
+      net.reset(guesser.socket)
+    }
+
+    expect guesses_left() == 6
+  })
+}
+
+test "addresses that guess at once each have their own ten" {
+  with_relay(() => {
+    (opener, code) = open()
+    guessers = [host("eve"), host("mallory")]
+    left =
+      simulate(only: [], () => tasks.map(guessers, guesser => guesser.run_function(guesses_left)))
+    expect left == [10, 10]
+    expect host("bob").run_function(() => call("join {code}\n").line()) == opener.line()
+  })
+}
+
 test "an address gets 500 codes, and then one a second" {
   with_relay(() => {
     for _ in 0..500 { net.reset(open().0.socket) }
     expect ask("open") == "error too-many-codes 1 wait that many seconds"
+    _ = host("bob").run_function(() => open().1)
     wait(1s)
     _ = open()
+    expect ask("open") == "error too-many-codes 1 wait that many seconds"
   })
 }
 

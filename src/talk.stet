@@ -23,10 +23,42 @@ pub const options: listener.Options = listener.Options {
   limits: tasks.Limits { cpu: :per_slice(10s), memory: 2 << 20 },
 }
 
+// Whether `key` stands for the address that this socket's caller comes from.
+spec fn is_address_of(socket: net.ConnId, key: Str) -> Bool {
+  any listener.Connection.source(asked) returned source {
+    identical(asked.socket, socket) and key == "{source}"
+  }
+}
+
 pub fn handle_connection(edit connection: listener.Connection) {
   // A connection gets at most one guess, and only after it has been charged for it.
   claim Board.join.calls.size <= 1
   claim before Board.join(_, _) { rate.try_charge(wrong_guesses, _, 1) returned some(_) }
+
+  // The charge is to the caller's own address, which has 10 guesses and then one a minute.
+  claim before rate.try_charge(limit, key, _) {
+    limit.burst == 10
+      and limit.n == 1
+      and limit.per == 1m
+      and limit.multiplier is none
+      and is_address_of(old connection.socket, key)
+  }
+
+  // A guess is given back just when it joined a meeting.
+  claim before rate.refund(_, _) { Board.join returned true and rate.refund never called }
+  claim after Board.join returned true { rate.refund(wrong_guesses) called }
+
+  // A connection gets at most one code, out of its own address's 500 and then one a second.
+  claim before Board.open(_, _) {
+    Board.open never returned :opened and any rate.spend(limit, key, cost) returned true {
+      cost == 1
+        and limit.burst == 500
+        and limit.n == 1
+        and limit.per == 1s
+        and limit.multiplier is none
+        and is_address_of(old connection.socket, key)
+    }
+  }
 
   // The code that it tries is the one that its own words were read as, and the socket that it
   // offers is its own.
