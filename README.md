@@ -28,7 +28,7 @@ Nothing is encrypted, so encrypt whatever the relay or the network mustn't read.
 
 ## The protocol
 
-A caller has a minute to begin one line, of at most 256 bytes and ending in LF or CR LF. Case doesn't matter, and hyphens count as spaces.
+A caller has a minute to begin one line, and may pause for as long in the middle of it. The line has at most 256 bytes, and then LF or CR LF. Case doesn't matter, and hyphens count as spaces.
 
 | Request | Reply |
 |-|-|

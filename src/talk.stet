@@ -204,12 +204,14 @@ fn wait_for_joiner(edit connection: listener.Connection, code: Code) -> Party {
   deadline = Clock.monotonic() + code_lifetime
   loop {
     if Board.take_joiner(code) is some(joiner) { return joiner }
-    if Clock.monotonic() >= deadline { fail Refusal.expired }
+    now = Clock.monotonic()
+    if now >= deadline { fail Refusal.expired }
     if listener.is_draining() { fail Refusal.shutting_down }
 
     // A shutdown doesn't end this wait, so it's short. An opener that has finished sending may
     // still be listening, so :peer_closed isn't a reason to give up.
-    _ = connection.wait_for(switchboard.changes_to(code), 1s, () => not Board.is_waiting(code))
+    pause = min(deadline - now, 1s)
+    _ = connection.wait_for(switchboard.changes_to(code), pause, () => not Board.is_waiting(code))
   }
 }
 
