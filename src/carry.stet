@@ -109,6 +109,7 @@ fn one_way(code: Code, role: Role, sender: Party, receiver: net.Conn, greeting: 
   claim succeeds
     or require_sent failed _
     or wait_for_delivery failed _
+    or Net.peek(receiver) returned :broken
     or (last Net.read returned outcome and outcome is :malformed | :canceled | :timed_out)
 
   // A sender takes `finished` in the counts as its receipt, so that also has to wait for delivery.
@@ -117,6 +118,9 @@ fn one_way(code: Code, role: Role, sender: Party, receiver: net.Conn, greeting: 
       last Net.read returned :closed
         and every net.write_counted returned wrote { wrote.0 is :sent }
         and wait_for_delivery(receiver) returned _
+        and (flow.bytes == 0 or after wait_for_delivery returned _ {
+          last Net.peek(receiver) returned state and state is not :broken
+        })
     }
   }
 
@@ -138,6 +142,9 @@ fn one_way(code: Code, role: Role, sender: Party, receiver: net.Conn, greeting: 
   }
 
   wait_for_delivery(receiver)
+
+  // A system may forget what was unacknowledged at a reset, so then that wait shows nothing.
+  if bytes > 0 and Net.peek(receiver) is :broken { fail ReceiverGone {} }
 
   // This comes first, so that a receiver who has seen the end finds it in the counts.
   Board.record_flow(code, role, Flow { bytes, is_finished: true })

@@ -1,8 +1,8 @@
 import net
 import random
 import tasks
-import server/scenarios { checkpoint, send_sigterm, wait }
-import ./callers { Caller, call, open, pair, with_relay }
+import server/scenarios { checkpoint, kill, send_sigterm, wait }
+import ./callers { Caller, Ending, ask, call, open, pair, pair_with_ticket, with_relay }
 
 with scenarios
 
@@ -110,6 +110,79 @@ test "a receiver that accepts nothing for an hour is cut off, and so is its send
   })
 }
 
+test "a receiver that keeps accepting bytes within the hour is never cut off" {
+  with_relay(() => {
+    (opener, joiner, ticket) = pair_with_ticket()
+    sent = noise(1, 300_000)
+    (_, received) = tasks.all(
+      () => {
+        expect net.write_counted(opener.socket, sent, 2h).0 is :sent
+        opener.finish()
+      },
+      () => {
+        var bytes = List<u8>()
+        loop {
+          wait(59m)
+          if Net.read(joiner.socket, edit bytes, 40_000) is not :ok(_) { return bytes }
+        }
+      },
+    )
+    expect received == sent
+    expect ask("counts {ticket}") == "counts opener 300000 finished joiner 0 sending"
+  })
+}
+
+test "a side whose last bytes are never acknowledged doesn't count as finished" {
+  with_relay(() => {
+    (opener, joiner, ticket) = pair_with_ticket()
+    opener.send(noise(1, 60_000))  // The relay can write this, but the joiner has no room for it.
+    opener.finish()
+    wait(59m)
+    expect ask("counts {ticket}") == "counts opener 60000 sending joiner 0 sending"
+
+    if each(false, true) { net.reset(joiner.socket) }
+    wait(2m)
+    expect ask("counts {ticket}") == "counts opener 60000 broken joiner 0 broken"
+    expect opener.hear() == ("", :reset)
+  })
+}
+
+// The simulated network hides a reset that follows a finish, so test/sockets.py has that case.
+test "a receiver that breaks with bytes unacknowledged never makes them look delivered" {
+  with_relay(() => {
+    (opener, joiner, ticket) = pair_with_ticket()
+
+    // This blocks the other direction, whose read would otherwise notice the reset first.
+    _ = net.write_counted(joiner.socket, noise(2, 500_000), 1s)
+    opener.send(noise(1, 60_000))
+    if each(false, true) { opener.finish() }
+    wait(1s)
+    net.reset(joiner.socket)
+    wait(1s)
+    opener.finish()
+    wait(1s)
+    _ = opener.bytes()
+    expect ask("counts {ticket}").starts_with("counts opener 60000 broken ")
+  })
+}
+
+test "once a receiver has finished and gone, only a sender with nothing to send can finish" {
+  with_relay(() => {
+    (opener, joiner, ticket) = pair_with_ticket()
+    joiner.send("bye")
+    joiner.finish()
+    expect opener.hear() == ("bye", :finished)
+    net.reset(joiner.socket)
+    wait(1s)
+
+    (payload, state) = each(("", "finished"), ("wait", "broken"))
+    opener.send(payload)
+    opener.finish()
+    wait(1s)
+    expect ask("counts {ticket}") == "counts opener 0 {state} joiner 3 finished"
+  })
+}
+
 test "when one side's connection breaks, the other's is reset" {
   with_relay(() => {
     (opener, joiner) = pair()
@@ -143,5 +216,52 @@ test "a shutdown gives a pair a moment to finish" {
     })
 
     expect opener.hear() == ("bye", :finished) and joiner.hear() == ("bye", :finished)
+  })
+}
+
+type Mishap = opener_resets | joiner_resets | sigterm | kill
+
+// Sends all of `outgoing` while it reads, whatever happens to the connection.
+fn try_to_trade(caller: Caller, outgoing: [u8]) -> (List<u8>, Ending) {
+  tasks.all(
+    () => {
+      for piece in outgoing.chunks(40_000) {
+        if Net.write(caller.socket, piece) is not :sent { return }
+        wait(1s)
+      }
+
+      caller.finish()
+    },
+    () => caller.bytes(),
+  ).1
+}
+
+test "whenever a transfer is cut short, what arrives is its start, and only all of it ends cleanly" {
+  set_time_limit(120s)
+  with_relay(() => {
+    (opener, joiner) = pair()
+    (there, back) = (noise(1, 160_000), noise(2, 80_000))
+    (mishap, delay) = (each(Mishap.all), each(0s, 1s, 2s, 4s))
+    (to_opener, to_joiner, _) = simulate(
+      only: [],
+      () => tasks.all(
+        () => try_to_trade(opener, there),
+        () => try_to_trade(joiner, back),
+        () => {
+          wait(delay)
+          match mishap {
+            :opener_resets => net.reset(opener.socket)
+            :joiner_resets => net.reset(joiner.socket)
+            :sigterm => send_sigterm()
+            :kill => kill()
+          }
+        },
+      ),
+    )
+
+    for (sent, (received, ending)) in [(there, to_joiner), (back, to_opener)] {
+      expect sent.starts_with(received)
+      expect ending == :reset or (ending == :finished and received.size == sent.size)
+    }
   })
 }

@@ -145,6 +145,15 @@ test "a shutdown tells a waiting opener, and ends within two seconds" {
   })
 }
 
+test "a shutdown tells a caller that hasn't made its request yet" {
+  with_relay(() => {
+    caller = call("")
+    wait(1s)
+    send_sigterm()
+    expect caller.hear() == ("error shutting-down try again later\n", :finished)
+  })
+}
+
 test "a code joins its own opener, whatever its case and hyphens" {
   with_relay(() => {
     (ann, _) = open()
@@ -162,6 +171,45 @@ test "of several callers who bring one code together, only one is joined" {
     expect replies.count(reply => reply.starts_with("joined")) == 1
     expect replies.count(reply => reply.starts_with("error no-such-code ")) == 2
     expect opener.line().starts_with("joined")
+    expect ask("join {code}").starts_with("error no-such-code ")
+  })
+}
+
+test "a join that comes just as the code expires is joined at both ends or at neither" {
+  with_relay(() => {
+    (opener, code) = open()
+    joiner = call("join {code}")
+    for _ in 0..11 {
+      wait(50s)
+      joiner.send(" ")  // This keeps its request from timing out.
+    }
+
+    wait(50s - 1ms)
+    replies = simulate(only: [], () => {
+      wait(1ms)
+      joiner.send("\n")
+      (opener.line(), joiner.line())
+    })
+
+    expect (replies.0.starts_with("joined ") and replies.1 == replies.0)
+      or replies
+        == (
+          "error expired nobody joined in time",
+          "error no-such-code nobody is waiting with that code",
+        )
+  })
+}
+
+test "a join that comes just as its opener breaks is refused or reset, and never left waiting" {
+  with_relay(() => {
+    (opener, code) = open()
+    opener.send("half of")
+    (joiner, _) = simulate(
+      only: [],
+      () => tasks.all(() => call("join {code}\n"), () => net.reset(opener.socket)),
+    )
+    (heard, ending) = joiner.hear()
+    expect ending == if heard.starts_with("error no-such-code ") { :finished } else { :reset }
     expect ask("join {code}").starts_with("error no-such-code ")
   })
 }

@@ -175,6 +175,22 @@ def sender_leaves_while_the_other_side_talks():
     assert re.fullmatch(r"opener 60000 finished joiner \d+ broken", counts(ticket))
 
 
+def receiver_that_broke_before_the_end_never_confirms_it():
+    for size in [10, 60_000]:
+        opener, joiner, ticket = pair(joiner_buffer=4096)
+        finish(joiner, b"")
+        assert read_all(opener) == (b"", True)
+        opener.sendall(bytes(size))
+        time.sleep(0.2)
+        reset(joiner)
+        time.sleep(0.2)
+        opener.shutdown(socket.SHUT_WR)
+        deadline = time.monotonic() + 30
+        while " sending " in (line := counts(ticket)) and time.monotonic() < deadline:
+            time.sleep(0.05)
+        assert re.fullmatch(r"opener \d+ broken joiner 0 finished", line), line
+
+
 def fill_buffers(caller):
     caller.setblocking(False)
     try:
@@ -262,6 +278,7 @@ with running_relay() as relay:
     run(opener_sends_and_leaves_before_anyone_joins)
     run(slow_reader_gets_the_end_after_both_have_finished)
     run(sender_leaves_while_the_other_side_talks)
+    run(receiver_that_broke_before_the_end_never_confirms_it)
     run(broken_sender_never_looks_finished)
     run(opener_that_broke_while_waiting_never_looks_finished)
     run(many_pairs_at_once)
