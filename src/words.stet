@@ -12,10 +12,12 @@ pub fn spelling(word: Word) -> Str { spellings[word] }
 
 // Returns the word that was typed, or the single closest one if it was misspelled.
 pub fn recognize(typed: Str) -> Word? {
-  claim if result is some(word) {
-    slips.count(typed, spellings[word]) <= 2 and every other in 0..word_count {
-      other == word or slips.count(typed, spellings[other]) > slips.count(typed, spellings[word])
-    }
+  // A word is recognized just when it's within two slips, and closer than every other.
+  claim every word in 0..word_count {
+    (result == word)
+      == (slips.count(typed, spellings[word]) <= 2 and every other in 0..word_count {
+        other == word or slips.count(typed, spellings[other]) > slips.count(typed, spellings[word])
+      })
   }
 
   Word(try slips.single_closest(spellings.map(spelling => slips.count(typed, spelling))))
