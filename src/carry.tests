@@ -43,6 +43,50 @@ test "bytes that are sent before the other side arrives are kept for it" {
   })
 }
 
+// These are around the 64 KB that the listener keeps while an opener waits, and a chunk's size.
+table Piece | size: Size {
+  byte      | 1
+  small     | 5_000
+  just_less | 65_535
+  exact     | 65_536
+  just_more | 65_537
+}
+
+type Pieces = List<Piece> where it.size <= 4
+
+// No proof covers what the listener keeps during the opener's wait.
+test "what an opener sends as it waits arrives in order and is counted, whatever its pieces" (
+  pieces: Pieces,
+  behind_request: u8,
+  joins_after_seconds: u8,
+) {
+  with_relay(() => {
+    first = noise(0, behind_request)
+    later = List.filled_by(pieces.size, i => noise(i + 1, pieces[i].size))
+    opener = call(concat(["open\n", first]))
+    code = opener.line().trim_prefix("code ")
+    (_, (ticket, received)) = tasks.all(
+      () => {
+        for part in later {
+          wait(700ms)
+          opener.send(part)
+        }
+
+        opener.finish()
+      },
+      () => {
+        wait(1s * Int(joins_after_seconds % 5))
+        joiner = call("join {code}\n")
+        ("{joiner.line().trim_prefix("joined ")}", joiner.bytes())
+      },
+    )
+
+    sent = first + later.join([])
+    expect received == (sent, :finished)
+    expect ask("counts {ticket}").starts_with("counts opener {sent.size} finished joiner 0 ")
+  })
+}
+
 test "bytes that look like a request, HTTP or TLS are only carried" {
   with_relay(() => {
     payload: Str =
