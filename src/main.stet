@@ -6,6 +6,7 @@ import cli
 import net
 import tasks
 import server/listener
+import ./carry
 import ./code { Code }
 import ./protocol
 import ./switchboard { Board, Switchboard }
@@ -71,3 +72,9 @@ claim never uses Board except [
   talk.end_meeting,
   Board.forget_old,
 ]
+
+// These have their rules on one function each, so nothing else may call them.
+claim never uses Board.open except [talk.hold_new_code]
+claim never uses carry.both_ways except [talk.open]
+claim never uses carry.one_way except [carry.both_ways]
+claim never uses Board.record_flow except [carry.one_way]
