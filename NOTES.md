@@ -20,5 +20,6 @@ None.
 - Guesses are limited for each address only, since a shared limit would let one attacker lock everybody out.
 - A side's finish is passed on only once the other's computer has acknowledged all of its bytes.
 - Bytes have arrived once the receiver's computer has acknowledged them. If the receiving client is stopped once the sender is `finished`, but before it has written them out, only its own status shows it. If its connection is reset any earlier, a side that sent anything is `broken`, even if every byte had arrived.
+- The relay keeps separate allowances for 100,000 addresses at once. While that many have some of theirs spent, further addresses share allowances.
 - Every well-formed `join` line that doesn't connect counts as a wrong guess, even for an unknown word. An address is one IPv4 address or one IPv6 /48, and local ones are limited too, so callers behind one proxy share their limits.
 - The example client confirms its input by asking for the counts, on new connections, at intervals that grow to a second. It can't find out if the relay is gone, or is silent or busy for ten seconds. A client with no input doesn't ask.

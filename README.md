@@ -40,7 +40,7 @@ After the `joined` line, every byte is the other side's. You may send right behi
 
 - **To finish sending,** shut down your socket's sending side. The other side reads a clean end, and can go on sending. Read to the end before you close, or your own system may drop what it hasn't sent.
 - **If a transfer is cut short,** the receiver's connection is reset, and doesn't end cleanly.
-- **The counts** are the bytes that the relay has passed on from each side. A side is `finished` once it has finished sending and the other's computer has acknowledged every byte. Until then it's `sending`, or `broken` if the meeting ended first, in which case some of those bytes may not have arrived. The counts are kept for an hour after the meeting.
+- **The counts** are the bytes that the relay has passed on from each side. A side is `finished` once it has finished sending and the other's computer has acknowledged every byte. Until then it's `sending`, or `broken` if the meeting or the other's connection ended first, in which case some of those bytes may not have arrived. The counts are kept for an hour after the meeting.
 - **A code** is four random words out of 251, and a check word. It lasts ten minutes.
 - **A misspelling** may have up to two slips, each a letter that's added, dropped, changed, or swapped with the next.
 - **A pair** may be silent for any time, but is cut off if one side accepts none of the bytes that are waiting for it for an hour.
@@ -70,19 +70,44 @@ A tunnel or proxy on the way has to pass a reset on as a reset.
 
 ## What's proved, and what's tested
 
-Proved:
-- Any two different codes differ in at least two words. If four of the typed words are recognized rightly, then whatever the fifth is, they're read as the code that was meant or refused. If all five are, they're read as that code.
-- A typed word is only taken for one that's within two slips and strictly closer than every other. Counting the slips is only tested, against a plain version.
-- A join succeeds just when its code is waiting, and changes no other meeting. A code that has been joined doesn't wait again, and isn't given out again, until its meeting has been over for an hour. That the two sockets are then the ones connected is only tested.
-- A connection gets at most one guess at the meetings, and only after it has been charged for it. The size of the allowance, and whose it is, are only tested.
-- The copying loop passes on a clean end only after it has read the sender's, and every write of the sender's bytes has succeeded. That every other ending is a reset is only tested.
-- The copying loop records a side as `finished` only on those same terms, and after its wait for the receiver's acknowledgment has succeeded. That the wait lasts until every byte is acknowledged is only tested.
-- The code that keeps the shared meetings can't panic.
+The proofs are about the relay's own code. They trust the system's sockets and random numbers, and Stet's listener and rate limiter, to do as they say.
 
-Only tested, on a simulated network and on real sockets:
-- Bytes arrive unchanged and in order, including with early senders, slow readers and a side that has finished.
-- The byte counts, and that a ticket shows only its own meeting.
-- The time limits, the quotas and shutting down.
+**Codes and spelling.** Proved:
+- Any two different codes differ in at least two words. If four of the typed words are recognized rightly, then whatever the fifth is, they're read as the code that was meant or refused. If all five are, they're read as that code.
+- A typed word is taken for one on the list just when it's within two slips and strictly closer than every other. The slips are counted rightly, where no letter is part of two.
+- Each of a code's four random words is a separate draw from all 251, and a ticket spells out 16 random bytes.
+- A join succeeds just when its code is waiting, and changes no other meeting. A code that has been joined doesn't wait again, and isn't given out again, until its meeting has been over for an hour.
+
+Splitting a request into words, spelling a code out, and that the list's words are four slips apart, are only tested.
+
+**Carrying bytes.** Proved:
+- An opener's socket is only ever joined to that of the caller who brought its code, and each side's bytes go only to the other.
+- The copying loop writes the `joined` line, the bytes that came behind the request, and then exactly what it reads, once and in order. It writes nothing after a write that failed, and only stops early if a socket or a wait fails.
+- It passes on a clean end only after it has read the sender's, and every write has succeeded. It does that without closing the other direction.
+- Both sockets are set to reset on any other ending before the first byte is carried, and the connections are reset when a meeting ends before both sides have finished.
+
+That the listener keeps what an opener sends while it waits is only tested. So is that a transfer gets under way and keeps moving, and that the listener's last message at a shutdown stays out of a pair's stream.
+
+**The counts.** Proved:
+- A side's count is the number of its bytes that the system took for the other side. Only its own copying loop changes it.
+- A side is `finished` only on the terms of a clean end, after the system has reported nothing unacknowledged. If it sent anything, the system must then also report no reset.
+- A ticket shows its own meeting's counts for as long as that's remembered, and anything else shows none.
+
+The wording of the counts line is only tested.
+
+**Secrets.** Proved:
+- A connection only asks about the meeting that it opened or joined, or whose ticket it brought, and the answers don't depend on any other meeting. Beyond that, it only finds out whether the code that it guessed was waiting, whether a new code or ticket is already in use, and whether the relay is full.
+- In answer to its request, a caller is only sent its own code, its own ticket, the counts for the ticket that it brought, or a refusal. A refusal never holds a code that was drawn and found in use.
+
+That near misses get the same reply as any other, and that no code or ticket is logged, are tested. How long a reply takes is neither proved nor tested.
+
+**Guesses and quotas.** Proved:
+- A connection gets at most one guess at the meetings, and only after its own address has been charged, against an allowance of 10 and then one a minute. It's refunded just when it joined.
+- A connection gets at most one code, against its own address's 500 and then one a second.
+
+That the limiter keeps those allowances, and keeps IPv4 addresses apart, is only tested. That an IPv6 /48 counts as one address is left to the listener, and isn't tested here.
+
+**The rest.** The code that keeps the shared meetings is proved not to panic. The size of a request, the time limits and shutting down are only tested. The tests run the real program on a simulated network, with callers that race, stall and break, and test/sockets.py runs it on real sockets.
 
 The example client is only tested. test/endings.py runs it at both ends, stops either end or the relay in many ways, and checks the clients' statuses and the counts.
 
