@@ -273,6 +273,15 @@ test "an address gets ten wrong guesses, even at once, and then one a minute" {
   })
 }
 
+test "of two guesses that race for an address's last one, only one is looked at" {
+  with_relay(() => {
+    _ = guess_together(9)
+    replies = simulate(only: [], () => guess_together(2))
+    expect replies.count(reply => reply.starts_with("error no-such-code ")) == 1
+    expect replies.count(reply => reply.starts_with("error too-many-guesses ")) == 1
+  })
+}
+
 test "right codes neither cost guesses nor earn more" {
   with_relay(() => {
     _ = guess_together(9)
