@@ -31,3 +31,11 @@ test "a misspelling that's halfway between two words isn't corrected" {
   expect corrected("pockit") == "rocket"
   expect corrected("rackit") is none
 }
+
+test "two slips count as two, even when they're at the same place" {
+  // This is triangle with a swap and a change, or rectangle with its c dropped and "et" swapped.
+  expect corrected("rteangle") is none
+
+  // Walrus loses its u, and then its r and s are swapped.
+  expect corrected("walsr") == "walrus"
+}
