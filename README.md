@@ -74,11 +74,11 @@ The proofs are about the relay's own code. They trust the system's sockets and r
 
 **Codes and spelling.** Proved:
 - Any two different codes differ in at least two words. If four of the typed words are recognized rightly, then whatever the fifth is, they're read as the code that was meant or refused. If all five are, they're read as that code.
-- A typed word is taken for one on the list just when it's within two slips and strictly closer than every other. The slips are counted rightly, where no letter is part of two.
+- A typed word is taken for one on the list just when it's within two slips and strictly closer than every other. The slips are counted by the standard formula for the Damerau-Levenshtein distance.
 - Each of a code's four random words is a separate draw from all 251, and a ticket spells out 16 random bytes.
 - A join succeeds just when its code is waiting, and changes no other meeting. A code that has been joined doesn't wait again, and isn't given out again, until its meeting has been over for an hour.
 
-Splitting a request into words, spelling a code out, and that the list's words are four slips apart, are only tested.
+That the formula gives the fewest slips is only tested, by making slips one after another. So are splitting a request into words, spelling a code out, and that the list's words are four slips apart.
 
 **Carrying bytes.** Proved:
 - An opener's socket is only ever joined to that of the caller who brought its code, and each side's bytes go only to the other.

@@ -3,8 +3,18 @@
 
 pub const max_slips = 2
 
+// Where the letter last comes in the first `end` letters, counting from 1, or 0 if it doesn't.
+pub spec fn last_place(letters: [u8], end: Int, letter: u8) -> Int {
+  require 0 <= end <= letters.size
+  decreases end
+  claim 0 <= result <= end
+
+  if end == 0 or letters[end - 1] == letter { end } else { last_place(letters, end - 1, letter) }
+}
+
 // The fewest slips that turn the first i letters of a into the first j of b. The last of those
-// letters were kept or changed, or one was dropped, or one was added, or two were swapped.
+// letters were kept or changed, or one was dropped, or one was added, or two were swapped. Whatever
+// stands between a swapped pair was dropped before the swap, or added after it.
 pub spec fn fewest(a: [u8], b: [u8], i: Int, j: Int) -> Int {
   require 0 <= i <= a.size, 0 <= j <= b.size
   decreases i + j
@@ -15,43 +25,58 @@ pub spec fn fewest(a: [u8], b: [u8], i: Int, j: Int) -> Int {
   dropped = fewest(a, b, i - 1, j) + 1
   added = fewest(a, b, i, j - 1) + 1
   unswapped = min(kept_or_changed, min(dropped, added))
-  if i > 1 and j > 1 and a[i - 1] == b[j - 2] and a[i - 2] == b[j - 1] {
-    min(unswapped, fewest(a, b, i - 2, j - 2) + 1)
-  } else {
-    unswapped
-  }
+
+  (in_a, in_b) = (last_place(a, i - 1, b[j - 1]), last_place(b, j - 1, a[i - 1]))
+  if in_a == 0 or in_b == 0 { return unswapped }
+  between = (i - in_a - 1) + (j - in_b - 1)
+  min(unswapped, fewest(a, b, in_a - 1, in_b - 1) + between + 1)
 }
 
-// Returns the fewest slips that turn one spelling into the other, where no letter is involved in
-// two slips (the optimal string alignment distance).
+// Returns the fewest slips that turn one spelling into the other (the Damerau-Levenshtein distance,
+// by Lowrance and Wagner's method).
 pub fn count(a: [u8], b: [u8]) -> Int {
   claim result == fewest(a, b, a.size, b.size)
 
-  // For each i in turn, row[j] is the count for the first i letters of a and the first j of b.
-  var row = List.filled_by(b.size + 1, j => j), above = copy row, two_above = copy row
+  // rows[i][j] is the count for the first i letters of a and the first j of b.
+  var rows: List<List<Int>> = [List.filled_by(b.size + 1, j => j)]
+  var places_in_a = List.filled(b.size, 0)  // where each letter of b was last seen in a
   for i in 1..=a.size {
-    invariant row.all(n => n <= i + b.size) and above.all(n => n <= i + b.size)
-    invariant two_above.all(n => n <= i + b.size)
-    invariant row.size == b.size + 1 and above.size == b.size + 1 and two_above.size == b.size + 1
-    invariant every k in 0..=b.size { row[k] == fewest(a, b, i - 1, k) }
-    invariant i == 1 or every k in 0..=b.size { above[k] == fewest(a, b, i - 2, k) }
+    invariant rows.size == i and places_in_a.size == b.size
+    invariant every k in 0..i { rows[k].size == b.size + 1 }
+    invariant every k in 0..i {
+      every l in 0..=b.size { rows[k][l] == fewest(a, b, k, l) }
+    }
 
-    swap(edit two_above, edit above)
-    swap(edit above, edit row)
-    row[0] = i
+    invariant every l in 0..b.size { places_in_a[l] == last_place(a, i - 1, b[l]) }
+
+    var row: List<Int> = [i], in_b = 0
     for j in 1..=b.size {
-      invariant row.all(n => n <= i + 1 + b.size)
-      invariant every k in 0..j { row[k] == fewest(a, b, i, k) }
+      invariant row.size == j and places_in_a.size == b.size
+      invariant every l in 0..j { row[l] == fewest(a, b, i, l) }
+      invariant in_b == last_place(b, j - 1, a[i - 1])
+      invariant every l in 0..b.size {
+        places_in_a[l] == last_place(a, if l < j - 1 { i } else { i - 1 }, b[l])
+      }
 
       change = if a[i - 1] == b[j - 1] { 0 } else { 1 }
-      row[j] = min(above[j - 1] + change, min(above[j], row[j - 1]) + 1)
-      if i > 1 and j > 1 and a[i - 1] == b[j - 2] and a[i - 2] == b[j - 1] {
-        row[j] = min(row[j], two_above[j - 2] + 1)
+      var slips = min(rows[i - 1][j - 1] + change, min(rows[i - 1][j], row[j - 1]) + 1)
+      in_a = places_in_a[j - 1]
+      if in_a > 0 and in_b > 0 {
+        between = (i - in_a - 1) + (j - in_b - 1)
+        slips = min(slips, rows[in_a - 1][in_b - 1] + between + 1)
+      }
+
+      row.push(slips)
+      if change == 0 {
+        places_in_a[j - 1] = i
+        in_b = j
       }
     }
+
+    rows.push(row)
   }
 
-  row[b.size]
+  rows[a.size][b.size]
 }
 
 pub spec fn is_single_closest(counts: [Int], at: Int) -> Bool {
