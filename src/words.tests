@@ -39,3 +39,8 @@ test "two slips count as two, even when they're at the same place" {
   // Walrus loses its u, and then its r and s are swapped.
   expect corrected("walsr") == "walrus"
 }
+
+test "a letter with an accent is one slip" {
+  expect corrected("éléphant") == "elephant"
+  expect corrected("vulcáno") == "volcano"
+}
