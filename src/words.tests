@@ -44,3 +44,32 @@ test "a letter with an accent is one slip" {
   expect corrected("éléphant") == "elephant"
   expect corrected("vulcáno") == "volcano"
 }
+
+type Slip = add(at: u8, letter: Char) | drop(at: u8) | change(at: u8, letter: Char) | swap(at: u8)
+
+fn Slip.make(self, edit letters: List<Char>) {
+  match self {
+    :add(at, letter) => letters.insert(at % (letters.size + 1), letter)
+    :drop(at) => _ = letters.remove(at % letters.size)
+    :change(at, letter) => letters[at % letters.size] = letter
+    :swap(at) => {
+      first = at % (letters.size - 1)
+      letters.swap(first, first + 1)
+    }
+  }
+}
+
+test "any two slips, with any letters, are forgiven unless another word is as close" (
+  word: Word,
+  first: Slip,
+  second: Slip,
+) {
+  var letters = spelling(word).char_list(), typed = ""
+  first.make(edit letters)
+  second.make(edit letters)
+  for letter in letters { typed.push_char(letter) }
+
+  expect slips.count(typed, spelling(word)) <= 2
+  is_tied = spellings.count(other => slips.count(typed, other) <= 2) > 1
+  expect recognize(typed) == if is_tied { none } else { some(word) }
+}
