@@ -1,10 +1,10 @@
 // Finds the word that a misspelling is closest to. A slip is one letter added, dropped or changed,
-// or two neighboring letters swapped.
+// or two neighboring letters swapped. A letter is a Char, however many bytes it takes.
 
 pub const max_slips = 2
 
 // Where the letter last comes in the first `end` letters, counting from 1, or 0 if it doesn't.
-pub spec fn last_place(letters: [u8], end: Int, letter: u8) -> Int {
+pub spec fn last_place(letters: [Char], end: Int, letter: Char) -> Int {
   require 0 <= end <= letters.size
   decreases end
   claim 0 <= result <= end
@@ -15,7 +15,7 @@ pub spec fn last_place(letters: [u8], end: Int, letter: u8) -> Int {
 // The fewest slips that turn the first i letters of a into the first j of b. The last of those
 // letters were kept or changed, or one was dropped, or one was added, or two were swapped. Whatever
 // stands between a swapped pair was dropped before the swap, or added after it.
-pub spec fn fewest(a: [u8], b: [u8], i: Int, j: Int) -> Int {
+pub spec fn fewest(a: [Char], b: [Char], i: Int, j: Int) -> Int {
   require 0 <= i <= a.size, 0 <= j <= b.size
   decreases i + j
   claim 0 <= result <= i + j
@@ -34,8 +34,11 @@ pub spec fn fewest(a: [u8], b: [u8], i: Int, j: Int) -> Int {
 
 // Returns the fewest slips that turn one spelling into the other (the Damerau-Levenshtein distance,
 // by Lowrance and Wagner's method).
-pub fn count(a: [u8], b: [u8]) -> Int {
-  claim result == fewest(a, b, a.size, b.size)
+pub fn count(typed: Str, meant: Str) -> Int {
+  claim result
+    == fewest(typed.char_list(), meant.char_list(), typed.char_list().size, meant.char_list().size)
+
+  (a, b) = (typed.char_list(), meant.char_list())
 
   // rows[i][j] is the count for the first i letters of a and the first j of b.
   var rows: List<List<Int>> = [List.filled_by(b.size + 1, j => j)]
