@@ -210,6 +210,21 @@ test "a receiver that breaks with bytes unacknowledged never makes them look del
   })
 }
 
+test "a side whose receiver has gone is broken at once, even with bytes still waiting for it" {
+  with_relay(() => {
+    (opener, joiner, ticket) = pair_with_ticket()
+    role: Str = each("opener", "joiner")
+    (sender, receiver) = if role == "opener" { (opener, joiner) } else { (joiner, opener) }
+    _ = net.write_counted(receiver.socket, noise(1, 500_000), 1s)
+    net.reset(receiver.socket)
+    wait(1s)
+    sender.send("hello")
+    sender.finish()
+    wait(1s)
+    expect ask("counts {ticket}").contains("{role} 0 broken")
+  })
+}
+
 test "once a receiver has finished and gone, only a sender with nothing to send can finish" {
   with_relay(() => {
     (opener, joiner, ticket) = pair_with_ticket()
