@@ -102,7 +102,9 @@ fn one_way(code: Code, role: Role, sender: Party, receiver: net.Conn, greeting: 
   // It only stops early if a socket or a wait fails. Otherwise the finish is counted, and then
   // passed on to the receiver alone, so that the sender can still listen.
   claim before Net.shutdown(to) {
-    identical(to, receiver) and last Board.record_flow(_, _, flow) returned _ and flow.is_finished
+    identical(to, receiver)
+      and last Board.record_flow(_, _, flow) returned _
+      and flow.state is :finished
   }
 
   claim if succeeds { Net.shutdown called }
@@ -114,7 +116,7 @@ fn one_way(code: Code, role: Role, sender: Party, receiver: net.Conn, greeting: 
 
   // A sender takes `finished` in the counts as its receipt, so that also has to wait for delivery.
   claim before Board.record_flow(_, _, flow) {
-    if flow.is_finished {
+    if flow.state is :finished {
       last Net.read returned :closed
         and every net.write_counted returned wrote { wrote.0 is :sent }
         and wait_for_delivery(receiver) returned _
@@ -123,6 +125,11 @@ fn one_way(code: Code, role: Role, sender: Party, receiver: net.Conn, greeting: 
         })
     }
   }
+
+  // A sender waits until it's no longer `sending`, so however this ends, the counts have to say
+  // how.
+  claim last Board.record_flow(_, _, flow) returned _
+    and flow.state == if succeeds { :finished } else { :broken }
 
   require_sent(Net.write(receiver, greeting))
 
@@ -147,7 +154,7 @@ fn one_way(code: Code, role: Role, sender: Party, receiver: net.Conn, greeting: 
   if bytes > 0 and Net.peek(receiver) is :broken { fail ReceiverGone {} }
 
   // This comes first, so that a receiver who has seen the end finds it in the counts.
-  Board.record_flow(code, role, Flow { bytes, is_finished: true })
+  Board.record_flow(code, role, Flow { bytes, state: :finished })
   Net.shutdown(receiver)
 }
 

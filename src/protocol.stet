@@ -1,6 +1,6 @@
 // The line that a caller begins with, and the lines that answer it.
 import ./code { Code, code_length }
-import ./switchboard { Counts, Flow, Ticket }
+import ./switchboard { Counts, Flow, FlowState, Ticket }
 import ./words { Word }
 
 pub const max_line_size = 256
@@ -62,8 +62,8 @@ pub fn counts_line(counts: Counts) -> Text {
 }
 
 fn describe(flow: Flow, is_over: Bool) -> Text {
-  state = if flow.is_finished { "finished" } else if is_over { "broken" } else { "sending" }
-  "{flow.bytes} {state}"
+  state: FlowState = if is_over and flow.state is :sending { :broken } else { flow.state }
+  "{flow.bytes} {state.name}"
 }
 
 // The word after "error" is for programs, and the rest is for people.

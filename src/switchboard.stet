@@ -31,8 +31,12 @@ pub type Role = opener | joiner
 // `early_bytes` came behind the caller's request, and have already been read from its socket.
 pub data Party { socket: net.ConnId, early_bytes: List<u8> }
 
-// What one party has sent. It's finished once all of it has reached the other's computer.
-pub data Flow { bytes: Int = 0, is_finished: Bool = false }
+// A party's bytes are finished once all of them have reached the other's computer, and broken once
+// the relay has given up on them.
+pub type FlowState = sending | finished | broken
+
+// What one party has sent.
+pub data Flow { bytes: Int = 0, state: FlowState = :sending }
 
 pub data Counts { from_opener: Flow, from_joiner: Flow, is_over: Bool }
 
@@ -56,7 +60,9 @@ fn Meeting.flow(self, sender: Role) -> edit Flow {
   }
 }
 
-fn Meeting.is_done(self) -> Bool { @from_opener.is_finished and @from_joiner.is_finished }
+fn Meeting.is_done(self) -> Bool {
+  @from_opener.state is :finished and @from_joiner.state is :finished
+}
 
 pub type Switchboard { meetings: Map<Code, Meeting> = Map(), tickets: Map<Ticket, Code> = Map() }
   claim @meetings.size <= max_meetings
@@ -111,8 +117,8 @@ pub fn Switchboard.is_joined(self, code: Code) -> Bool {
 pub fn Switchboard.is_done(self, code: Code) -> Bool {
   claim result
     == (@meetings.get(code) is some(found)
-      and found.from_opener.is_finished
-      and found.from_joiner.is_finished)
+      and found.from_opener.state is :finished
+      and found.from_joiner.state is :finished)
 
   @meetings.get(code) is some(meeting) and meeting.is_done()
 }
