@@ -131,9 +131,29 @@ fn one_way(code: Code, role: Role, sender: Party, receiver: net.Conn, greeting: 
   claim last Board.record_flow(_, _, flow) returned _
     and flow.state == if succeeds { :finished } else { :broken }
 
+  var bytes = 0
+  deliver(code, role, sender, receiver, greeting, edit bytes) catch failure {
+    Board.record_flow(code, role, Flow { bytes, state: :broken })
+    fail failure
+  }
+
+  // This comes first, so that a receiver who has seen the end finds it in the counts.
+  Board.record_flow(code, role, Flow { bytes, state: :finished })
+  Net.shutdown(receiver)
+}
+
+// Returns once the sender has finished, and the receiver's computer has all of its bytes.
+fn deliver(
+  code: Code,
+  role: Role,
+  sender: Party,
+  receiver: net.Conn,
+  greeting: Str,
+  edit bytes: Int,
+) {
   require_sent(Net.write(receiver, greeting))
 
-  var chunk = copy sender.early_bytes, bytes = 0
+  var chunk = copy sender.early_bytes
   loop {
     (outcome, count) = net.write_counted(receiver, chunk, stall_limit)
     bytes += count
@@ -152,10 +172,6 @@ fn one_way(code: Code, role: Role, sender: Party, receiver: net.Conn, greeting: 
 
   // A system may forget what was unacknowledged at a reset, so then that wait shows nothing.
   if bytes > 0 and Net.peek(receiver) is :broken { fail ReceiverGone {} }
-
-  // This comes first, so that a receiver who has seen the end finds it in the counts.
-  Board.record_flow(code, role, Flow { bytes, state: :finished })
-  Net.shutdown(receiver)
 }
 
 fn require_sent(outcome: Net.write) {
