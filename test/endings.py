@@ -337,6 +337,19 @@ def sender_waits_for_bytes_that_are_on_their_way(role, fate):
             receiver.expect_failure("cut short")
 
 
+def finished_bytes_are_written_out_though_the_reply_fails():
+    payload = random.randbytes(100_000)  # This is more than the receiver's output pipe holds.
+    sender, receiver, ticket = pair("opener", {"stdin": file_of(payload)}, {})
+    wait_for_counts(ticket, "opener 100000 finished")
+    sender.kill()
+    sender.wait()
+    for _ in range(2):
+        receiver.give(b"are you there?")
+        time.sleep(0.2)
+    assert receiver.stdout.read() == payload
+    receiver.expect_failure("cut short")
+
+
 def against_a_stand_in(sent, answers):
     """Joins a client to a stand-in for the relay, which takes its input, sends it a reply and gives
     these answers to `counts`, in turn. Returns the client, once it has written out the reply."""
@@ -445,6 +458,7 @@ try:
     fates = ["receiver reads", "receiver is killed", "receiver's output is closed"]
     fates += ["sender is killed", "relay is killed"]
     run_each(sender_waits_for_bytes_that_are_on_their_way, ROLES, fates)
+    run(finished_bytes_are_written_out_though_the_reply_fails)
     run(sender_succeeds_only_if_the_relay_confirms_every_byte)
 finally:
     relay.kill()
