@@ -337,16 +337,19 @@ def sender_waits_for_bytes_that_are_on_their_way(role, fate):
             receiver.expect_failure("cut short")
 
 
-def finished_bytes_are_written_out_though_the_reply_fails():
-    payload = random.randbytes(100_000)  # This is more than the receiver's output pipe holds.
-    sender, receiver, ticket = pair("opener", {"stdin": file_of(payload)}, {})
-    wait_for_counts(ticket, "opener 100000 finished")
+def finished_bytes_are_written_out_whatever_becomes_of_the_reply(role, reply):
+    """The sender leaves once its bytes have arrived, while the receiver's output is behind."""
+    payload, source = random.randbytes(100_000), Source()  # This is more than a pipe holds.
+    sender, receiver, ticket = pair(role, {"stdin": file_of(payload)}, {"stdin": source.reader})
+    wait_for_counts(ticket, f"{role} 100000 finished")
     sender.kill()
     sender.wait()
-    for _ in range(2):
-        receiver.give(b"are you there?")
+    for piece in reply:
+        source.writer.sendall(piece)
         time.sleep(0.2)
-    assert receiver.stdout.read() == payload
+    source.end()
+    time.sleep(0.2)
+    assert receiver.stdout.read() == payload, "some of the bytes were dropped"
     receiver.expect_failure("cut short")
 
 
@@ -458,7 +461,10 @@ try:
     fates = ["receiver reads", "receiver is killed", "receiver's output is closed"]
     fates += ["sender is killed", "relay is killed"]
     run_each(sender_waits_for_bytes_that_are_on_their_way, ROLES, fates)
-    run(finished_bytes_are_written_out_though_the_reply_fails)
+
+    # The first piece draws a reset, which the client meets as it finishes, or as it sends again.
+    pieces = [[b"a"], [b"a", b"b"]]
+    run_each(finished_bytes_are_written_out_whatever_becomes_of_the_reply, ROLES, pieces)
     run(sender_succeeds_only_if_the_relay_confirms_every_byte)
 finally:
     relay.kill()
