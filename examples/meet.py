@@ -35,7 +35,7 @@ def say(line):
 
 
 def give_up(reason):
-    """A failure in either direction ends the program, whatever the other is waiting for."""
+    """Ends the program, whatever the other thread is waiting for."""
     try:
         last_word.acquire()
         say(f"meet.py: {reason}")
@@ -44,10 +44,11 @@ def give_up(reason):
 
 
 @contextlib.contextmanager
-def exit_on_error(meaning):
+def exit_on_error(meaning, but_first=lambda: None):
     try:
         yield
     except OSError as error:
+        but_first()
         give_up(f"{meaning}: {error}")
 
 
@@ -83,20 +84,27 @@ def reset_on_close(relay, is_on):
     relay.setsockopt(socket.SOL_SOCKET, socket.SO_LINGER, struct.pack("ii", is_on, 0))
 
 
+def read_input():
+    with exit_on_error("the transfer was cut short while sending"):
+        chunk = os.read(0, 1 << 16)
+        if not chunk and INPUT_IS_TERMINAL and not os.isatty(0):
+            raise OSError("the terminal hung up")  # That reads just like Ctrl-D.
+        return chunk
+
+
 def send_input(relay, may_receive):
     """Returns how many bytes there were. An empty input is finished before anything is received."""
     sent = 0
-    with exit_on_error("the transfer was cut short while sending"):
+    try:
         if not select.select([0], [], [], 0)[0]:
             may_receive.set()
-        while chunk := os.read(0, 1 << 16):
+        while chunk := read_input():
             may_receive.set()
             relay.sendall(chunk)
             sent += len(chunk)
-        if INPUT_IS_TERMINAL and not os.isatty(0):
-            raise OSError("the terminal hung up")  # That reads just like Ctrl-D.
         relay.shutdown(socket.SHUT_WR)
-    may_receive.set()
+    finally:
+        may_receive.set()
     return sent
 
 
@@ -139,15 +147,15 @@ def transfer(relay, incoming, address, ticket, role):
     may_receive = threading.Event()
     receiver = threading.Thread(target=receive_output, args=(incoming, may_receive), daemon=True)
     receiver.start()
-    sent = send_input(relay, may_receive)
+
+    # Whatever the relay does with this side's bytes, the other side's are written out first.
+    with exit_on_error("the transfer was cut short while sending", but_first=receiver.join):
+        sent = send_input(relay, may_receive)
 
     # This asks at once, since the counts could be forgotten before a slow output has been written.
-    # But whatever the answer, the other side's bytes are written out first.
-    with exit_on_error("couldn't find out whether the input arrived"):
-        try:
-            has_arrived = sent == 0 or wait_for_delivery(address, ticket, role, sent)
-        finally:
-            receiver.join()
+    with exit_on_error("couldn't find out whether the input arrived", but_first=receiver.join):
+        has_arrived = sent == 0 or wait_for_delivery(address, ticket, role, sent)
+    receiver.join()
     if not has_arrived:
         give_up("the transfer was cut short: some of the input may not have arrived")
     reset_on_close(relay, False)
