@@ -155,6 +155,16 @@ def both_inputs_are_empty():
     assert counts(ticket) == "counts opener 0 finished joiner 0 finished"
 
 
+def a_whole_question_can_be_answered():
+    asker, answerer, _ = pair("opener", {"stdin": file_of(b"question")}, {})
+    assert answerer.stdout.read() == b"question"  # This reads to the end, as `sort` or `wc` would.
+    answerer.give(b"answer")
+    answerer.stdin.close()
+    assert asker.stdout.read() == b"answer"
+    asker.expect_success()
+    answerer.expect_success()
+
+
 class Source:
     """An input for a client. It's a socket, so that it can fail as well as end."""
 
@@ -444,6 +454,7 @@ try:
     run(opener_is_interrupted_while_it_waits)
     run(output_is_not_read_for_three_seconds)
     run(both_inputs_are_empty)
+    run(a_whole_question_can_be_answered)
 
     stops = itertools.product(["signal", "signal to its whole pipeline"], SIGNALS)
     fates = ["input ends", "input fails", *stops]
