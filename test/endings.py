@@ -155,9 +155,10 @@ def both_inputs_are_empty():
     assert counts(ticket) == "counts opener 0 finished joiner 0 finished"
 
 
-def a_whole_question_can_be_answered():
-    asker, answerer, _ = pair("opener", {"stdin": file_of(b"question")}, {})
-    assert answerer.stdout.read() == b"question"  # This reads to the end, as `sort` or `wc` would.
+def a_whole_question_can_be_answered(role, size):
+    question = random.randbytes(size)
+    asker, answerer, _ = pair(role, {"stdin": file_of(question)}, {})
+    assert answerer.stdout.read() == question  # This reads to the end, as `sort` or `wc` would.
     answerer.give(b"answer")
     answerer.stdin.close()
     assert asker.stdout.read() == b"answer"
@@ -454,7 +455,7 @@ try:
     run(opener_is_interrupted_while_it_waits)
     run(output_is_not_read_for_three_seconds)
     run(both_inputs_are_empty)
-    run(a_whole_question_can_be_answered)
+    run_each(a_whole_question_can_be_answered, ROLES, [0, 8, 3_000_000])
 
     stops = itertools.product(["signal", "signal to its whole pipeline"], SIGNALS)
     fates = ["input ends", "input fails", *stops]
