@@ -114,6 +114,7 @@ def receive_output(incoming, may_receive):
     with exit_on_error("the transfer was cut short while receiving"):
         while chunk := incoming.read1(1 << 16):
             write_all(1, chunk)
+        os.close(1)  # Whatever reads the output may be waiting for its end before it answers.
 
 
 def ask_counts(address, ticket):
