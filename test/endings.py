@@ -14,6 +14,7 @@ from concurrent.futures import ThreadPoolExecutor
 from signal import SIGCONT, SIGHUP, SIGINT, SIGKILL, SIGSTOP, SIGTERM
 from subprocess import DEVNULL, PIPE
 
+HOST = "127.0.0.1"
 PORT = int(os.environ["PORT"])
 MEET = os.path.join(os.path.dirname(__file__), "..", "examples", "meet.py")
 ROLES = ["opener", "joiner"]
@@ -23,8 +24,8 @@ threads = ThreadPoolExecutor(2)
 
 
 class Client(subprocess.Popen):
-    def __init__(self, *request, stdin=PIPE, stdout=PIPE, port=PORT, **options):
-        command = [sys.executable, MEET, f"127.0.0.1:{port}", *request]
+    def __init__(self, *request, stdin=PIPE, stdout=PIPE, host=HOST, port=PORT, **options):
+        command = [sys.executable, MEET, f"{host}:{port}", *request]
         super().__init__(command, stdin=stdin, stdout=stdout, stderr=PIPE, **options)
         children.append(self)
 
@@ -153,6 +154,13 @@ def both_inputs_are_empty():
     opener.expect_success()
     joiner.expect_success()
     assert counts(ticket) == "counts opener 0 finished joiner 0 finished"
+
+
+def an_ipv6_address_is_written_as_the_relay_takes_it():
+    ipv6 = {"stdin": file_of(b"hello"), "host": f"[::ffff:{HOST}]"}
+    sender, receiver, _ = pair("opener", ipv6)
+    assert receiver.stdout.read() == b"hello"
+    sender.expect_success()
 
 
 def a_whole_question_can_be_answered(role, size):
@@ -455,6 +463,7 @@ try:
     run(opener_is_interrupted_while_it_waits)
     run(output_is_not_read_for_three_seconds)
     run(both_inputs_are_empty)
+    run(an_ipv6_address_is_written_as_the_relay_takes_it)
     run_each(a_whole_question_can_be_answered, ROLES, [0, 8, 3_000_000])
 
     stops = itertools.product(["signal", "signal to its whole pipeline"], SIGNALS)
