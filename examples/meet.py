@@ -164,7 +164,7 @@ def transfer(relay, incoming, address, ticket, role):
 
 def meet(host_and_port, request):
     host, _, port = host_and_port.rpartition(":")
-    address = (host, int(port))
+    address = (host.strip("[]"), int(port))
     relay = socket.create_connection(address)
     reset_on_close(relay, True)
     relay.sendall(" ".join(request).encode() + b"\n")
