@@ -114,6 +114,14 @@ fn one_way(code: Code, role: Role, sender: Party, receiver: net.Conn, greeting: 
     or Net.peek(receiver) returned :broken
     or (last Net.read returned outcome and outcome is :malformed | :canceled | :timed_out)
 
+  claim before require_sent(outcome) {
+    if net.write_counted called {
+      last net.write_counted returned wrote and wrote.0 == outcome
+    } else {
+      last Net.write returned greeted and greeted == outcome
+    }
+  }
+
   // A sender takes `finished` in the counts as its receipt, so that also has to wait for delivery.
   claim before Board.record_flow(_, _, flow) {
     if flow.state is :finished {
@@ -192,10 +200,21 @@ fn wait_for_delivery(receiver: net.Conn) {
     last Net.unacked_bytes(receiver) returned 0 and last Net.is_open(receiver) returned true
   }
 
+  // It only gives up if the socket breaks, the wait is interrupted, or an hour has gone by.
+  claim succeeds
+    or Net.peek(receiver) returned :broken
+    or Net.is_open(receiver) returned false
+    or has_slept returned false
+    or (last Clock.monotonic returned now
+      and any Clock.monotonic returned then { now >= then + 1h })
+
   var left = Net.unacked_bytes(receiver), deadline = Clock.monotonic() + stall_limit, pause = 1ms
   while left > 0 {
+    invariant last Net.unacked_bytes(receiver) returned unacked and unacked == left
+    invariant any Clock.monotonic returned then { deadline >= then + 1h }
+
     if Net.peek(receiver) is :broken { fail ReceiverGone {} }
-    if Clock.monotonic() >= deadline or tasks.sleep(pause) is not :woke { fail Broken {} }
+    if Clock.monotonic() >= deadline or not has_slept(pause) { fail Broken {} }
     pause = min(pause * 2, 250ms)
 
     before = replace(edit left, Net.unacked_bytes(receiver))
@@ -205,3 +224,6 @@ fn wait_for_delivery(receiver: net.Conn) {
   // A socket that has been closed has nothing unacknowledged either.
   if not Net.is_open(receiver) { fail ReceiverGone {} }
 }
+
+// A claim can name this, where it can't name `tasks.sleep`.
+fn has_slept(pause: Duration) -> Bool { tasks.sleep(pause) is :woke }

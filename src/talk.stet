@@ -104,6 +104,13 @@ pub fn handle_connection(edit connection: listener.Connection) {
     reset_unless_done(old connection.socket, code) called
   }
 
+  // It only ends a meeting that it opened. A proof can't follow a cleanup after a panic.
+  claim if succeeds or fails {
+    every code: Code {
+      Board.end(code, _) never called or Board.open(code, _) returned :opened
+    }
+  }
+
   // It's only sent its own code, the counts for its ticket, or a refusal.
   claim before listener.Connection.send(_, bytes) {
     (last Board.open(own, _) returned :opened and bytes == "code {own.spoken()}\n".bytes)
