@@ -44,7 +44,6 @@ pub fn count(typed: Str, meant: Str) -> Int {
   var rows: List<List<Int>> = [List.filled_by(b.size + 1, j => j)]
   var places_in_a = List.filled(b.size, 0)  // where each letter of b was last seen in a
   for i in 1..=a.size {
-    invariant rows.size == i and places_in_a.size == b.size
     invariant every k in 0..i { rows[k].size == b.size + 1 }
     invariant every k in 0..i {
       every l in 0..=b.size { rows[k][l] == fewest(a, b, k, l) }
@@ -57,6 +56,8 @@ pub fn count(typed: Str, meant: Str) -> Int {
       invariant row.size == j and places_in_a.size == b.size
       invariant every l in 0..j { row[l] == fewest(a, b, i, l) }
       invariant in_b == last_place(b, j - 1, a[i - 1])
+
+      // The places before j have already taken this row's letter into account.
       invariant every l in 0..b.size {
         places_in_a[l] == last_place(a, if l < j - 1 { i } else { i - 1 }, b[l])
       }
