@@ -1,7 +1,10 @@
 # Notes
 
 ## Open questions
-None.
+1. **Should an address have a limit on what it holds at once?** Only its pace is limited. One caller on a private network can take every connection slot, and then even a joiner with a right code, or a request for counts, gets `busy`. The listener holds an Internet address to half of the slots. About 60 addresses that each open a code a second also fill the 250,000 meetings. A cap would stop that, but would also turn away an office or a proxy behind one address.
+2. **Should a space inside a word be forgiven?** Many of the words sound like two, and "back pack" gets `bad-request`, which costs no guess. The relay could try joining neighbors when it's given over five words, or the list could avoid such words.
+3. **Should a reset always give up a waiting code?** It doesn't once the opener has finished or sent over 64 KB, as README.md says. Past 64 KB, the relay could only tell a whole input from a broken one by reading all of it. Giving up the code in both cases would lose the bytes of an opener that finished and left.
+4. **What should happen to a sender that isn't reading when its receiver dies?** If the receiver's own bytes are still waiting for it, the relay keeps them for up to an hour. Meanwhile the sender's writes block, and only the counts say `broken`. A reset at once would tell it sooner, but would drop those bytes, which may be a finished transfer.
 
 ## Rules that must always hold
 1. One misheard word never puts me through to somebody else: any two live codes differ in at least two words.
@@ -20,6 +23,8 @@ None.
 - Guesses are limited for each address only, since a shared limit would let one attacker lock everybody out.
 - A side's finish is passed on only once the other's computer has acknowledged all of its bytes.
 - Bytes have arrived once the receiver's computer has acknowledged them. If the receiving client is stopped once the sender is `finished`, but before it has written them out, only its own status shows it. If its connection is reset any earlier, a side that sent anything is `broken`, even if every byte had arrived.
+- A slip is one Unicode character, so a letter with an accent is one slip.
 - The relay keeps separate allowances for 100,000 addresses at once. While that many have some of theirs spent, further addresses share allowances.
 - Every well-formed `join` line that doesn't connect counts as a wrong guess, even for an unknown word. An address is one IPv4 address or one IPv6 /48, and local ones are limited too, so callers behind one proxy share their limits.
+- If the example client's connection breaks, it writes out what it has received before it exits. If its own input fails, it exits at once.
 - The example client confirms its input by asking for the counts, on new connections, at intervals that grow to a second. It can't find out if the relay is gone, or is silent or busy for ten seconds. A client with no input doesn't ask.

@@ -19,7 +19,7 @@ Bob types the words that she reads out, slips and all, and either of them asks f
     $ examples/meet.py 127.0.0.1:9000 counts 6f1c0d2e9ab34c57a8e0b1f2d3c4e5f6
     counts opener 4096 finished joiner 0 finished
 
-The client exits with 0 only if it has written out all that the other side sent, and all of its own input has reached the other's computer. Otherwise, or if it can't find out, it says so in one line on standard error, and exits with 1 or dies of the signal that stopped it. If it's stopped while it waits, it gives up its code. There are two things that it can't see:
+The client closes its output when the other side finishes, so a program that reads it can go on to answer. It exits with 0 only if it has written out all that the other side sent, and all of its own input has reached the other's computer. Otherwise, or if it can't find out, it says so in one line on standard error, and exits with 1 or dies of the signal that stopped it. If it's stopped while it waits, it gives up its code. There are two things that it can't see:
 
 - Whether the other side saved the bytes that reached its computer. The other client's status says that.
 - Whether a program that feeds it through a pipe has failed, since that looks like the end of its input.
@@ -40,10 +40,10 @@ After the `joined` line, every byte is the other side's. You may send right behi
 
 - **To finish sending,** shut down your socket's sending side. The other side reads a clean end, and can go on sending. Read to the end before you close, or your own system may drop what it hasn't sent.
 - **If a transfer is cut short,** the receiver's connection is reset, and doesn't end cleanly.
-- **The counts** are the bytes that the relay has passed on from each side. A side is `finished` once it has finished sending and the other's computer has acknowledged every byte. Until then it's `sending`, or `broken` if the meeting or the other's connection ended first, in which case some of those bytes may not have arrived. The counts are kept for an hour after the meeting.
+- **The counts** are the bytes that the relay has passed on from each side. A side is `finished` once it has finished sending and the other's computer has acknowledged every byte. Until then it's `sending`, or `broken` if the meeting ended first or the relay found the other's connection gone, in which case some of those bytes may not have arrived. The counts are kept for an hour after the meeting.
 - **A code** is four random words out of 251, and a check word. It lasts ten minutes.
 - **A misspelling** may have up to two slips, each a letter that's added, dropped, changed, or swapped with the next.
-- **A pair** may be silent for any time, but is cut off if one side accepts none of the bytes that are waiting for it for an hour.
+- **A pair** may be silent for any time, but is cut off if one side accepts nothing for an hour while that holds up the other's bytes or its finish.
 
 A refusal is one line, `error REASON` and some advice, after which the relay hangs up.
 
@@ -63,7 +63,7 @@ A refusal is one line, `error REASON` and some advice, after which the relay han
 **The relay can't tell a client that died from one that finished,** unless the client resets its connection. When a program is killed, its system normally ends the stream just as a finish does. The other side then reads a clean end after half a file, and the counts say `finished`. To avoid that, do as examples/meet.py does:
 
 - Before you send your request, turn on `SO_LINGER` with a time of 0, so that any death is a reset. Shut down your sending side only once you've sent everything, and turn `SO_LINGER` off only when the transfer is over.
-- Wait for `joined` before you send or finish. A reset then gives up your code. If you've already finished, or sent over 64 KB, the code stays live, and a joiner is joined to nobody.
+- Wait for `joined` before you send or finish. A reset then gives up your code. If you've already finished, the code stays live, and a joiner still gets your bytes. If you've sent over 64 KB without finishing, it stays live too, and a joiner is joined and then reset.
 - A clean end from the other side says nothing about your own bytes. To know that they arrived, ask for the counts until your side is no longer `sending`, and check that it's `finished`.
 
 A tunnel or proxy on the way has to pass a reset on as a reset.
@@ -77,12 +77,13 @@ The proofs are about the relay's own code. They trust the system's sockets and r
 - A typed word is taken for one on the list just when it's within two slips and strictly closer than every other. The slips are counted by the standard formula for the Damerau-Levenshtein distance.
 - Each of a code's four random words is a separate draw from all 251, and a ticket spells out 16 random bytes.
 - A join succeeds just when its code is waiting, and changes no other meeting. A code that has been joined doesn't wait again, and isn't given out again, until its meeting has been over for an hour.
+- Unless it panics or is killed, a connection ends no meeting but the one that it opened.
 
 That the formula gives the fewest slips is only tested, by making slips one after another. So are splitting a request into words, spelling a code out, and that the list's words are four slips apart.
 
 **Carrying bytes.** Proved:
 - An opener's socket is only ever joined to that of the caller who brought its code, and each side's bytes go only to the other.
-- The copying loop writes the `joined` line, the bytes that came behind the request, and then exactly what it reads, once and in order. It writes nothing after a write that failed, and only stops early if a socket or a wait fails.
+- The copying loop writes the `joined` line, the bytes that came behind the request, and then exactly what it reads, once and in order. It writes nothing after a write that failed, and only stops early if a socket or a wait fails, or times out.
 - It passes on a clean end only after it has read the sender's, and every write has succeeded. It does that without closing the other direction.
 - Both sockets are set to reset on any other ending before the first byte is carried, and the connections are reset when a meeting ends before both sides have finished.
 
@@ -91,6 +92,7 @@ That the listener keeps what an opener sends while it waits is only tested. So i
 **The counts.** Proved:
 - A side's count is the number of its bytes that the system took for the other side. Only its own copying loop changes it.
 - A side is `finished` only on the terms of a clean end, after the system has reported nothing unacknowledged. If it sent anything, the system must then also report no reset.
+- When a side's copying loop ends, it leaves that side `finished` or `broken`.
 - A ticket shows its own meeting's counts for as long as that's remembered, and anything else shows none.
 
 The wording of the counts line is only tested.
