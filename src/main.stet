@@ -34,6 +34,9 @@ fn main() {
 }
 
 fn forget_old_meetings() {
+  // The switchboard's hour is only a real one if it's told the real time.
+  claim before Board.forget_old(now) { last Clock.monotonic returned real and now == real }
+
   while tasks.sleep(1m) is :woke { Board.forget_old(Clock.monotonic()) }
 }
 
@@ -78,3 +81,4 @@ claim never uses Board.open except [talk.hold_new_code]
 claim never uses carry.both_ways except [talk.open]
 claim never uses carry.one_way except [carry.both_ways]
 claim never uses Board.record_flow except [carry.one_way]
+claim never uses Board.forget_old except [forget_old_meetings]

@@ -152,7 +152,12 @@ pub fn handle_connection(edit connection: listener.Connection) {
 // However the opener's connection ends, even in a panic, this is dropped, which ends the meeting.
 unique type Hold { code: Code, ticket: Ticket } cleanup end_meeting(code)
 
-fn end_meeting(code: Code) { Board.end(code, Clock.monotonic()) }
+fn end_meeting(code: Code) {
+  // The hour for which a meeting is remembered begins when it really ends.
+  claim before Board.end(_, at) { last Clock.monotonic returned now and at == now }
+
+  Board.end(code, Clock.monotonic())
+}
 
 fn hold_new_code(address: Str) -> Hold {
   // A meeting gets a random code as it was drawn, and a ticket that spells out 16 random bytes.
