@@ -176,6 +176,26 @@ test "a receiver that keeps accepting bytes within the hour is never cut off" {
   })
 }
 
+test "a receiver may take hours over the last bytes, so long as it keeps accepting some" {
+  with_relay(() => {
+    (opener, joiner, ticket) = pair_with_ticket()
+    sent = noise(1, 60_000)  // The relay can write this at once, and then waits for its delivery.
+    opener.send(sent)
+    opener.finish()
+
+    var received = List<u8>()
+    for _ in 0..3 {
+      wait(59m)
+      expect Net.read(joiner.socket, edit received, 5_000) is :ok(_)
+    }
+
+    expect ask("counts {ticket}") == "counts opener 60000 sending joiner 0 sending"
+    (rest, ending) = joiner.bytes()
+    expect received + rest == sent and ending == :finished
+    expect ask("counts {ticket}") == "counts opener 60000 finished joiner 0 sending"
+  })
+}
+
 test "a side whose last bytes are never acknowledged doesn't count as finished" {
   with_relay(() => {
     (opener, joiner, ticket) = pair_with_ticket()
