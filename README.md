@@ -63,7 +63,7 @@ A refusal is one line, `error REASON` and some advice, after which the relay han
 **The relay can't tell a client that died from one that finished,** unless the client resets its connection. When a program is killed, its system normally ends the stream just as a finish does. The other side then reads a clean end after half a file, and the counts say `finished`. To avoid that, do as examples/meet.py does:
 
 - Before you send your request, turn on `SO_LINGER` with a time of 0, so that any death is a reset. Shut down your sending side only once you've sent everything, and turn `SO_LINGER` off only when the transfer is over.
-- Wait for `joined` before you send or finish. A reset then gives up your code. If you've already finished, the code stays live, and a joiner still gets your bytes. If you've sent over 64 KB without finishing, it stays live too, and a joiner is joined and then reset.
+- Wait for `joined` before you send or finish. A reset then gives up your code. If you've already finished, the code stays live, and a joiner still gets your bytes. If you've sent 64 KB or more without finishing, it stays live too, and a joiner is joined and then reset.
 - A clean end from the other side says nothing about your own bytes. To know that they arrived, ask for the counts until your side is no longer `sending`, and check that it's `finished`.
 
 A tunnel or proxy on the way has to pass a reset on as a reset.
