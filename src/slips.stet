@@ -49,6 +49,7 @@ pub fn count(typed: Str, meant: Str) -> Int {
       every l in 0..=b.size { rows[k][l] == fewest(a, b, k, l) }
     }
 
+    // As a row begins, the places only take the letters of earlier rows into account.
     invariant every l in 0..b.size { places_in_a[l] == last_place(a, i - 1, b[l]) }
 
     var row: List<Int> = [i], in_b = 0
