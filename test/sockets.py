@@ -7,6 +7,7 @@ import itertools
 import os
 import random
 import re
+import resource
 import socket
 import struct
 import subprocess
@@ -19,9 +20,14 @@ threads = ThreadPoolExecutor(4)
 
 
 @contextlib.contextmanager
-def running_relay():
+def running_relay(open_files=None):
+    def limit_files():
+        resource.setrlimit(resource.RLIMIT_NOFILE, (open_files, open_files))
+
     relay = subprocess.Popen(
-        [os.environ["PROGRAM"], "--listen", f"127.0.0.1:{PORT}"], stdout=subprocess.PIPE
+        [os.environ["PROGRAM"], "--listen", f"127.0.0.1:{PORT}"],
+        stdout=subprocess.PIPE,
+        preexec_fn=limit_files if open_files else None,
     )
     try:
         assert relay.stdout.readline().startswith(b"listening on ")
@@ -31,7 +37,7 @@ def running_relay():
         relay.wait()
 
 
-def call(request, receive_buffer=None, source=None):
+def call(request, receive_buffer=None, source=None, ending=b"\n"):
     caller = socket.socket()
     if source:
         caller.bind((source, 0))
@@ -39,7 +45,7 @@ def call(request, receive_buffer=None, source=None):
     if receive_buffer:
         caller.setsockopt(socket.SOL_SOCKET, socket.SO_RCVBUF, receive_buffer)
     caller.connect(("127.0.0.1", PORT))
-    caller.sendall(request.encode() + b"\n")
+    caller.sendall(request.encode() + ending)
     return caller
 
 
@@ -265,6 +271,64 @@ def each_start_draws_different_secrets():
     assert len(set(secrets)) == 4, secrets
 
 
+HOG = "127.0.0.2"
+
+
+def hog_calls(request, held):
+    """Returns the rest of the reply and adds the caller to `held`, or None if the relay is busy."""
+    caller = call(request, source=HOG)
+    line = read_line(caller)
+    if line.startswith("error "):
+        assert line == "error busy try again later", line
+        caller.close()
+        return None
+    held.append(caller)
+    return line.partition(" ")[2]
+
+
+def hog_waiting():
+    held = []
+    while hog_calls("open", held):
+        pass
+    return held
+
+
+def hog_paired():
+    held = []
+    while (code := hog_calls("open", held)) and hog_calls("join " + code, held):
+        expect_line(held[-2], "joined")
+    return held
+
+
+def hog_partway():
+    # Nothing answers these unless they're refused, so it makes more than the relay has room for.
+    held = []
+    for _ in range(200):
+        held.append(call("op", source=HOG, ending=b""))
+        time.sleep(0.002)
+    assert read_line(held[-1]) == "error busy try again later"
+    return held
+
+
+def one_address_does_not_shut_out_the_others():
+    for hog in [hog_waiting, hog_paired, hog_partway]:
+        with running_relay(open_files=256):  # That leaves room for 160 connections.
+            code = expect_line(opener := call("open"), "code")
+            held = hog()
+            assert 1 + len(held) >= 80
+
+            ticket = expect_line(joiner := call("join " + code, source="127.0.0.3"), "joined")
+            expect_line(call("counts " + ticket, source="127.0.0.3"), "counts")
+            expect_line(call("open", source="127.0.0.3"), "code")
+
+            assert expect_line(opener, "joined") == ticket
+            pairs = list(zip(held[::2], held[1::2])) if hog is hog_paired else []
+            for a, b in [(opener, joiner)] + pairs:
+                a.sendall(b"ping\n")
+                b.sendall(b"pong\n")
+                assert (read_line(a), read_line(b)) == ("pong", "ping")
+
+
 def run(check):
     began = time.monotonic()
     check()
@@ -272,6 +336,7 @@ def run(check):
 
 
 run(each_start_draws_different_secrets)
+run(one_address_does_not_shut_out_the_others)
 with running_relay() as relay:
     run(large_transfer_both_ways)
     run(opener_sends_before_anyone_joins)
