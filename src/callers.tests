@@ -2,14 +2,26 @@
 // sockets, since a scene's named connections can't finish sending and keep listening.
 import net
 import tasks
+import server/listener
 import server/scenarios
 import ./main
+import ./talk
 
 // This is the address of `scenarios.main_host()`, which other simulated machines can call too.
 const relay_address: net.Host = "10.0.0.1"
 
 pub fn with_relay(scene: fn()) {
   scenarios.run(main.main, settings: ["--listen", "0.0.0.0:8090"], scene)
+}
+
+// The same, but with room for only so many connections.
+pub fn with_small_relay(max_connections: Int, scene: fn()) {
+  scenarios.run(() => small_main(max_connections), settings: ["--listen", "0.0.0.0:8090"], scene)
+}
+
+fn small_main(max_connections: Int) -> u8 {
+  main.serve(listener.Options { ..talk.options, max_connections })
+  0
 }
 
 pub type Caller { pub socket: net.Conn }

@@ -17,13 +17,15 @@ data Options is cli.Cli {
 }
 
 // The exit code is 2 for a bad option, and 1 for any other failure.
-fn main() {
+fn main() { serve(talk.options) }
+
+pub fn serve(options: listener.Options) {
   Options { listen: address } = cli.read<Options>("meet")
   with Board = Switchboard.new() {
     has_listened = listener.serve(
       address.host,
       address.port,
-      talk.options,
+      options,
       port => Console.line("listening on {address.line_with_port(port)}"),
       connection => talk.handle_connection(edit connection),
       talk.send_goodbye,

@@ -1,0 +1,103 @@
+// What one address can take of the relay's connections. Eve is the one that takes all she can.
+import net
+import server/scenarios { host, wait }
+import ./callers { Caller, ask, call, open, pair_with_ticket, with_small_relay }
+
+with scenarios
+
+const room = 32
+const busy = "error busy try again later"
+
+// The ways to take up a connection, and to give one back.
+type Move =
+  | stay_silent
+  | stop_partway
+  | wait_for_joiner
+  | finish_and_wait
+  | pair_up
+  | stay_after_refusal
+  | drop_one
+  | pause
+
+type Hoard {
+  waiting: List<(Caller, Text)> = [],
+  pairs: List<(Caller, Caller)> = [],
+  others: List<Caller> = [],
+}
+
+// Returns false if the relay is busy.
+fn Hoard.open(edit self) -> Bool {
+  opener = call("open\n")
+  line = opener.line()
+  if line == busy {
+    @others.push(opener)
+    return false
+  }
+
+  @waiting.push((opener, line.strip_prefix("code ") else panic("expected a code, but got {line}")))
+  true
+}
+
+fn Hoard.pair_up(edit self) {
+  if not @open() { return }
+  (opener, code) = @waiting.pop() else panic("it was just opened")
+  joiner = call("join {code}\n")
+  line = joiner.line()
+  if line == busy {
+    @waiting.push((opener, code))
+    return
+  }
+
+  expect opener.line() == line
+  @pairs.push((opener, joiner))
+}
+
+fn Hoard.make(edit self, move: Move) {
+  match move {
+    :stay_silent => @others.push(call(""))
+    :stop_partway => @others.push(call("op"))
+    :wait_for_joiner => _ = @open()
+    :finish_and_wait => if @open() { @waiting[@waiting.size - 1].0.finish() }
+    :pair_up => @pair_up()
+    :stay_after_refusal => @others.push(call("hello\n"))
+    :drop_one => if @others.pop() is some(caller) { net.reset(caller.socket) }
+    :pause => wait(1s)
+  }
+
+  wait(1ms)
+}
+
+test "whatever one address holds, others can meet, and nothing is ended to make room" (
+  moves: [Move; 3],
+) {
+  with_small_relay(room, () => {
+    (ann, code) = host("ann").run_function(open)
+    var hoard = Hoard {}
+    host("eve").run_function(() => {
+      for _ in 0..2 * room {
+        for move in moves { hoard.make(move) }
+      }
+    })
+
+    host("bob").run_function(() => {
+      bob = call("join {code}\n")
+      line = bob.line()
+      expect line.starts_with("joined ") and ann.line() == line
+      expect ask("counts {line.trim_prefix("joined ")}").starts_with("counts ")
+      _ = pair_with_ticket()
+    })
+
+    for (opener, joiner) in hoard.pairs {
+      opener.send("ping\n")
+      joiner.send("pong\n")
+      expect opener.line() == "pong" and joiner.line() == "ping"
+    }
+
+    for (opener, waiting_code) in hoard.waiting {
+      joiner = host("bob").run_function(() => call("join {waiting_code}\n"))
+      expect joiner.line().starts_with("joined ") and opener.line().starts_with("joined ")
+      net.reset(joiner.socket)
+      wait(10ms)
+    }
+  })
+}
