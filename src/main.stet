@@ -21,11 +21,13 @@ fn main() { serve(talk.options) }
 
 pub fn serve(options: listener.Options) {
   Options { listen: address } = cli.read<Options>("meet")
+  room = options.effective_max_connections()
   with Board = Switchboard.new() {
     has_listened = listener.serve(
       address.host,
       address.port,
-      options,
+      // Left unset, this would let a local or private address take every connection.
+      listener.Options { ..options, max_per_address: room / 2 },
       port => Console.line("listening on {address.line_with_port(port)}"),
       connection => talk.handle_connection(edit connection),
       talk.send_goodbye,

@@ -27,6 +27,8 @@ type Hoard {
 
 // Returns false if the relay is busy.
 fn Hoard.open(edit self) -> Bool {
+  // The listener resets a caller that it has no room to refuse, so this lets earlier refusals end.
+  wait(600ms)
   opener = call("open\n")
   line = opener.line()
   if line == busy {
