@@ -103,3 +103,19 @@ test "whatever one address holds, others can meet, and nothing is ended to make 
     }
   })
 }
+
+// To the relay, a close without a reset looks just like a finish.
+fn Hoard.close(take self) {}
+
+test "an address that has closed its connections is served again" {
+  with_small_relay(room, () => {
+    move = each(Move.stay_silent, :stop_partway, :wait_for_joiner, :pair_up)
+    var hoard = Hoard {}
+    for _ in 0..room { hoard.make(move) }
+    expect not hoard.open()
+
+    hoard.close()
+    wait(10ms)
+    _ = open()
+  })
+}

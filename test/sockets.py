@@ -302,16 +302,20 @@ def hog_paired():
 
 def hog_partway():
     # Nothing answers these unless they're refused, so it makes more than the relay has room for.
+    # The pauses keep it under the number of refusals that the listener has going at once.
     held = []
-    for _ in range(200):
+    for _ in range(170):
         held.append(call("op", source=HOG, ending=b""))
-        time.sleep(0.002)
+        time.sleep(0.02 if len(held) > 120 else 0)
     assert read_line(held[-1]) == "error busy try again later"
     return held
 
 
+HOGS = [hog_waiting, hog_paired, hog_partway]
+
+
 def one_address_does_not_shut_out_the_others():
-    for hog in [hog_waiting, hog_paired, hog_partway]:
+    for hog in HOGS:
         with running_relay(open_files=256):  # That leaves room for 160 connections.
             code = expect_line(opener := call("open"), "code")
             held = hog()
@@ -329,6 +333,15 @@ def one_address_does_not_shut_out_the_others():
                 assert (read_line(a), read_line(b)) == ("pong", "ping")
 
 
+def address_that_closed_its_connections_is_served_again():
+    for hog, close in itertools.product(HOGS, [socket.socket.close, reset]):
+        with running_relay(open_files=256):
+            for caller in hog():
+                close(caller)
+            time.sleep(0.5)
+            expect_line(call("open", source=HOG), "code")
+
+
 def run(check):
     began = time.monotonic()
     check()
@@ -337,6 +350,7 @@ def run(check):
 
 run(each_start_draws_different_secrets)
 run(one_address_does_not_shut_out_the_others)
+run(address_that_closed_its_connections_is_served_again)
 with running_relay() as relay:
     run(large_transfer_both_ways)
     run(opener_sends_before_anyone_joins)
