@@ -1,13 +1,12 @@
 # Notes
 
 ## Open questions
-1. **Should an address have a limit on what it holds at once?** Only its pace is limited. One caller on a private network can take every connection slot, and then even a joiner with a right code, or a request for counts, gets `busy`. Once three quarters of the slots are taken, the listener refuses an Internet address that has half of them. About 60 addresses that each open a code a second also fill the 250,000 meetings. A cap would stop that, but would also turn away an office or a proxy behind one address.
-2. **Should a space inside a word be forgiven?** Many of the words sound like two, and "back pack" gets `bad-request`, which costs no guess. The relay could try joining neighbors when it's given over five words, or the list could avoid such words.
-3. **Should a reset always give up a waiting code?** It doesn't once the opener has finished or sent 64 KB or more, as README.md says. From 64 KB on, the relay could only tell a whole input from a broken one by reading all of it. Giving up the code in both cases would lose the bytes of an opener that finished and left.
+1. **Should a space inside a word be forgiven?** Many of the words sound like two, and "back pack" gets `bad-request`, which costs no guess. The relay could try joining neighbors when it's given over five words, or the list could avoid such words.
+2. **Should a reset always give up a waiting code?** It doesn't once the opener has finished or sent 64 KB or more, as README.md says. From 64 KB on, the relay could only tell a whole input from a broken one by reading all of it. Giving up the code in both cases would lose the bytes of an opener that finished and left.
 4. **What should happen to a sender that isn't reading when its receiver dies?** If the receiver's own bytes are still waiting for it, the relay keeps them for up to an hour. Meanwhile the sender's writes block, and only the counts say `broken`. A reset at once would tell it sooner, but would drop those bytes, which may be a finished transfer.
-5. **Should "arrived" mean that the other side has saved it?** It means that the other's computer acknowledged it, so a sender can exit with 0 though the receiving client was stopped before it wrote the bytes out. A receipt from that client would close the gap, but changes the protocol.
-6. **Should the counts be answered during a shutdown?** They aren't, so a sender that finishes in the three seconds after SIGTERM exits with 1 even if everything arrived. The relay could go on accepting calls for the counts until its pairs have ended.
-7. **Should somebody try the words over a phone?** They were chosen to be far apart in spelling, and nobody has checked how they sound. One misheard word is refused either way, but costs a guess.
+4. **Should "arrived" mean that the other side has saved it?** It means that the other's computer acknowledged it, so a sender can exit with 0 though the receiving client was stopped before it wrote the bytes out. A receipt from that client would close the gap, but changes the protocol.
+5. **Should the counts be answered during a shutdown?** They aren't, so a sender that finishes in the three seconds after SIGTERM exits with 1 even if everything arrived. The relay could go on accepting calls for the counts until its pairs have ended.
+6. **Should somebody try the words over a phone?** They were chosen to be far apart in spelling, and nobody has checked how they sound. One misheard word is refused either way, but costs a guess.
 
 ## Rules that must always hold
 1. One misheard word never puts me through to somebody else: any two live codes differ in at least two words.
@@ -18,6 +17,7 @@
 6. Nobody can keep guessing at my code.
 7. The byte counts are right, and only the two of us can ask for them.
 8. The example client exits with 0 only if it has written out all that the other side sent, and all of its own input has reached the other's computer. After a whole transfer, both clients do, so long as the relay can still be asked.
+9. No single address can keep callers at other addresses from meeting. Nobody's waiting code or transfer is ended to make room.
 
 ## Other rules
 - A code isn't given out again for an hour after its meeting ends or it expires, so a late joiner can't land in a newer meeting. After that it's as likely as any other of the 3.9 billion codes.

@@ -56,7 +56,16 @@ A refusal is one line, `error REASON` and some advice, after which the relay han
 | `too-many-codes SECONDS` | An address gets 500 codes, and then one a second |
 | `expired` | Nobody joined in time |
 | `no-such-ticket` | The ticket is wrong, or its counts have been forgotten |
-| `bad-request`, `busy`, `shutting-down` | As they say |
+| `busy` | The relay is full, or your address holds too much of it |
+| `bad-request`, `shutting-down` | As they say |
+
+### How much one address may hold
+
+**One address may hold half of the relay's connections,** and 200,000 at most, whether they're waiting, paired or partway through a request. Beyond that, its new calls get `busy`, or a reset if very many come at once. No waiting code or transfer is ended to make room. Local and private addresses are limited too, and an IPv6 /48 is one address. **Many addresses together can still fill the relay.**
+
+- How many connections there are depends on the relay's limits on open files and memory. With 256 open files it has 160, so one address may hold 80.
+- The relay can't tell a caller that closed without a reset from one that only finished sending, so it keeps that connection until the code expires or the meeting ends. An opener that finishes while it waits is left out of its address's half, so that the address can call again.
+- Once three quarters of the connections are in use, those openers count after all. The last eighth is kept for addresses that hold fewer than eight.
 
 ### If you write a client
 
@@ -106,8 +115,9 @@ That near misses get the same reply as any other, and that no code or ticket is 
 **Guesses and quotas.** Proved:
 - A connection gets at most one guess at the meetings, and only after its own address has been charged, against an allowance of 10 and then one a minute. It's refunded just when it joined.
 - A connection gets at most one code, against its own address's 500 and then one a second.
+- A request is only read once its own address has been given a place in its share, and a place is refused just when that address has its whole share.
 
-That the limiter keeps those allowances, and keeps IPv4 addresses apart, is only tested. That an IPv6 /48 counts as one address is left to the listener, and isn't tested here.
+That a place is given back at the right time, and that others can meet whatever one address holds, are only tested. That the limiter keeps those allowances, and keeps IPv4 addresses apart, is only tested. That an IPv6 /48 counts as one address is left to the listener, and isn't tested here.
 
 **The rest.** The code that keeps the shared meetings is proved not to panic. The size of a request, the time limits and shutting down are only tested. The tests run the real program on a simulated network, with callers that race, stall and break, and test/sockets.py runs it on real sockets.
 

@@ -9,6 +9,7 @@ import server/listener
 import ./carry
 import ./code { Code }
 import ./protocol
+import ./shares { Shares, Tally }
 import ./switchboard { Board, Switchboard }
 import ./talk
 
@@ -22,7 +23,7 @@ fn main() { serve(talk.options) }
 pub fn serve(options: listener.Options) {
   Options { listen: address } = cli.read<Options>("meet")
   room = options.effective_max_connections()
-  with Board = Switchboard.new() {
+  with Board = Switchboard.new(), Shares = Tally.new(room) {
     has_listened = listener.serve(
       address.host,
       address.port,

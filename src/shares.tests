@@ -1,5 +1,6 @@
 // What one address can take of the relay's connections. Eve is the one that takes all she can.
 import net
+import tasks
 import server/scenarios { host, wait }
 import ./callers { Caller, ask, call, open, pair_with_ticket, with_small_relay }
 
@@ -118,4 +119,45 @@ test "an address that has closed its connections is served again" {
     wait(10ms)
     _ = open()
   })
+}
+
+test "an address may hold half of the connections, and then every new call is refused" {
+  with_small_relay(room, () => {
+    move = each(Move.stay_silent, :stop_partway, :wait_for_joiner, :pair_up)
+    var hoard = Hoard {}
+    for _ in 0..if move is :pair_up { room / 4 - 1 } else { room / 2 - 2 } { hoard.make(move) }
+    expect hoard.open() and hoard.open()
+
+    (opener, code) = host("ann").run_function(open)
+    for request in ["open", "join {code}", "counts 0"] { expect ask(request) == busy }
+    expect opener.hear() == ("", :open)
+  })
+}
+
+test "openers that have finished sending may take three quarters of the connections" {
+  with_small_relay(room, () => {
+    var hoard = Hoard {}
+    for _ in 0..room { hoard.make(:finish_and_wait) }
+    expect hoard.waiting.size == room * 3 / 4
+  })
+}
+
+test "of callers who race for the last of their address's share, only one gets it" {
+  with_small_relay(room, () => {
+    var hoard = Hoard {}
+    for _ in 0..room / 2 - 1 { hoard.make(:wait_for_joiner) }
+    replies = simulate(only: [], () => tasks.map_index(3, _ => {
+      caller = call("open\n")
+      (caller.line(), caller)
+    }))
+
+    expect replies.count(reply => reply.0.starts_with("code ")) == 1
+    expect replies.count(reply => reply.0 == busy) == 2
+  })
+}
+
+test "a share is half of the room, but never enough to fill the switchboard" {
+  for (size, share) in [(160, 80), (63, 32), (400_000, 200_000), (1_000_000, 200_000)] {
+    expect Tally.new(size).share == share
+  }
 }

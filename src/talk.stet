@@ -8,6 +8,7 @@ import server/rate
 import ./carry
 import ./code { Code, code_length, random_code }
 import ./protocol { Refusal }
+import ./shares { Seat, Shares }
 import ./switchboard { Board, Party, Ticket }
 
 const code_lifetime = 10m
@@ -31,6 +32,13 @@ spec fn is_address_of(socket: net.ConnId, key: Str) -> Bool {
 }
 
 pub fn handle_connection(edit connection: listener.Connection) {
+  // No request is read unless the caller's own address had room in its share.
+  claim before listener.Connection.read_line(_, _) {
+    any listener.Connection.source(asked) returned source {
+      identical(asked.socket, old connection.socket) and Shares.admit(source) returned some(_)
+    }
+  }
+
   // A connection gets at most one guess, and only after it has been charged for it.
   claim Board.join.calls.size <= 1
   claim before Board.join(_, _) { rate.try_charge(wrong_guesses, _, 1) returned some(_) }
@@ -134,11 +142,14 @@ pub fn handle_connection(edit connection: listener.Connection) {
     net.reset,
   ]
 
+  var seat = Shares.admit(connection.source())
+  if seat is none { fail listener.EndReason.full }
+
   connection.mark_idle()
   line = connection.read_line(protocol.max_line_size)
   {
     match protocol.parse_request(line) {
-      :open => open(edit connection)
+      :open => open(edit connection, edit seat)
       :join(typed) => join(edit connection, typed)
       :counts(ticket) => {
         connection.send(protocol.counts_line(Board.counts(ticket) else fail Refusal.no_such_ticket))
@@ -188,7 +199,7 @@ fn hold_new_code(address: Str) -> Hold {
 }
 
 // The opener's task runs the whole meeting, on both sockets.
-fn open(edit connection: listener.Connection) {
+fn open(edit connection: listener.Connection, edit seat: Seat?) {
   // The pair is this caller, and whoever joined with the code that this caller was given.
   claim before carry.both_ways(code, opener, joiner, greeting) {
     last Board.open(opened, ticket) returned :opened
@@ -207,12 +218,12 @@ fn open(edit connection: listener.Connection) {
   connection.send("code {hold.code.spoken()}\n")
   connection.flush()
 
-  joiner = wait_for_joiner(edit connection, hold.code)
+  joiner = wait_for_joiner(edit connection, hold.code, edit seat)
   carry.both_ways(hold.code, party_of(edit connection), joiner, "joined {hold.ticket}\n")
   reset_unless_done(connection.socket, hold.code)
 }
 
-fn wait_for_joiner(edit connection: listener.Connection, code: Code) -> Party {
+fn wait_for_joiner(edit connection: listener.Connection, code: Code, edit seat: Seat?) -> Party {
   deadline = Clock.monotonic() + code_lifetime
   loop {
     if Board.take_joiner(code) is some(joiner) { return joiner }
@@ -221,9 +232,12 @@ fn wait_for_joiner(edit connection: listener.Connection, code: Code) -> Party {
     if listener.is_draining() { fail Refusal.shutting_down }
 
     // A shutdown doesn't end this wait, so it's short. An opener that has finished sending may
-    // still be listening, so :peer_closed isn't a reason to give up.
+    // still be listening, so :peer_closed isn't a reason to give up. But it may just as well have
+    // gone, so it no longer counts toward its address's share.
     pause = min(deadline - now, 1s)
-    _ = connection.wait_for(switchboard.changes_to(code), pause, () => not Board.is_waiting(code))
+    changes = switchboard.changes_to(code)
+    woke = connection.wait_for(changes, pause, () => not Board.is_waiting(code))
+    if woke is :peer_closed { seat = none }
   }
 }
 
