@@ -1,25 +1,23 @@
 # Notes
 
 ## Open questions
-1. **Should a space inside a word be forgiven?** Many of the words sound like two, and "back pack" gets `bad-request`, which costs no guess. The relay could try joining neighbors when it's given over five words, or the list could avoid such words.
-2. **Should a reset always give up a waiting code?** It doesn't once the opener has finished or sent 64 KB or more, as README.md says. From 64 KB on, the relay could only tell a whole input from a broken one by reading all of it. Giving up the code in both cases would lose the bytes of an opener that finished and left.
-4. **What should happen to a sender that isn't reading when its receiver dies?** If the receiver's own bytes are still waiting for it, the relay keeps them for up to an hour. Meanwhile the sender's writes block, and only the counts say `broken`. A reset at once would tell it sooner, but would drop those bytes, which may be a finished transfer.
-4. **Should "arrived" mean that the other side has saved it?** It means that the other's computer acknowledged it, so a sender can exit with 0 though the receiving client was stopped before it wrote the bytes out. A receipt from that client would close the gap, but changes the protocol.
-5. **Should the counts be answered during a shutdown?** They aren't, so a sender that finishes in the three seconds after SIGTERM exits with 1 even if everything arrived. The relay could go on accepting calls for the counts until its pairs have ended.
-6. **Should somebody try the words over a phone?** They were chosen to be far apart in spelling, and nobody has checked how they sound. One misheard word is refused either way, but costs a guess.
+1. **Should a misheard word that's typed as three or more pieces be refused more widely?** No grouping reads it as one word, so the groupings alone would break rule 1: with "elec tric rec" heard for the first word, `elec tric rec triangle …` reads as "electric rectangle …". Such a line gets `misheard` if the other four words are spelled exactly. If one of them has a slip too, it can still be read as another code. Closing that gap would refuse lines that the ticket accepts, such as `elec tric rec tangle …` for "electric rectangle …".
 
 ## Rules that must always hold
-1. One misheard word never puts me through to somebody else: any two live codes differ in at least two words.
+1. One misheard word never puts me through to somebody else, however the words are split: any two live codes differ in at least two words.
 2. My code joins only one pair.
 3. My misspelling is corrected only when it has a single closest word.
 4. Everything that I send before I finish arrives, unchanged and in order, and I can still listen afterward.
 5. With the example client, a transfer that was cut short never looks finished, at either end or in the counts. With another client, that holds if it does what README.md asks.
-6. Nobody can keep guessing at my code.
+6. Nobody can keep guessing at my code. A `join` line is at most one guess.
 7. The byte counts are right, and only the two of us can ask for them.
 8. The example client exits with 0 only if it has written out all that the other side sent, and all of its own input has reached the other's computer. After a whole transfer, both clients do, so long as the relay can still be asked.
 9. No single address can keep callers at other addresses from meeting. Nobody's waiting code or transfer is ended to make room.
 
 ## Other rules
+- A `join` has five to ten pieces. A grouping takes them in order as five words, each of one piece or two. If no grouping has all five recognized, the reply is `unknown-word N` for the one that gets furthest. If one has, but another recognizes four and any of those differs, it's `misheard`. Neither the check word nor the live codes choose between groupings.
+- Every word on the list that's made of two English words works when it's typed as those two, in any place in a code.
+- A word that's split anywhere else may get `misheard`, if a piece is close to another word, as in "rec tangle" (triangle) or "dino saur" (domino).
 - A code isn't given out again for an hour after its meeting ends or it expires, so a late joiner can't land in a newer meeting. After that it's as likely as any other of the 3.9 billion codes.
 - The relay remembers at most 250,000 meetings, counting those that ended in the last hour. Beyond that, `open` gets `error busy`, and nothing is forgotten early.
 - The counts are only kept in memory, so a restart loses them.

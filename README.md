@@ -41,7 +41,7 @@ After the `joined` line, every byte is the other side's. You may send right behi
 - **To finish sending,** shut down your socket's sending side. The other side reads a clean end, and can go on sending. Read to the end before you close, or your own system may drop what it hasn't sent.
 - **If a transfer is cut short,** the receiver's connection is reset, and doesn't end cleanly.
 - **The counts** are the bytes that the relay has passed on from each side. A side is `finished` once it has finished sending and the other's computer has acknowledged every byte. Until then it's `sending`, or `broken` if the meeting ended first or the relay found the other's connection gone, in which case some of those bytes may not have arrived. The counts are kept for an hour after the meeting.
-- **A code** is four random words out of 251, and a check word. It lasts ten minutes.
+- **A code** is four random words out of 251, and a check word. It lasts ten minutes. The words were chosen to be far apart in spelling, and haven't been tried by ear.
 - **A misspelling** may have up to two slips, each a letter that's added, dropped, changed, or swapped with the next.
 - **A pair** may be silent for any time, but is cut off if one side accepts nothing for an hour while that holds up the other's bytes or its finish.
 
@@ -73,6 +73,7 @@ A refusal is one line, `error REASON` and some advice, after which the relay han
 
 - Before you send your request, turn on `SO_LINGER` with a time of 0, so that any death is a reset. Shut down your sending side only once you've sent everything, and turn `SO_LINGER` off only when the transfer is over.
 - Wait for `joined` before you send or finish. A reset then gives up your code. If you've already finished, the code stays live, and a joiner still gets your bytes. If you've sent 64 KB or more without finishing, it stays live too, and a joiner is joined and then reset.
+- Keep reading while you send. If the other side dies with bytes still waiting for you, your writes can block for up to an hour, and only the counts say `broken`.
 - A clean end from the other side says nothing about your own bytes. To know that they arrived, ask for the counts until your side is no longer `sending`, and check that it's `finished`.
 
 A tunnel or proxy on the way has to pass a reset on as a reset.
