@@ -36,24 +36,24 @@ const spellings: [Str; word_count] = [
   "garlic", "giraffe", "glacier", "goldfish", "gravity", "guitar", "gymnast", "haircut",
   "harmonica", "harvest", "hazelnut", "hedgehog", "hexagon", "highway", "holiday", "homework",
   "honeymoon", "horizon", "hospital", "hurricane", "iceberg", "insect", "internet", "inventor",
-  "island", "jellyfish", "juggler", "kangaroo", "keyboard", "kingdom", "kitchen", "landscape",
+  "jasmine", "jellyfish", "juggler", "kangaroo", "keyboard", "kingdom", "kitchen", "landscape",
   "lantern", "laptop", "laundry", "lavender", "lemonade", "leopard", "library", "lipstick",
   "lollipop", "luggage", "macaroni", "magazine", "magnet", "mammoth", "mandolin", "meadow",
-  "medicine", "microwave", "midnight", "milkshake", "mirror", "molecule", "motorbike", "muffin",
+  "medicine", "microwave", "midnight", "milkshake", "mission", "molecule", "motorbike", "muffin",
   "museum", "mushroom", "napkin", "necklace", "newspaper", "noodle", "notebook", "november",
   "nutmeg", "oatmeal", "obstacle", "octopus", "office", "orchestra", "origami", "ostrich",
-  "overcoat", "oxygen", "oyster", "pancake", "parachute", "passport", "peacock", "pelican",
+  "overcoat", "oxygen", "pancake", "paprika", "parachute", "passport", "peacock", "pelican",
   "penguin", "perfume", "picnic", "pillow", "pineapple", "platinum", "popcorn", "porcupine",
   "postcard", "potato", "pretzel", "princess", "professor", "puzzle", "pyramid", "quarter",
   "question", "quicksand", "rabbit", "railway", "rainbow", "raspberry", "rectangle", "reindeer",
   "rocket", "rooftop", "rosemary", "sailboat", "sandwich", "satellite", "saturday", "sausage",
   "saxophone", "scorpion", "seagull", "seaweed", "shepherd", "shoelace", "skeleton", "snowflake",
   "spaceship", "sparrow", "spider", "spinach", "squirrel", "stadium", "starfish", "stopwatch",
-  "submarine", "suitcase", "sunflower", "sweater", "tadpole", "tangerine", "teaspoon",
+  "submarine", "suitcase", "sunflower", "surprise", "tadpole", "tangerine", "teaspoon",
   "telescope", "tennis", "textbook", "tornado", "tortoise", "tractor", "traffic", "treasure",
   "triangle", "trombone", "trophy", "trumpet", "turkey", "tuxedo", "twilight", "umbrella",
   "uniform", "universe", "vacation", "vacuum", "vampire", "vanilla", "vegetable", "velvet",
   "vinegar", "vitamin", "volcano", "voyage", "vulture", "waffle", "walrus", "wardrobe",
-  "warehouse", "waterfall", "wedding", "weekend", "whisper", "wildlife", "windmill", "wizard",
+  "warehouse", "waterfall", "wedding", "weekend", "whisper", "wildlife", "windmill", "witness",
   "workshop", "yesterday", "zigzag", "zombie",
 ]

@@ -73,3 +73,36 @@ test "any two slips, with any letters, are forgiven unless another word is as cl
   is_tied = spellings.count(other => slips.count(typed, other) <= 2) > 1
   expect recognize(typed) == if is_tied { none } else { some(word) }
 }
+
+// The words that sound like two.
+pub const compounds: List<Text> = [
+  "back pack", "bath tub", "bee hive", "book shelf", "break fast", "bull dozer", "butter fly",
+  "card board", "chest nut", "coco nut", "cow boy", "drive way", "drum stick", "eye brow",
+  "fire place", "foot ball", "gold fish", "hair cut", "hazel nut", "hedge hog", "high way",
+  "home work", "honey moon", "ice berg", "inter net", "jelly fish", "key board", "land scape",
+  "lap top", "lemon ade", "lip stick", "micro wave", "mid night", "milk shake", "motor bike",
+  "mush room", "nap kin", "neck lace", "news paper", "note book", "nut meg", "oat meal",
+  "over coat", "pan cake", "para chute", "pass port", "pea cock", "pine apple", "pop corn",
+  "post card", "quick sand", "rail way", "rain bow", "rasp berry", "rein deer", "roof top",
+  "rose mary", "sail boat", "sand wich", "sea gull", "sea weed", "shoe lace", "snow flake",
+  "space ship", "star fish", "stop watch", "sub marine", "suit case", "sun flower", "tad pole",
+  "tea spoon", "tele scope", "text book", "tri angle", "ward robe", "ware house", "water fall",
+  "week end", "wild life", "wind mill", "work shop", "yester day", "zig zag",
+]
+
+// A wrong grouping of such halves and whole words goes astray at one of these, and comes back at
+// another. So if none is recognized, it has at most three words, and can't cause a refusal.
+test "no half of a compound is taken for a word, alone or run together with its neighbor" {
+  set_time_limit(120s)
+  expect spellings.all(word => 6 <= word.size <= 9)  // So nothing over 11 letters is recognized.
+  for compound in compounds {
+    [front, back] = compound.words().list() else panic("a compound has two halves")
+    expect spellings.has(front + back)
+    expect corrected(front) is none and corrected(back) is none
+    for neighbor in spellings {
+      for run in [neighbor + front, back + neighbor] {
+        expect run.size > 11 or corrected(run) is none
+      }
+    }
+  }
+}
