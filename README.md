@@ -33,7 +33,7 @@ A caller has a minute to begin one line, and may pause for as long in the middle
 | Request | Reply |
 |-|-|
 | `open` | `code` and five words, and once somebody joins, `joined TICKET` |
-| `join` and five words | `joined TICKET` |
+| `join` and five words, in five to ten pieces | `joined TICKET` |
 | `counts TICKET` | `counts opener BYTES STATE joiner BYTES STATE` |
 
 After the `joined` line, every byte is the other side's. You may send right behind your request, and those bytes wait for your partner.
@@ -43,14 +43,15 @@ After the `joined` line, every byte is the other side's. You may send right behi
 - **The counts** are the bytes that the relay has passed on from each side. A side is `finished` once it has finished sending and the other's computer has acknowledged every byte. Until then it's `sending`, or `broken` if the meeting ended first or the relay found the other's connection gone, in which case some of those bytes may not have arrived. The counts are kept for an hour after the meeting.
 - **A code** is four random words out of 251, and a check word. It lasts ten minutes. The words were chosen to be far apart in spelling, and haven't been tried by ear.
 - **A misspelling** may have up to two slips, each a letter that's added, dropped, changed, or swapped with the next.
+- **A word may be typed as two pieces,** as in `back pack`, and the space isn't a slip. The relay tries every way to group the pieces into five words, and the whole line is one guess.
 - **A pair** may be silent for any time, but is cut off if one side accepts nothing for an hour while that holds up the other's bytes or its finish.
 
 A refusal is one line, `error REASON` and some advice, after which the relay hangs up.
 
 | Reason | Meaning |
 |-|-|
-| `unknown-word N` | The Nth word has no single closest word within two slips |
-| `misheard` | The words don't fit their check word |
+| `unknown-word N` | The Nth word has no single closest word within two slips. With split words, it's the first such word of the grouping that gets furthest |
+| `misheard` | The words don't fit their check word, or could be grouped as four words of another code |
 | `no-such-code` | The code is used, expired or was never given out |
 | `too-many-guesses SECONDS` | An address gets 10 wrong guesses, and then one a minute |
 | `too-many-codes SECONDS` | An address gets 500 codes, and then one a second |

@@ -6,6 +6,7 @@ import server/listener
 import server/scenarios
 import ./main
 import ./talk
+import ./words
 
 // This is the address of `scenarios.main_host()`, which other simulated machines can call too.
 const relay_address: net.Host = "10.0.0.1"
@@ -82,6 +83,16 @@ pub fn open() -> (Caller, Text) {
   line = opener.line()
   code: Text = line.strip_prefix("code ") else panic("expected a code, but got {line}")
   (opener, code)
+}
+
+// The same, but the relay draws these four words.
+pub fn open_with(four_words: Str) -> (Caller, Text) {
+  for spelling in four_words.words() {
+    word = words.recognize(spelling) else panic("{spelling} isn't a word")
+    Random.bytes.answer_next(copy u64(word).le_bytes())
+  }
+
+  open()
 }
 
 // Returns an opener and a joiner who have both been told that they're joined.

@@ -1,7 +1,7 @@
 import net
 import tasks
 import server/scenarios { checkpoint, host, move_clock, send_sigterm, wait }
-import ./callers { ask, call, open, pair, pair_with_ticket, with_relay }
+import ./callers { ask, call, open, open_with, pair, pair_with_ticket, with_relay }
 
 with scenarios
 
@@ -59,7 +59,7 @@ test "a line that isn't a request is refused" {
       "open sesame",
       "join",
       "join a b c d",
-      "join a b c d e f",
+      "join a b c d e f g h i j k",
       "x".repeat(257),
     ] {
       expect ask(line).starts_with("error bad-request ")
@@ -239,6 +239,57 @@ test "a slip in every word is forgiven" {
     typed = code.words().map(word => "{word[..2]}{word[3..]}").join(" ")
     expect call("join {typed}\n").line().starts_with("joined")
     expect opener.line().starts_with("joined")
+  })
+}
+
+test "a word may be typed as two pieces, with slips too" {
+  with_relay(() => {
+    (opener, code) = open_with("backpack dolphin jellyfish volcano")
+    expect code == "backpack dolphin jellyfish volcano haircut"
+    typed = each(
+      "back pack dolphin jelly fish volcano hair cut",
+      "back-pak dolfin jely fish volcano haircut",
+      "back pack dol phin jelly fish vol cano hair cut",
+    )
+    expect call("join {typed}\n").line().starts_with("joined ")
+    expect opener.line().starts_with("joined ")
+  })
+}
+
+test "a refused line with split words costs one guess at most, and the code still works" {
+  with_relay(() => {
+    (opener, code) = open_with("backpack dolphin jellyfish volcano")
+    (typed, refusal, cost) = each(
+      ("back pack dolphin jelly qqq volcano haircut", "unknown-word 3", 1),
+      ("back pack dolphin gold fish volcano haircut", "misheard", 1),
+      ("ac robat acro bat acrobat acrobat acrobat", "no-such-code", 1),
+      ("b ack pack dol phin jelly fish vol cano hair cut", "bad-request", 0),
+      ("backpack dolphin jellyfish volcano", "bad-request", 0),
+    )
+    expect ask("join {typed}").starts_with("error {refusal} ")
+    expect call("join {code}\n").line() == opener.line()
+    expect guesses_left() == 10 - cost
+  })
+}
+
+test "an address gets ten wrong lines with split words, as with whole ones" {
+  with_relay(() => {
+    (_opener, code) = open_with("backpack dolphin jellyfish volcano")
+    for _ in 0..10 {
+      reply = call("join back pack dolphin jelly qqq volcano haircut\n").line()
+      expect reply.starts_with("error unknown-word 3 ")
+    }
+
+    expect ask("join {code}").starts_with("error too-many-guesses ")
+  })
+}
+
+test "a line that may be another code with one word misheard is refused, though its own is live" {
+  with_relay(() => {
+    (opener, code) = open_with("electric triangle pretzel volcano")
+    typed = code.replace("electric triangle", "elect rec tangle")
+    expect ask("join {typed}").starts_with("error misheard ")
+    expect call("join {code}\n").line() == opener.line()
   })
 }
 

@@ -1,11 +1,12 @@
 // The line that a caller begins with, and the lines that answer it.
 import ./code { Code, code_length }
+import ./pieces { Cuts, Pieces, Reading, is_grouping, run_together }
 import ./switchboard { Counts, Flow, FlowState, Ticket }
 import ./words { Word }
 
 pub const max_line_size = 256
 
-pub type Request = open | join(typed: [Text; code_length]) | counts(Ticket)
+pub type Request = open | join(typed: Pieces) | counts(Ticket)
 
 pub type Refusal =
   | bad_request
@@ -20,39 +21,52 @@ pub type Refusal =
   | shutting_down
 
 pub fn parse_request(line: [u8]) -> Request {
-  match line.utf8_lossy().lower_ascii().replace("-", " ").words().list() {
+  parts = line.utf8_lossy().lower_ascii().replace("-", " ").words().map(part => "{part}")
+  match parts {
     ["open"] => :open
-    ["join", a, b, c, d, e] => :join([a, b, c, d, e])
+    ["join", ..] => :join(Pieces.of(copy parts[1..]) else fail Refusal.bad_request)
     ["counts", ticket] => :counts(ticket)
     else => fail Refusal.bad_request
   }
 }
 
-spec fn is_right_except(wrong: Int, typed: [Text; code_length], meant: Code) -> Bool {
-  every i in 0..code_length { i == wrong or words.recognize(typed[i]) == meant.words[i] }
+spec fn is_right_except(wrong: Int, typed: [Text], cuts: Cuts, meant: Code) -> Bool {
+  is_grouping(cuts, typed.size) and every i in 0..code_length {
+    i == wrong or words.recognize(run_together(typed, cuts, i)) == meant.words[i]
+  }
 }
 
 // Returns the code that a joiner's words stand for.
-pub fn read_code(typed: [Text; code_length]) -> Code {
+pub fn read_code(typed: Pieces) -> Code {
   // Whatever was typed for one word, the other four can only lead to the code that was meant.
   claim every meant: Code {
-    every wrong in 0..code_length {
-      if succeeds and is_right_except(wrong, typed, meant) { result == meant }
+    every cuts: Cuts {
+      every wrong in 0..code_length {
+        if succeeds and is_right_except(wrong, typed, cuts, meant) { result == meant }
+      }
     }
   }
 
-  // A code is accepted just when all of its words are recognized.
-  claim if succeeds { is_right_except(-1, typed, result) }
-  claim every meant: Code {
-    if is_right_except(-1, typed, meant) { succeeds and result == meant }
+  // A code is only accepted when all of its words are recognized.
+  claim if succeeds {
+    any cuts: Cuts { is_right_except(-1, typed, cuts, result) }
   }
+
+  readings = pieces.groupings(typed.size).map(cuts => pieces.read(typed, cuts))
+  furthest = readings.max_by(reading => reading.find(none) else code_length)
+    else panic("five to ten pieces have a grouping")
 
   var heard: [Word; code_length] = [0; code_length]
-  for i in 0..code_length {
-    heard[i] = words.recognize(typed[i]) else fail Refusal.unknown_word(i + 1)
-  }
+  for i in 0..code_length { heard[i] = furthest[i] else fail Refusal.unknown_word(i + 1) }
 
+  if readings.any(reading => contradicts(reading, heard)) { fail Refusal.misheard }
   Code.from_words(heard) else fail Refusal.misheard
+}
+
+// Four words are enough to tell a code, so this reading may be another code with one word misheard.
+fn contradicts(reading: Reading, heard: [Word; code_length]) -> Bool {
+  reading.count(word => word is none) <= 1
+    and [0, 1, 2, 3, 4].any(i => reading[i] is some(word) and word != heard[i])
 }
 
 pub fn counts_line(counts: Counts) -> Text {

@@ -6,7 +6,8 @@ import server/config
 import server/listener
 import server/rate
 import ./carry
-import ./code { Code, code_length, random_code }
+import ./code { Code, random_code }
+import ./pieces { Pieces }
 import ./protocol { Refusal }
 import ./shares { Seat, Shares }
 import ./switchboard { Board, Party, Ticket }
@@ -242,7 +243,7 @@ fn wait_for_joiner(edit connection: listener.Connection, code: Code, edit seat: 
 }
 
 // Lends the joiner's socket to the opener's task, and keeps it open until the meeting is over.
-fn join(edit connection: listener.Connection, typed: [Text; code_length]) {
+fn join(edit connection: listener.Connection, typed: Pieces) {
   code = guess("{connection.source()}", typed, party_of(edit connection))
   _ = switchboard.changes_to(code).wait_until(forever, () => not Board.is_joined(code))
   reset_unless_done(connection.socket, code)
@@ -250,7 +251,7 @@ fn join(edit connection: listener.Connection, typed: [Text; code_length]) {
 
 // Every guess is charged before it's looked at, and only one that joins a meeting is refunded. So
 // an address that's out of guesses learns nothing, even about a right one.
-fn guess(address: Str, typed: [Text; code_length], take joiner: Party) -> Code {
+fn guess(address: Str, typed: Pieces, take joiner: Party) -> Code {
   receipt = rate.try_charge(wrong_guesses, address, 1)
     else fail Refusal.too_many_guesses(seconds_to_wait(wrong_guesses, address))
 
@@ -263,7 +264,7 @@ fn guess(address: Str, typed: [Text; code_length], take joiner: Party) -> Code {
   code
 }
 
-fn join_by_words(typed: [Text; code_length], take joiner: Party) -> Code {
+fn join_by_words(typed: Pieces, take joiner: Party) -> Code {
   code = protocol.read_code(typed)
   if not Board.join(code, joiner) { fail Refusal.no_such_code }
   code
