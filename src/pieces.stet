@@ -49,11 +49,21 @@ pub fn run_together(typed: [Text], cuts: Cuts, i: Int) -> Text {
   typed[cuts[i]..cuts[i + 1]].join("")
 }
 
-pub fn read(typed: [Text], cuts: Cuts) -> Reading {
+// Recognizing a word is slow, and the groupings of a line have many words in common.
+pub type Reader { known: Map<Text, Word?> = Map() }
+  claim every run, word in @known { word == words.recognize(run) }
+
+pub fn Reader.new() -> Reader { Reader {} }
+
+pub fn Reader.read(edit self, typed: [Text], cuts: Cuts) -> Reading {
   claim every i in 0..code_length { result[i] == words.recognize(run_together(typed, cuts, i)) }
 
   var reading: Reading = [none; code_length]
-  for i in 0..code_length { reading[i] = words.recognize(run_together(typed, cuts, i)) }
+  for i in 0..code_length {
+    run = run_together(typed, cuts, i)
+    reading[i] = @known.get_or_insert_by(run, () => words.recognize(run))
+  }
+
   reading
 }
 

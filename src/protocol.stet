@@ -52,7 +52,8 @@ pub fn read_code(typed: Pieces) -> Code {
     any cuts: Cuts { is_right_except(-1, typed, cuts, result) }
   }
 
-  readings = pieces.groupings(typed.size).map(cuts => pieces.read(typed, cuts))
+  var reader = pieces.Reader.new()
+  readings = pieces.groupings(typed.size).map(cuts => reader.read(typed, cuts))
   furthest = readings.max_by(reading => reading.find(none) else code_length)
     else panic("five to ten pieces have a grouping")
 
