@@ -293,6 +293,19 @@ test "a line that may be another code with one word misheard is refused, though 
   })
 }
 
+test "a misheard word in three pieces doesn't lead to another live code" {
+  with_relay(() => {
+    // These two codes differ only in their first two words.
+    (ann, meant) = open_with("vacation triangle pretzel volcano")
+    (stranger, other) = open_with("electric rectangle pretzel volcano")
+    expect meant.replace("vacation triangle", "electric rectangle") == other
+
+    typed = meant.replace("vacation", "elec tric rec")
+    expect call("join {typed}\n").line().starts_with("error misheard ")
+    expect ann.hear() == ("", :open) and stranger.hear() == ("", :open)
+  })
+}
+
 test "a code is withdrawn when its opener's connection breaks" {
   with_relay(() => {
     (opener, code) = open()
