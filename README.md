@@ -84,13 +84,15 @@ A tunnel or proxy on the way has to pass a reset on as a reset.
 The proofs are about the relay's own code. They trust the system's sockets and random numbers, and Stet's listener and rate limiter, to do as they say.
 
 **Codes and spelling.** Proved:
-- Any two different codes differ in at least two words. If four of the typed words are recognized rightly, then whatever the fifth is, they're read as the code that was meant or refused. If all five are, they're read as that code.
+- Any two different codes differ in at least two words.
+- If four of the typed words are recognized rightly, then whatever piece or pieces are typed for the fifth, they're read as the code that was meant or refused. That holds however the words are split in two. If any word is in three or more pieces, it holds when those four are spelled without a slip.
+- A line is read as a code just when a grouping has all five of its words, and no other way to read the pieces has four words with one that differs. Five pieces that are recognized rightly are always read as their code.
 - A typed word is taken for one on the list just when it's within two slips and strictly closer than every other. The slips are counted by the standard formula for the Damerau-Levenshtein distance.
 - Each of a code's four random words is a separate draw from all 251, and a ticket spells out 16 random bytes.
 - A join succeeds just when its code is waiting, and changes no other meeting. A code that has been joined doesn't wait again, and isn't given out again, until its meeting has been over for an hour.
 - Unless it panics or is killed, a connection ends no meeting but the one that it opened.
 
-That the formula gives the fewest slips is only tested, by making slips one after another. So are splitting a request into words, spelling a code out, and that the list's words are four slips apart.
+That the formula gives the fewest slips is only tested, by making slips one after another. So are splitting a request into pieces, which refusal a line gets, spelling a code out, that the list's words are four slips apart, and that its compound words work as two pieces.
 
 **Carrying bytes.** Proved:
 - An opener's socket is only ever joined to that of the caller who brought its code, and each side's bytes go only to the other.

@@ -3,7 +3,7 @@
 import ./code { code_length }
 import ./words { Word }
 
-pub const max_pieces = 2 * code_length
+const max_pieces = 2 * code_length
 
 pub type Pieces = List<Text> where code_length <= it.size <= max_pieces
 
@@ -23,14 +23,32 @@ pub spec fn is_grouping(cuts: Cuts, count: Int) -> Bool {
   is_cutting(cuts, count) and every i in 0..code_length { cuts[i + 1] - cuts[i] <= 2 }
 }
 
+// Whether `found` has just the cuttings that sort before the one with these four inner cuts.
+spec fn has_cuttings_before(found: [Cuts], count: Int, a: Int, b: Int, c: Int, d: Int) -> Bool {
+  every cuts: Cuts {
+    found.has(cuts)
+      == (is_cutting(cuts, count) and (cuts[1], cuts[2], cuts[3], cuts[4]) < (a, b, c, d))
+  }
+}
+
 pub fn cuttings(count: Size) -> List<Cuts> {
   claim every cuts: Cuts { result.has(cuts) == is_cutting(cuts, count) }
 
   var found = List<Cuts>()
   for a in 1..count {
+    invariant has_cuttings_before(found, count, a, 0, 0, 0)
+
     for b in a + 1..count {
+      invariant has_cuttings_before(found, count, a, b, 0, 0)
+
       for c in b + 1..count {
-        for d in c + 1..count { found.push([0, a, b, c, d, count]) }
+        invariant has_cuttings_before(found, count, a, b, c, 0)
+
+        for d in c + 1..count {
+          invariant has_cuttings_before(found, count, a, b, c, d)
+
+          found.push([0, a, b, c, d, count])
+        }
       }
     }
   }
@@ -41,12 +59,26 @@ pub fn cuttings(count: Size) -> List<Cuts> {
 pub fn groupings(count: Size) -> List<Cuts> {
   claim every cuts: Cuts { result.has(cuts) == is_grouping(cuts, count) }
 
-  cuttings(count).filter(cuts => [0, 1, 2, 3, 4].all(i => cuts[i + 1] - cuts[i] <= 2))
+  cuttings(count).filter(cuts => not has_long_word(cuts))
 }
 
+fn has_long_word(cuts: Cuts) -> Bool { [0, 1, 2, 3, 4].any(i => cuts[i + 1] - cuts[i] > 2) }
+
 // Returns what was typed for the ith word.
-pub fn run_together(typed: [Text], cuts: Cuts, i: Int) -> Text {
+fn run_together(typed: [Text], cuts: Cuts, i: Int) -> Text {
+  claim if cuts[i + 1] == cuts[i] + 1 { result == typed[cuts[i]] }
+  claim if cuts[i + 1] == cuts[i] + 2 { result == typed[cuts[i]] + typed[cuts[i] + 1] }
+
   typed[cuts[i]..cuts[i + 1]].join("")
+}
+
+// What a cutting's ith word is taken for. Only a grouping has its slips forgiven, since a piece
+// of a rightly typed word may be close to another, as in "elec tric rec tangle".
+pub spec fn word_at(typed: [Text], cuts: Cuts, i: Int) -> Word? {
+  require is_cutting(cuts, typed.size), 0 <= i < code_length
+
+  run = run_together(typed, cuts, i)
+  if is_grouping(cuts, typed.size) { words.recognize(run) } else { words.find_exact(run) }
 }
 
 // Recognizing a word is slow, and the groupings of a line have many words in common.
@@ -56,12 +88,17 @@ pub type Reader { known: Map<Text, Word?> = Map() }
 pub fn Reader.new() -> Reader { Reader {} }
 
 pub fn Reader.read(edit self, typed: [Text], cuts: Cuts) -> Reading {
-  claim every i in 0..code_length { result[i] == words.recognize(run_together(typed, cuts, i)) }
+  proved require is_cutting(cuts, typed.size)
+  claim every i in 0..code_length { result[i] == word_at(typed, cuts, i) }
 
   var reading: Reading = [none; code_length]
   for i in 0..code_length {
     run = run_together(typed, cuts, i)
-    reading[i] = @known.get_or_insert_by(run, () => words.recognize(run))
+    reading[i] = if has_long_word(cuts) {
+      words.find_exact(run)
+    } else {
+      @known.get_or_insert_by(run, () => words.recognize(run))
+    }
   }
 
   reading

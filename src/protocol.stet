@@ -1,6 +1,6 @@
 // The line that a caller begins with, and the lines that answer it.
 import ./code { Code, code_length }
-import ./pieces { Cuts, Pieces, Reading, is_grouping, run_together }
+import ./pieces { Cuts, Pieces, Reader, Reading, is_cutting, is_grouping, word_at }
 import ./switchboard { Counts, Flow, FlowState, Ticket }
 import ./words { Word }
 
@@ -31,9 +31,19 @@ pub fn parse_request(line: [u8]) -> Request {
 }
 
 spec fn is_right_except(wrong: Int, typed: [Text], cuts: Cuts, meant: Code) -> Bool {
-  is_grouping(cuts, typed.size) and every i in 0..code_length {
-    i == wrong or words.recognize(run_together(typed, cuts, i)) == meant.words[i]
-  }
+  is_cutting(cuts, typed.size)
+    and every i in 0..code_length { i == wrong or word_at(typed, cuts, i) == meant.words[i] }
+}
+
+// Whether the cuts give at least four words, of which some aren't the ones that were heard.
+spec fn is_rival(typed: [Text], cuts: Cuts, heard: [Word; code_length]) -> Bool {
+  is_cutting(cuts, typed.size)
+    and every i in 0..code_length {
+      every j in 0..i {
+        word_at(typed, cuts, i) is not none or word_at(typed, cuts, j) is not none
+      }
+    }
+    and any i in 0..code_length { word_at(typed, cuts, i) is some(word) and word != heard[i] }
 }
 
 // Returns the code that a joiner's words stand for.
@@ -47,27 +57,82 @@ pub fn read_code(typed: Pieces) -> Code {
     }
   }
 
-  // A code is only accepted when all of its words are recognized.
+  // A code is accepted just when a grouping has all of its words, and there's no rival.
   claim if succeeds {
-    any cuts: Cuts { is_right_except(-1, typed, cuts, result) }
+    any cuts: Cuts {
+      is_grouping(cuts, typed.size) and is_right_except(-1, typed, cuts, result)
+    }
   }
 
-  var reader = pieces.Reader.new()
-  readings = pieces.groupings(typed.size).map(cuts => reader.read(typed, cuts))
-  furthest = readings.max_by(reading => reading.find(none) else code_length)
-    else panic("five to ten pieces have a grouping")
+  claim if succeeds {
+    every cuts: Cuts { not is_rival(typed, cuts, result.words) }
+  }
 
-  var heard: [Word; code_length] = [0; code_length]
-  for i in 0..code_length { heard[i] = furthest[i] else fail Refusal.unknown_word(i + 1) }
+  claim every meant: Code {
+    every cuts: Cuts {
+      if is_grouping(cuts, typed.size) and is_right_except(-1, typed, cuts, meant) {
+        (succeeds and result == meant) or any other: Cuts { is_rival(typed, other, meant.words) }
+      }
+    }
+  }
 
-  if readings.any(reading => contradicts(reading, heard)) { fail Refusal.misheard }
+  // Five pieces have no rival.
+  claim every meant: Code {
+    if typed.size == code_length and is_right_except(-1, typed, [0, 1, 2, 3, 4, 5], meant) {
+      succeeds and result == meant
+    }
+  }
+
+  var reader = Reader.new()
+  heard = read_five_words(typed, edit reader)
+  if has_rival(typed, heard, edit reader) { fail Refusal.misheard }
   Code.from_words(heard) else fail Refusal.misheard
 }
 
-// Four words are enough to tell a code, so this reading may be another code with one word misheard.
+// Returns the words of a grouping that has all five, or fails with how far the best one got.
+fn read_five_words(typed: Pieces, edit reader: Reader) -> [Word; code_length] {
+  claim if succeeds {
+    any cuts: Cuts {
+      is_grouping(cuts, typed.size)
+        and every i in 0..code_length { word_at(typed, cuts, i) == result[i] }
+    }
+  }
+
+  claim every cuts: Cuts {
+    if fails and is_grouping(cuts, typed.size) {
+      any i in 0..code_length { word_at(typed, cuts, i) is none }
+    }
+  }
+
+  var furthest = 0
+  for cuts in pieces.groupings(typed.size) {
+    reading = reader.read(typed, cuts)
+    if reading is [some(a), some(b), some(c), some(d), some(e)] { return [a, b, c, d, e] }
+    furthest = max(furthest, reading.find(none) else panic("a word is missing"))
+  }
+
+  fail Refusal.unknown_word(furthest + 1)
+}
+
+// Four words are enough to tell a code, so a rival may be another code with one word misheard.
+fn has_rival(typed: Pieces, heard: [Word; code_length], edit reader: Reader) -> Bool {
+  claim result == any cuts: Cuts { is_rival(typed, cuts, heard) }
+
+  pieces.cuttings(typed.size).any(cuts => contradicts(reader.read(typed, cuts), heard))
+}
+
 fn contradicts(reading: Reading, heard: [Word; code_length]) -> Bool {
-  reading.count(word => word is none) <= 1
-    and [0, 1, 2, 3, 4].any(i => reading[i] is some(word) and word != heard[i])
+  claim result
+    == (every i in 0..code_length {
+      every j in 0..i { reading[i] is not none or reading[j] is not none }
+    } and any i in 0..code_length { reading[i] is some(word) and word != heard[i] })
+
+  var missing = 0, differs = false
+  for i in 0..code_length {
+    if reading[i] is some(word) { differs = differs or word != heard[i] } else { missing += 1 }
+  }
+
+  missing <= 1 and differs
 }
 
 pub fn counts_line(counts: Counts) -> Text {

@@ -56,7 +56,28 @@ test "every compound works as two pieces, in every place" {
   }
 }
 
-// This follows the ticket's words, and shares only `recognize` with the code.
+test "a code that's spelled rightly works with all five words split, wherever that is" (
+  chosen: [Word; 4],
+  splits: [u8; 5],
+) {
+  made = Code.new(chosen[0], chosen[1], chosen[2], chosen[3])
+  var typed = ""
+  for i, word in made.words {
+    spelling = words.spelling(word)
+    at = 1 + splits[i] % (spelling.size - 1)
+    typed.add("{spelling[..at]} {spelling[at..]} ")
+  }
+
+  expect heard_as(typed) == made.spoken()
+}
+
+test "a piece that's close to another word only matters in a grouping" {
+  spoken = Code.new(word_of("electric"), word_of("rectangle"), 0, 0).spoken()
+  expect heard_as(spoken.replace("electric rectangle", "elec tric rec tangle")) == spoken
+  expect heard_as(spoken.replace("rectangle", "rec tangle")) == Refusal.misheard.line()
+}
+
+// This follows the rules for groupings in NOTES.md, and shares only `recognize` with the code.
 fn plain_readings(typed: [Text], words_left: Int) -> List<List<Word?>> {
   if words_left == 0 {
     return if typed.is_empty() { [[]] } else { [] }
@@ -118,7 +139,7 @@ const ways: List<(Text, Text)> = [
 
 type Way = Int where 0 <= it < 12
 
-test "a line is read as the ticket's rules say" (chosen: [Way; 4], split: u8) {
+test "a line is read as the rules for groupings say" (chosen: [Way; 4], split: u8) {
   [a, b, c, d] = chosen.map(way => word_of(ways[way].0)) else panic("there are four")
   check_word = words.spelling(Code.new(a, b, c, d).words[4])
   at = split % check_word.size

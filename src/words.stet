@@ -10,6 +10,13 @@ pub type Word = Int where 0 <= it < word_count
 
 pub fn spelling(word: Word) -> Str { spellings[word] }
 
+// Returns the word that's spelled just like this.
+pub fn find_exact(typed: Str) -> Word? {
+  claim if result is some(word) { spellings[word] == typed } else { not spellings.has(typed) }
+
+  Word(try spellings.find(typed))
+}
+
 // Returns the word that was typed, or the single closest one if it was misspelled.
 pub fn recognize(typed: Str) -> Word? {
   // A word is recognized just when it's within two slips, and closer than every other.

@@ -1,7 +1,7 @@
 test "the words are lower-case letters, and at least four slips apart" {
   for i, word in spellings {
     expect word.bytes.all(letter => letter is 'a'..='z')
-    expect recognize(word) == i
+    expect recognize(word) == i and find_exact(word) == i
     for other in spellings[..i] { expect slips.count(word, other) >= 4 }
   }
 }
