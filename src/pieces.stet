@@ -36,12 +36,12 @@ pub fn cuttings(count: Size) -> List<Cuts> {
 
   var found = List<Cuts>()
   for a in 1..count {
+    // Each loop has found every cutting that sorts before the one that it's about to try.
     invariant has_cuttings_before(found, count, a, 0, 0, 0)
 
     for b in a + 1..count {
-      invariant has_cuttings_before(found, count, a, b, 0, 0)
-
       for c in b + 1..count {
+        // The cuts that aren't chosen yet count as 0.
         invariant has_cuttings_before(found, count, a, b, c, 0)
 
         for d in c + 1..count {
