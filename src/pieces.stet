@@ -40,8 +40,11 @@ pub fn cuttings(count: Size) -> List<Cuts> {
     invariant has_cuttings_before(found, count, a, 0, 0, 0)
 
     for b in a + 1..count {
+      // The cuts that aren't chosen yet count as 0.
+      invariant has_cuttings_before(found, count, a, b, 0, 0)
+
       for c in b + 1..count {
-        // The cuts that aren't chosen yet count as 0.
+        // So it's the same rule at every depth.
         invariant has_cuttings_before(found, count, a, b, c, 0)
 
         for d in c + 1..count {
