@@ -73,6 +73,7 @@ fn Hoard.make(edit self, move: Move) {
 test "whatever one address holds, others can meet, and nothing is ended to make room" (
   moves: [Move; 3],
 ) {
+  set_time_limit(120s)
   with_small_relay(room, () => {
     (ann, code) = host("ann").run_function(open)
     var hoard = Hoard {}
