@@ -1,10 +1,10 @@
 # Notes
 
 ## Open questions
-1. **Should a misheard word that's typed as three or more pieces be refused more widely?** No grouping reads it as one word, so the groupings alone would break rule 1: with "elec tric rec" heard for the first word, `elec tric rec triangle …` reads as "electric rectangle …". Such a line gets `misheard` if the other four words are spelled exactly. If one of them has a slip too, it can still be read as another code. Closing that gap would refuse lines that the ticket accepts, such as `elec tric rec tangle …` for "electric rectangle …".
+1. **Should a side that has finished, and then quits or stays away, end the meeting even if its partner is silent?** It does, as soon as its own bytes have arrived, since the ticket says "at once" and "the meeting ends". A plain side's reset after its finish is only noticed once the partner sends or finishes, so there a partner that sends nothing can still be `0 finished`. Here it's `0 broken`, unless it had finished already.
 
 ## Rules that must always hold
-1. One misheard word never puts me through to somebody else, however the words are split: any two live codes differ in at least two words.
+1. One misheard word never puts me through to somebody else, however the words are split in two: any two live codes differ in at least two words. If the misheard word is typed as three or more pieces, that holds only when the other four are spelled exactly.
 2. My code joins only one pair.
 3. My misspelling is corrected only when it has a single closest word.
 4. Everything that I send before I finish arrives, unchanged and in order, and I can still listen afterward.
@@ -13,6 +13,9 @@
 7. The byte counts are right, and only the two of us can ask for them.
 8. The example client exits with 0 only if it has written out all that the other side sent, and all of its own input has reached the other's computer. After a whole transfer, both clients do, so long as the relay can still be asked.
 9. No single address can keep callers at other addresses from meeting. Nobody's waiting code or transfer is ended to make room.
+10. However often either of us resumes, every byte arrives once, unchanged and in order, or the transfer doesn't look finished.
+11. Only my key takes my place, and only one connection holds it at a time.
+12. What's kept for resuming is bounded, and no single address can use it all up.
 
 ## Other rules
 - A `join` has five to ten pieces. A grouping takes them in order as five words, each of one piece or two. If no grouping has all five recognized, the reply is `unknown-word N` for the one that gets furthest. If one has, but another recognizes four and any of those differs, it's `misheard`. Neither the check word nor the live codes choose between groupings.
@@ -29,3 +32,11 @@
 - Every well-formed `join` line that doesn't connect counts as a wrong guess, even for an unknown word. An address is one IPv4 address or one IPv6 /48, and local ones are limited too, so callers behind one proxy share their limits.
 - If the example client's connection breaks, it writes out what it has received before it exits. If its own input fails, it exits at once.
 - The example client confirms its input by asking for the counts, on new connections, at intervals that grow to a second. It can't find out if the relay is gone, or is silent or busy for ten seconds. A client with no input doesn't ask.
+- A side that's `finished` stays so, even if its partner then resumes from further back. While its partner is away, a side that wasn't yet `finished` is `sending`.
+- A meeting with a resumable side ends well once that side has acknowledged its partner's finish, and has itself finished on its latest connection. Bytes that it sends after a finish that the relay has taken are dropped.
+- If a side quits or stays away after the relay has taken its finish, its bytes are still delivered.
+- A resumable side whose connection is found broken before its `joined` line is sent has no key, so it's treated as a plain side.
+- Bytes right behind a `resume` line are taken to follow the caller's first M.
+- N is only digits. `resume KEY -1` is `bad-request`, though a hyphen is a space elsewhere. Any word in the place of KEY that isn't a live key is `no-such-key`.
+- Room for resuming is checked before a code is drawn or looked at. It's charged to the address that asked, wherever that side resumes from.
+- `resume` and `quit` need a connection like any other request, so an address that holds its whole share gets `busy` for them too.
