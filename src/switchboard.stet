@@ -28,8 +28,11 @@ pub shared port Board = Switchboard {
 
 pub type Role = opener | joiner
 
+// A secret that only one resumable party is given, with which it can come back.
+pub type ResumeKey = Text
+
 // `early_bytes` came behind the caller's request, and have already been read from its socket.
-pub data Party { socket: net.ConnId, early_bytes: List<u8> }
+pub data Party { socket: net.ConnId, early_bytes: List<u8>, key: ResumeKey? = none }
 
 // A party's bytes are finished once all of them have reached the other's computer, and broken once
 // the relay has given up on them.
@@ -102,7 +105,7 @@ pub type Switchboard { meetings: Map<Code, Meeting> = Map(), tickets: Map<Ticket
 
 pub fn Switchboard.new() -> Switchboard { Switchboard {} }
 
-// This is woken when the code's meeting is joined, and when it ends.
+// This is woken when the code's meeting is joined or ends, and when a place in it changes hands.
 pub fn changes_to(code: Code) -> tasks.Notify { changed.derive(code.number()) }
 
 pub fn Switchboard.is_waiting(self, code: Code) -> Bool {

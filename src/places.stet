@@ -1,0 +1,124 @@
+// The places that resumable sides have in their meetings, and which connection holds each. A place
+// also stands for the memory that's kept for its side, so there are only so many.
+//
+// This is edited in place, so a panic here would end the server.
+must not panic
+
+import net
+import ./backlog
+import ./code { Code }
+import ./switchboard { ResumeKey, changes_to }
+
+const max_places = 1024
+
+// That's the backlog for a resumable side, and the one for its partner if that isn't resumable.
+const memory_per_place = backlog.resumable_lookback + 2 * backlog.headroom
+
+pub shared port Places = Register {
+  has_room,
+  add,
+  resume,
+  take_news,
+  record_range,
+  vacate,
+  remove,
+  end,
+  is_held_by,
+}
+
+// Each connection to hold a place has the next turn, starting from 0.
+pub type Turn = u64
+
+// A side that's back on a new connection, and has `received` of its partner's bytes.
+pub data Return { socket: net.ConnId, early_bytes: List<u8>, received: Int }
+
+type Place {
+  code: Code,
+  address: u64,  // who asked for it
+  holder: net.ConnId?,
+  turn: Turn = 0,
+  arrival: Return? = none,  // This is only here until the meeting's task takes it.
+
+  // The side may resume from these two offsets, and any between them.
+  oldest: Int = 0,
+  passed_on: Int = 0,
+}
+
+pub type Register { limit: Int, share: Int, places: Map<ResumeKey, Place> = Map() }
+
+// Places may take a quarter of the memory, and one address a quarter of the places. There are no
+// more than there are connections, since an opener's first one is in use until its meeting ends.
+pub fn Register.new(connections: Int, memory: Int) -> Register {
+  limit = min(max_places, min(connections, memory / 4 / memory_per_place))
+  Register { limit, share: limit / 4 }
+}
+
+fn Register.held(self, address: u64) -> Int {
+  @places.count((_, place) => place.address == address)
+}
+
+pub fn Register.has_room(self, address: u64) -> Bool {
+  @places.size < @limit and @held(address) < @share
+}
+
+// Returns false if there's no room, or the key is in use.
+pub fn Register.add(edit self, key: Str, code: Code, address: u64, holder: net.ConnId) -> Bool {
+  if not @has_room(address) or @places.has(key) { return false }
+  @places[key] = Place { code, address, holder }
+  true
+}
+
+// The caller has to reset the connection that was `replaced`.
+pub type Resumption =
+  | resumed(code: Code, turn: Turn, replaced: net.ConnId?)
+  | no_such_key
+  | bad_offset
+
+pub fn Register.resume(edit self, key: Str, take arrival: Return) -> Resumption {
+  edit place = @places.get(key) else return :no_such_key
+  if not (place.oldest <= arrival.received <= place.passed_on) { return :bad_offset }
+
+  replaced = replace(edit place.holder, arrival.socket)
+  place.turn = place.turn +% 1  // Turns are only compared with recent ones.
+  place.arrival = arrival
+  changes_to(place.code).wake_all()
+  :resumed(place.code, place.turn, replaced)
+}
+
+pub type News = nothing | returned(Return) | given_up
+
+pub fn Register.take_news(edit self, key: Str) -> News {
+  edit place = @places.get(key) else return :given_up
+  :returned(place.arrival.take() else return :nothing)
+}
+
+pub fn Register.record_range(edit self, key: Str, oldest: Int, passed_on: Int) {
+  edit place = @places.get(key) else return
+  place.oldest = oldest
+  place.passed_on = passed_on
+}
+
+// Lets the holder go, and keeps the place.
+pub fn Register.vacate(edit self, key: Str) {
+  edit place = @places.get(key) else return
+  place.holder = none
+  changes_to(place.code).wake_all()
+}
+
+// The caller has to reset the `holder`.
+pub type Removal = removed(holder: net.ConnId?) | no_such_key
+
+pub fn Register.remove(edit self, key: Str) -> Removal {
+  place = @places.swap_remove(key) else return :no_such_key
+  changes_to(place.code).wake_all()
+  :removed(place.holder)
+}
+
+pub fn Register.end(edit self, code: Code) {
+  @places.retain((_, place) => place.code != code)
+  changes_to(code).wake_all()
+}
+
+pub fn Register.is_held_by(self, key: Str, turn: Turn) -> Bool {
+  @places.get(key) is some(place) and place.turn == turn and place.holder is not none
+}
