@@ -109,3 +109,41 @@ pub fn pair_with_ticket() -> (Caller, Caller, Text) {
   ticket: Text = line.strip_prefix("joined ") else panic("expected a ticket, but got {line}")
   (opener, joiner, ticket)
 }
+
+// A opened and B joined. A side that isn't resumable has an empty key.
+pub data Meeting { a: Caller, b: Caller, ticket: Text, a_key: Text, b_key: Text }
+
+pub fn meet(is_a_resumable: Bool, is_b_resumable: Bool) -> Meeting {
+  a = call(if is_a_resumable { "resumable open\n" } else { "open\n" })
+  code = a.line().trim_prefix("code ")
+  b = call(if is_b_resumable { "resumable join {code}\n" } else { "join {code}\n" })
+  (ticket, a_key) = a.joined()
+  (b_ticket, b_key) = b.joined()
+  expect ticket == b_ticket
+  expect a_key.size == if is_a_resumable { 32 } else { 0 }
+  expect b_key.size == if is_b_resumable { 32 } else { 0 }
+  Meeting { a, b, ticket, a_key, b_key }
+}
+
+// Reads a `joined` line, and returns its ticket and its key.
+pub fn Caller.joined(self) -> (Text, Text) {
+  line = @line()
+  match line.split(' ').list() {
+    ["joined", ticket] => (ticket, "")
+    ["joined", ticket, key] => (ticket, key)
+    else => panic("expected to be joined, but got {line}")
+  }
+}
+
+// Resets the connection, and gives the relay time to see that.
+pub fn Caller.reset(self) {
+  net.reset(@socket)
+  scenarios.wait(1s)
+}
+
+// Resumes, and checks how many of the caller's bytes the relay has taken.
+pub fn resume(key: Str, received: Int, taken: Int) -> Caller {
+  caller = call("resume {key} {received}\n")
+  expect caller.line() == "resumed {taken}"
+  caller
+}

@@ -8,11 +8,11 @@ import tasks
 import ./code { Code }
 import ./switchboard { Board, Flow, Party, Role }
 
-const chunk_size = 64 << 10
-const stall_limit = 1h  // how long a receiver may accept none of the bytes that are waiting for it
+pub const chunk_size = 64 << 10
+pub const stall_limit = 1h  // how long a receiver may accept none of the bytes that wait for it
 
 // Neither direction can go on.
-data Broken {}
+pub data Broken {}
 
 // The receiver's connection is gone. What it had sent before that may still be on its way.
 data ReceiverGone {}

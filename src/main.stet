@@ -4,11 +4,14 @@
 
 import cli
 import net
+import runtime
 import tasks
 import server/listener
 import ./carry
 import ./code { Code }
+import ./places { Places, Register }
 import ./protocol
+import ./resumable
 import ./shares { Shares, Tally }
 import ./switchboard { Board, Switchboard }
 import ./talk
@@ -23,7 +26,8 @@ fn main() { serve(talk.options) }
 pub fn serve(options: listener.Options) {
   Options { listen: address } = cli.read<Options>("meet")
   room = options.effective_max_connections()
-  with Board = Switchboard.new(), Shares = Tally.new(room) {
+  memory = runtime.read(:memory_limit) else Int.max_value()
+  with Board = Switchboard.new(), Shares = Tally.new(room), Places = Register.new(room, memory) {
     has_listened = listener.serve(
       address.host,
       address.port,
@@ -84,6 +88,7 @@ claim never uses Board except [
 // These have their rules on one function each, so nothing else may call them.
 claim never uses Board.open except [talk.hold_new_code]
 claim never uses carry.both_ways except [talk.open]
+claim never uses resumable.both_ways except [talk.open]
 claim never uses carry.one_way except [carry.both_ways]
-claim never uses Board.record_flow except [carry.one_way]
+claim never uses Board.record_flow except [carry.one_way, resumable.both_ways]
 claim never uses Board.forget_old except [forget_old_meetings]

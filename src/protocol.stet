@@ -1,12 +1,16 @@
 // The line that a caller begins with, and the lines that answer it.
 import ./code { Code, code_length }
 import ./pieces { Cuts, Pieces, Reader, Reading, is_cutting, is_grouping, word_at }
-import ./switchboard { Counts, Flow, FlowState, Ticket }
+import ./switchboard { Counts, Flow, FlowState, ResumeKey, Ticket }
 import ./words { Word }
 
 pub const max_line_size = 256
 
-pub type Request = open | join(typed: Pieces) | counts(Ticket)
+pub type Request =
+  | open(is_resumable: Bool)
+  | join(typed: Pieces, is_resumable: Bool)
+  | counts(Ticket)
+  | resume(key: ResumeKey, received: Int)
 
 pub type Refusal =
   | bad_request
@@ -14,6 +18,8 @@ pub type Refusal =
   | misheard
   | no_such_code
   | no_such_ticket
+  | no_such_key
+  | bad_offset
   | too_many_guesses(wait_seconds: Int)
   | too_many_codes(wait_seconds: Int)
   | expired
@@ -23,11 +29,22 @@ pub type Refusal =
 pub fn parse_request(line: [u8]) -> Request {
   parts = line.utf8_lossy().lower_ascii().replace("-", " ").words().map(part => "{part}")
   match parts {
-    ["open"] => :open
-    ["join", ..] => :join(Pieces.of(copy parts[1..]) else fail Refusal.bad_request)
+    ["open"] => :open(false)
+    ["resumable", "open"] => :open(true)
+    ["join", ..] => :join(Pieces.of(copy parts[1..]) else fail Refusal.bad_request, false)
+    ["resumable", "join", ..] =>
+      :join(Pieces.of(copy parts[2..]) else fail Refusal.bad_request, true)
     ["counts", ticket] => :counts(ticket)
+    ["resume", key, digits] => :resume(key, parse_offset(digits, line))
     else => fail Refusal.bad_request
   }
+}
+
+fn parse_offset(digits: Str, line: [u8]) -> Int {
+  // A hyphen counts as a space, but to read -4 as 4 would resume from the wrong byte.
+  is_negative = line.words().last() is some(word) and word.starts_with("-")
+  if is_negative or not digits.bytes.all(byte => byte.is_digit()) { fail Refusal.bad_request }
+  digits.to_int() else fail Refusal.bad_offset  // It's more than any meeting has passed on.
 }
 
 spec fn is_right_except(wrong: Int, typed: [Text], cuts: Cuts, meant: Code) -> Bool {
@@ -154,6 +171,8 @@ pub fn Refusal.line(self) -> Text {
     :misheard => "misheard a word is wrong or out of place, so ask for them all again"
     :no_such_code => "no-such-code nobody is waiting with that code"
     :no_such_ticket => "no-such-ticket it's wrong, or its counts have been forgotten"
+    :no_such_key => "no-such-key it's wrong, or its meeting is over"
+    :bad_offset => "bad-offset that's older than what's kept, or beyond what was passed on"
     :too_many_guesses(seconds) => "too-many-guesses {seconds} wait that many seconds"
     :too_many_codes(seconds) => "too-many-codes {seconds} wait that many seconds"
     :expired => "expired nobody joined in time"

@@ -21,7 +21,7 @@ test "the counts line gives each side's own bytes and state" {
 // Returns the code that a join with this text is read as, or its refusal.
 fn heard_as(typed: Str) -> Text {
   {
-    :join(parts) = parse_request("join {typed}") else panic("it's a join")
+    :join(parts, _) = parse_request("join {typed}") else panic("it's a join")
     read_code(parts).spoken()
   } catch refusal {
     refusal.line()

@@ -8,9 +8,11 @@ import server/rate
 import ./carry
 import ./code { Code, random_code }
 import ./pieces { Pieces }
+import ./places { Places, Return, Turn }
 import ./protocol { Refusal }
+import ./resumable
 import ./shares { Seat, Shares }
-import ./switchboard { Board, Party, Ticket }
+import ./switchboard { Board, Party, ResumeKey, Ticket }
 
 const code_lifetime = 10m
 
@@ -22,7 +24,7 @@ pub const options: listener.Options = listener.Options {
   shutdown_timeout: 4s,
   files_per_connection: 0,
   memory_per_connection: 128 << 10,
-  limits: tasks.Limits { cpu: :per_slice(10s), memory: 2 << 20 },
+  limits: tasks.Limits { cpu: :per_slice(10s), memory: 6 << 20 },  // Two backlogs take 4 MiB.
 }
 
 // Whether `key` stands for the address that this socket's caller comes from.
@@ -72,7 +74,7 @@ pub fn handle_connection(edit connection: listener.Connection) {
   // The code that it tries is the one that its own words were read as, and the socket that it
   // offers is its own.
   claim before Board.join(code, joiner) {
-    last protocol.parse_request returned :join(typed)
+    last protocol.parse_request returned :join(typed, _)
       and last protocol.read_code(spelled) returned heard
       and spelled == typed
       and heard == code
@@ -140,6 +142,7 @@ pub fn handle_connection(edit connection: listener.Connection) {
     listener.Connection.wait_for,
     listener.Connection.source,
     carry.both_ways,
+    resumable.both_ways,
     net.reset,
   ]
 
@@ -150,8 +153,9 @@ pub fn handle_connection(edit connection: listener.Connection) {
   line = connection.read_line(protocol.max_line_size)
   {
     match protocol.parse_request(line) {
-      :open => open(edit connection, edit seat)
-      :join(typed) => join(edit connection, typed)
+      :open(is_resumable) => open(edit connection, edit seat, is_resumable)
+      :join(typed, is_resumable) => join(edit connection, typed, is_resumable)
+      :resume(key, received) => resume(edit connection, key, received)
       :counts(ticket) => {
         connection.send(protocol.counts_line(Board.counts(ticket) else fail Refusal.no_such_ticket))
       }
@@ -168,6 +172,7 @@ fn end_meeting(code: Code) {
   // The hour for which a meeting is remembered begins when it really ends.
   claim before Board.end(_, at) { last Clock.monotonic returned now and at == now }
 
+  Places.end(code)
   Board.end(code, Clock.monotonic())
 }
 
@@ -199,8 +204,20 @@ fn hold_new_code(address: Str) -> Hold {
   }
 }
 
-// The opener's task runs the whole meeting, on both sockets.
-fn open(edit connection: listener.Connection, edit seat: Seat?) {
+// Draws a key, if there's room for a place. Nothing may wait between this and `add_place`.
+fn new_key(address: u64) -> ResumeKey {
+  if not Places.has_room(address) { fail Refusal.busy }
+  codec.hex(Random.bytes(16))
+}
+
+fn add_place(connection: listener.Connection, key: Str, code: Code) {
+  if not Places.add(key, code, connection.source(), connection.socket) {
+    panic("there was room just now, and the key is random")
+  }
+}
+
+// The opener's task runs the whole meeting, on both sockets, even once its own has been replaced.
+fn open(edit connection: listener.Connection, edit seat: Seat?, is_resumable: Bool) {
   // The pair is this caller, and whoever joined with the code that this caller was given.
   claim before carry.both_ways(code, opener, joiner, greeting) {
     last Board.open(opened, ticket) returned :opened
@@ -215,12 +232,31 @@ fn open(edit connection: listener.Connection, edit seat: Seat?) {
 
   claim carry.both_ways.calls.size <= 1
 
+  key: ResumeKey? = if is_resumable { new_key(connection.source()) } else { none }
   hold = hold_new_code("{connection.source()}")
+  if key is some(own) { add_place(connection, own, hold.code) }
   connection.send("code {hold.code.spoken()}\n")
   connection.flush()
 
   joiner = wait_for_joiner(edit connection, hold.code, edit seat)
-  carry.both_ways(hold.code, party_of(edit connection), joiner, "joined {hold.ticket}\n")
+  opener = party_of(edit connection, key)
+  if key is some(own) {
+    _ = tasks.all(
+      () => {
+        hold_place(opener.socket, hold.code, own, 0)
+        seat = none
+      },
+      () => resumable.both_ways(hold.code, opener, joiner, hold.ticket),
+    )
+    fail listener.EndReason.aborted
+  }
+
+  if joiner.key is none {
+    carry.both_ways(hold.code, opener, joiner, "joined {hold.ticket}\n")
+  } else {
+    resumable.both_ways(hold.code, opener, joiner, hold.ticket)
+  }
+
   reset_unless_done(connection.socket, hold.code)
 }
 
@@ -243,10 +279,39 @@ fn wait_for_joiner(edit connection: listener.Connection, code: Code, edit seat: 
 }
 
 // Lends the joiner's socket to the opener's task, and keeps it open until the meeting is over.
-fn join(edit connection: listener.Connection, typed: Pieces) {
-  code = guess("{connection.source()}", typed, party_of(edit connection))
+fn join(edit connection: listener.Connection, typed: Pieces, is_resumable: Bool) {
+  key: ResumeKey? = if is_resumable { new_key(connection.source()) } else { none }
+  code = guess("{connection.source()}", typed, party_of(edit connection, key))
+  if key is some(own) {
+    add_place(connection, own, code)
+    hold_place(connection.socket, code, own, 0)
+    fail listener.EndReason.aborted
+  }
+
   _ = switchboard.changes_to(code).wait_until(forever, () => not Board.is_joined(code))
   reset_unless_done(connection.socket, code)
+}
+
+// Lends the socket to the meeting's task, in place of the one that this side had.
+fn resume(edit connection: listener.Connection, key: Str, received: Int) {
+  party = party_of(edit connection, key)
+  arrival = Return { socket: party.socket, early_bytes: party.early_bytes, received }
+  match Places.resume(key, arrival) {
+    :no_such_key => fail Refusal.no_such_key
+    :bad_offset => fail Refusal.bad_offset
+    :resumed(code, turn, replaced) => {
+      if replaced is some(socket) { net.reset(socket) }
+      hold_place(connection.socket, code, key, turn)
+      fail listener.EndReason.aborted
+    }
+  }
+}
+
+// Keeps a resumable side's socket open for as long as it holds the place. If the meeting ended
+// well, it has been closed by then, and the reset does nothing.
+fn hold_place(socket: net.Conn, code: Code, key: Str, turn: Turn) {
+  _ = switchboard.changes_to(code).wait_until(forever, () => not Places.is_held_by(key, turn))
+  net.reset(socket)
 }
 
 // Every guess is charged before it's looked at, and only one that joins a meeting is refunded. So
@@ -274,14 +339,14 @@ fn seconds_to_wait(limit: rate.Rate, address: Str) -> Int {
   rate.remaining(limit, address).wait_ms.ceil_div(1000)
 }
 
-fn party_of(edit connection: listener.Connection) -> Party {
+fn party_of(edit connection: listener.Connection, key: ResumeKey?) -> Party {
   // All that was read ahead is handed over with the socket.
   claim identical(result.socket, old connection.socket)
   claim result.early_bytes == (old connection).buffered()
 
   early_bytes = copy connection.buffered()
   connection.skip(early_bytes.size)
-  Party { socket: connection.socket, early_bytes }
+  Party { socket: connection.socket, early_bytes, key }
 }
 
 // Left to itself, the listener would go on accepting the caller's bytes for a moment, and after a

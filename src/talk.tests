@@ -1,6 +1,7 @@
+import ./places { Register }
 import ./switchboard { Switchboard }
 
-with Board = Switchboard.new()
+with Board = Switchboard.new(), Places = Register.new(160, 1 << 30)
 
 test "a code that's taken is drawn again, with a new ticket" {
   Board.open.answer_next(:taken)
