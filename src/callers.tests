@@ -1,6 +1,7 @@
 // Callers for scenes, which run the real main on a simulated network and clock. They use plain
 // sockets, since a scene's named connections can't finish sending and keep listening.
 import net
+import random
 import tasks
 import server/listener
 import server/scenarios
@@ -23,6 +24,11 @@ pub fn with_small_relay(max_connections: Int, scene: fn()) {
 fn small_main(max_connections: Int) -> u8 {
   main.serve(listener.Options { ..talk.options, max_connections })
   0
+}
+
+pub fn noise(seed: Int, size: Size) -> List<u8> {
+  var rng = random.new(seed)
+  rng.bytes(size)
 }
 
 pub type Caller { pub socket: net.Conn }

@@ -1,15 +1,9 @@
 import net
-import random
 import tasks
 import server/scenarios { checkpoint, kill, send_sigterm, wait }
-import ./callers { Caller, Ending, ask, call, open, pair, pair_with_ticket, with_relay }
+import ./callers { Caller, Ending, ask, call, noise, open, pair, pair_with_ticket, with_relay }
 
 with scenarios
-
-fn noise(seed: Int, size: Size) -> List<u8> {
-  var rng = random.new(seed)
-  rng.bytes(size)
-}
 
 test "either side can finish sending and keep listening" {
   with_relay(() => {

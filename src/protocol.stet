@@ -11,6 +11,7 @@ pub type Request =
   | join(typed: Pieces, is_resumable: Bool)
   | counts(Ticket)
   | resume(key: ResumeKey, received: Int)
+  | quit(ResumeKey)
 
 pub type Refusal =
   | bad_request
@@ -36,6 +37,7 @@ pub fn parse_request(line: [u8]) -> Request {
       :join(Pieces.of(copy parts[2..]) else fail Refusal.bad_request, true)
     ["counts", ticket] => :counts(ticket)
     ["resume", key, digits] => :resume(key, parse_offset(digits, line))
+    ["quit", key] => :quit(key)
     else => fail Refusal.bad_request
   }
 }
@@ -44,7 +46,7 @@ fn parse_offset(digits: Str, line: [u8]) -> Int {
   // A hyphen counts as a space, but to read -4 as 4 would resume from the wrong byte.
   is_negative = line.words().last() is some(word) and word.starts_with("-")
   if is_negative or not digits.bytes.all(byte => byte.is_digit()) { fail Refusal.bad_request }
-  digits.to_int() else fail Refusal.bad_offset  // It's more than any meeting has passed on.
+  digits.to_int() else Int.max_value()  // Either way, it's more than has been passed on.
 }
 
 spec fn is_right_except(wrong: Int, typed: [Text], cuts: Cuts, meant: Code) -> Bool {

@@ -1,5 +1,5 @@
-import server/scenarios { host }
-import ./callers { Meeting, ask, meet, resume, with_relay }
+import server/scenarios { host, wait }
+import ./callers { Meeting, ask, call, meet, noise, resume, with_relay }
 
 with scenarios
 
@@ -42,5 +42,150 @@ test "both sides may be away at once" {
     a_again.finish()
     expect b_again.hear() == ("", :finished)
     expect ask("counts {ticket}") == "counts opener 3 finished joiner 6 finished"
+  })
+}
+
+test "a finish survives a break, and nothing can be added to it" {
+  with_relay(() => {
+    Meeting { a, b, ticket, a_key, .. } = meet(true, false)
+    a.send("hello")
+    a.finish()
+    expect b.hear() == ("hello", :finished)
+    a.reset()
+    b.send("bye")
+    b.finish()
+    wait(1m)
+    expect ask("counts {ticket}").ends_with(" sending")
+
+    back = resume(a_key, 0, 5)
+    expect back.hear() == ("bye", :finished)
+    expect ask("counts {ticket}") == "counts opener 5 finished joiner 3 finished"
+    back.reset()
+    again = resume(a_key, 1, 5)
+    expect again.hear() == ("ye", :finished)
+    again.send(each("", "more"))
+    again.finish()
+    expect b.hear() == ("", :finished)
+    expect ask("counts {ticket}") == "counts opener 5 finished joiner 3 finished"
+    expect ask("resume {a_key} 3").starts_with("error no-such-key ")
+  })
+}
+
+test "a refused resume changes nothing, and a good one replaces a live connection" {
+  with_relay(() => {
+    Meeting { a, b, ticket, a_key, .. } = meet(true, false)
+    b.send("abcdef")
+    expect a.hear() == ("abcdef", :open)
+    for (request, refusal) in [
+      ("resume {a_key} 7", "bad-offset"),
+      ("resume {a_key} {"9".repeat(30)}", "bad-offset"),
+      ("resume {ticket} 0", "no-such-key"),
+      ("resume {ticket} {"9".repeat(30)}", "no-such-key"),
+      ("resume {a_key[1..]} 0", "no-such-key"),
+      ("quit {ticket}", "no-such-key"),
+      ("counts {a_key}", "no-such-ticket"),
+      ("resume {a_key}", "bad-request"),
+      ("resume {a_key} six", "bad-request"),
+      ("resume {a_key} -1", "bad-request"),
+      ("resume {a_key} +1", "bad-request"),
+      ("resume {a_key} 1 1", "bad-request"),
+      ("quit {a_key} 0", "bad-request"),
+      ("resumable counts {ticket}", "bad-request"),
+    ] {
+      expect ask(request).starts_with("error {refusal} ")
+    }
+
+    b.send("g")
+    expect a.hear() == ("g", :open)
+
+    // None of those cost a guess, and this doesn't need one.
+    for _ in 0..10 {
+      expect call("join x b c d e\n").line().starts_with("error unknown-word ")
+    }
+
+    expect ask("join x b c d e").starts_with("error too-many-guesses ")
+    back = resume(a_key.upper_ascii(), 7, 0)
+    b.send("h")
+    expect a.hear() == ("", :reset) and back.hear() == ("h", :open)
+  })
+}
+
+test "each break gets five minutes afresh" {
+  with_relay(() => {
+    Meeting { a, b, ticket, a_key, .. } = meet(true, false)
+    a.send("hello")
+    expect b.hear() == ("hello", :open)
+    a.reset()
+    for _ in 0..2 {
+      wait(4m)
+      resume(a_key, 0, 5).reset()
+    }
+
+    wait(288s)
+    expect ask("resume {a_key} 1").starts_with("error bad-offset ")  // That earns no more time.
+    expect b.hear() == ("", :open)
+    wait(5s)
+    expect ask("counts {ticket}") == "counts opener 5 sending joiner 0 sending"
+    wait(2s)
+    expect ask("counts {ticket}") == "counts opener 5 broken joiner 0 broken"
+    expect b.hear() == ("", :reset)
+    expect ask("resume {a_key} 0").starts_with("error no-such-key ")
+  })
+}
+
+test "quit gives a side up at once, whoever is away" {
+  with_relay(() => {
+    Meeting { a, b, ticket, a_key, b_key } = meet(true, each(false, true))
+    a.send("hello")
+    expect b.hear() == ("hello", :open)
+    if each(false, true) { a.reset() }
+    if b_key != "" and each(false, true) { b.reset() }
+
+    expect ask("quit {a_key}") == "ok"
+    expect ask("counts {ticket}") == "counts opener 5 broken joiner 0 broken"
+    expect a.hear() == ("", :reset) and b.hear() == ("", :reset)
+    for request in ["resume {a_key} 0", "quit {a_key}"] {
+      expect ask(request).starts_with("error no-such-key ")
+    }
+
+    if b_key != "" {
+      expect ask("resume {b_key} 5").starts_with("error no-such-key ")
+    }
+  })
+}
+
+test "what a side sent before it finished still arrives once it has gone" {
+  with_relay(() => {
+    Meeting { a, b, ticket, a_key, .. } = meet(true, false)
+    sent = noise(1, 200_000)
+    a.send(sent)
+    a.finish()
+    wait(1s)
+    b.send("x")
+    if each(false, true) {
+      expect ask("quit {a_key}") == "ok"
+    } else {
+      a.reset()
+      b.send("y")
+      wait(6m)
+    }
+
+    expect ask("resume {a_key} 0").starts_with("error no-such-key ")
+    expect b.bytes().0 == sent
+    counts = ask("counts {ticket}")
+    expect counts.starts_with("counts opener 200000 finished ") and counts.ends_with(" broken")
+  })
+}
+
+test "a plain side's break ends the meeting, though its partner is resumable" {
+  with_relay(() => {
+    Meeting { a, b, ticket, b_key, .. } = meet(false, true)
+    if each(false, true) { b.reset() }
+    a.send("half")
+    wait(1s)
+    a.reset()
+    expect b.hear().1 == :reset
+    expect ask("counts {ticket}").ends_with(" broken joiner 0 broken")
+    expect ask("resume {b_key} 0").starts_with("error no-such-key ")
   })
 }

@@ -156,6 +156,7 @@ pub fn handle_connection(edit connection: listener.Connection) {
       :open(is_resumable) => open(edit connection, edit seat, is_resumable)
       :join(typed, is_resumable) => join(edit connection, typed, is_resumable)
       :resume(key, received) => resume(edit connection, key, received)
+      :quit(key) => quit(edit connection, key)
       :counts(ticket) => {
         connection.send(protocol.counts_line(Board.counts(ticket) else fail Refusal.no_such_ticket))
       }
@@ -305,6 +306,12 @@ fn resume(edit connection: listener.Connection, key: Str, received: Int) {
       fail listener.EndReason.aborted
     }
   }
+}
+
+fn quit(edit connection: listener.Connection, key: Str) {
+  :removed(holder) = Places.remove(key) else fail Refusal.no_such_key
+  if holder is some(socket) { net.reset(socket) }
+  connection.send("ok\n")
 }
 
 // Keeps a resumable side's socket open for as long as it holds the place. If the meeting ended
