@@ -1,5 +1,8 @@
-import server/scenarios { host, wait }
-import ./callers { Meeting, ask, call, meet, noise, resume, with_relay }
+import net
+import random
+import tasks
+import server/scenarios { host, kill, send_sigterm, wait }
+import ./callers { Caller, Meeting, ask, call, meet, noise, resume, with_relay }
 
 with scenarios
 
@@ -187,5 +190,148 @@ test "a plain side's break ends the meeting, though its partner is resumable" {
     expect b.hear().1 == :reset
     expect ask("counts {ticket}").ends_with(" broken joiner 0 broken")
     expect ask("resume {b_key} 0").starts_with("error no-such-key ")
+  })
+}
+
+test "a side may go back a mebibyte, but not to the start of a long stream" {
+  set_time_limit(120s)
+  with_relay(() => {
+    Meeting { a, b, ticket, a_key, .. } = meet(true, false)
+    sent = noise(1, 5_000_000)
+    expect tasks.all(() => a.bytes(), () => b.send(sent)).0 == (sent, :open)
+    a.reset()
+
+    // What's sent meanwhile doesn't push out what's kept.
+    more = noise(2, each(0, 3_000_000))
+    (received, _) = tasks.all(
+      () => {
+        wait(10s)
+        expect ask("resume {a_key} 0").starts_with("error bad-offset ")
+        resume(a_key, 3_951_424, 0).bytes()
+      },
+      () => b.send(more),
+    )
+    expect received == (concat([sent[3_951_424..], more]), :open)
+    expect ask("counts {ticket}").contains(" joiner {sent.size + more.size} sending")
+  })
+}
+
+test "of several callers who resume together, only one holds the place" {
+  with_relay(() => {
+    Meeting { a, b, a_key, .. } = meet(true, false)
+    var callers = simulate(only: [], () => {
+      rivals = tasks.map_index(3, _ => call("resume {a_key} 0\n"))
+      wait(1s)
+      rivals
+    })
+
+    callers.push(a)
+    b.send("x")
+    heard = callers.map(caller => caller.hear())
+    expect heard.count(each => each == ("resumed 0\nx", :open)) == 1
+    expect heard.count(each => each.1 == :reset and not each.0.contains("x")) == 3
+  })
+}
+
+test "nothing beyond M is taken from a connection that's replaced while it sends" {
+  with_relay(() => {
+    Meeting { a, b, a_key, .. } = meet(true, false)
+    stale = noise(1, each(10, 1_000_000))
+    (back, _) = simulate(
+      only: [],
+      () => tasks.all(
+        () => call("resume {a_key} 0\nnew"),
+        () => net.write_counted(a.socket, stale, 1s),
+      ),
+    )
+    taken = back.line().trim_prefix("resumed ").to_int() else panic("expected a count")
+    back.finish()
+    expect b.bytes() == (concat([stale[..taken], "new"]), :finished)
+  })
+}
+
+// Sends all of `outgoing` and returns all that arrives. Its first connections are cut off at
+// random, and each time it forgets some of what it had received.
+fn trade(take first: Caller, key: Str, outgoing: [u8], seed: Int) -> List<u8> {
+  var rng = random.new(seed), caller = first, incoming = List<u8>(), taken = 0
+  breaks = if key.is_empty() { 0 } else { 4 }
+  for _ in 0..breaks {
+    _ = net.write_counted(caller.socket, outgoing[taken..].first_items(rng.below(100_000)), 1s)
+    for _ in 0..rng.below(3) {
+      _ = tasks.limit_waits(1s, () => Net.read(caller.socket, edit incoming, 50_000))
+    }
+
+    wait(1ms * rng.below(3))
+    if rng.below(2) == 0 { net.reset(caller.socket) }
+    wait(500ms * rng.below(3))
+    incoming.truncate(incoming.size - rng.below(incoming.size / 4 + 1))
+    next = call("resume {key} {incoming.size}\n")
+    taken = next.line().trim_prefix("resumed ").to_int() else panic("expected a count")
+    caller = next
+  }
+
+  _ = tasks.all(
+    () => {
+      loop {
+        outcome = tasks.limit_waits(1m, () => Net.read(caller.socket, edit incoming, 50_000))
+        if outcome is :closed { return }
+        expect outcome is :ok(_)
+      }
+    },
+    () => {
+      caller.send(outgoing[taken..])
+      caller.finish()
+    },
+  )
+  incoming
+}
+
+test "however often either side resumes, every byte arrives once and in order" (seed: u16) {
+  set_time_limit(120s)
+  with_relay(() => {
+    Meeting { a, b, ticket, a_key, b_key } = meet(seed % 3 != 1, seed % 3 != 2)
+    (there, back) = (noise(1, 200_000), noise(2, 150_000))
+    var sides: List<(Caller?, List<u8>)> = [(a, []), (b, [])]
+    tasks.each(edit sides, (i, side) => {
+      caller = side.0.take() else panic("each is taken once")
+      side.1 = if i == 0 {
+        trade(caller, a_key, there, seed)
+      } else {
+        trade(caller, b_key, back, Int(seed) + 1)
+      }
+    })
+
+    expect sides[0].1 == back and sides[1].1 == there
+    expect ask("counts {ticket}") == "counts opener 200000 finished joiner 150000 finished"
+  })
+}
+
+test "a resumable pair may be silent for hours, but not hold up bytes for one" {
+  set_time_limit(120s)
+  with_relay(() => {
+    Meeting { a, b, ticket, .. } = meet(true, each(false, true))
+    wait(2h)
+    a.send(noise(1, 200_000))
+    wait(59m)
+    expect ask("counts {ticket}").ends_with(" sending joiner 0 sending")
+    wait(2m)
+    expect ask("counts {ticket}").ends_with(" broken joiner 0 broken")
+    expect a.bytes().1 == :reset and b.bytes().1 == :reset
+  })
+}
+
+test "bytes that are being sent again never end cleanly when the relay stops" {
+  with_relay(() => {
+    Meeting { a, b, ticket, a_key, .. } = meet(true, false)
+    b.send(noise(1, 300_000))
+    b.finish()
+    expect a.bytes().1 == :finished
+    back = resume(a_key, 0, 0)
+    back.finish()
+    expect b.hear() == ("", :finished)
+    expect ask("counts {ticket}") == "counts opener 0 finished joiner 300000 finished"
+
+    if each(false, true) { send_sigterm() } else { kill() }
+    expect back.bytes().1 == :reset
   })
 }
