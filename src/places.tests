@@ -1,5 +1,6 @@
-import server/scenarios
-import ./callers { call, with_relay }
+import tasks
+import server/scenarios { checkpoint, host, wait }
+import ./callers { Meeting, ask, call, meet, open, resume, with_relay, with_small_relay }
 
 with scenarios
 
@@ -47,5 +48,94 @@ test "a place goes to its latest good resume" {
     expect register.take_news("key") is :nothing
     expect register.remove("key") is :removed(_)
     expect register.take_news("key") is :given_up
+  })
+}
+
+const busy = "error busy try again later"
+
+// With 32 connections, an address may have 8 places.
+fn take_places(count: Int) -> List<Meeting> {
+  List.filled_by(count / 2, _ => {
+    meeting = meet(true, true)
+    meeting.a.reset()
+    meeting.b.reset()
+    meeting
+  })
+}
+
+test "without room, a resumable request is busy, costs no guess and leaves the code live" {
+  with_small_relay(32, () => {
+    meetings = take_places(8)
+    (opener, code) = open()
+    for _ in 0..11 { expect ask("resumable join {code}") == busy }
+    expect ask("resumable open") == busy
+    expect call("join {code}\n").line() == opener.line()
+
+    _ = resume(meetings[0].b_key, 0, 0)
+    host("ann").run_function(() => _ = resume(take_places(2)[0].a_key, 0, 0))
+  })
+}
+
+test "of callers who race for their address's last places, only that many get one" {
+  with_small_relay(32, () => {
+    _ = take_places(6)
+    openers = host("ann").run_function(() => List.filled_by(2, _ => open()))
+    replies = simulate(only: [], () => tasks.map_index(4, i => {
+      caller = call(if i < 2 { "resumable join {openers[i].1}\n" } else { "resumable open\n" })
+      (caller.line(), caller)
+    }))
+
+    expect replies.count(reply => reply.0 == busy) == 2
+  })
+}
+
+type Outcome = quits | stays_away | finishes | withdraws | expires | guesses_wrong
+
+test "a place is given back however its meeting ends" {
+  with_small_relay(32, () => {
+    outcome = each(Outcome.all)
+    for _ in 0..9 {
+      match outcome {
+        :quits => expect ask("quit {take_places(2)[0].b_key}") == "ok"
+        :stays_away => {
+          _ = take_places(2)
+          wait(100s)
+        }
+        :finishes => _ = meet(true, true)
+        :withdraws | :expires => {
+          opener = call("resumable open\n")
+          expect opener.line().starts_with("code ")
+          if outcome is :withdraws { opener.reset() } else { wait(10m) }
+        }
+        :guesses_wrong => expect ask("resumable join x b c d e").starts_with("error unknown-word ")
+      }
+
+      wait(1s)
+    }
+  })
+}
+
+test "a connection that has been replaced leaves its address's share" {
+  with_small_relay(32, () => {
+    meeting = meet(true, true)
+    _all = List.filled_by(40, i => resume(if i < 20 { meeting.a_key } else { meeting.b_key }, 0, 0))
+    _others = List.filled_by(14, _ => open())
+    expect ask("open") == busy
+  })
+}
+
+test "keys vary in every digit, and aren't logged or printed" {
+  with_relay(() => {
+    since = checkpoint()
+    keys = List
+      .filled_by(150, _ => {
+        meeting = meet(true, true)
+        _back = resume(meeting.a_key, 0, 0)
+        expect ask("quit {meeting.b_key}") == "ok"
+        copy [meeting.a_key, meeting.b_key][..]
+      })
+      .join([])
+    for at in 0..32 { expect Set.of(keys.map(key => key[at])).size == 16 }
+    for key in keys[..2] { expect since.places_reached(key).is_empty() }
   })
 }

@@ -20,7 +20,7 @@ threads = ThreadPoolExecutor(4)
 
 
 @contextlib.contextmanager
-def running_relay(open_files=None):
+def running_relay(open_files=None, memory=None):
     def limit_files():
         resource.setrlimit(resource.RLIMIT_NOFILE, (open_files, open_files))
 
@@ -28,6 +28,7 @@ def running_relay(open_files=None):
         [os.environ["PROGRAM"], "--listen", f"127.0.0.1:{PORT}"],
         stdout=subprocess.PIPE,
         preexec_fn=limit_files if open_files else None,
+        env={**os.environ, "STET_MEMORY": memory} if memory else None,
     )
     try:
         assert relay.stdout.readline().startswith(b"listening on ")
@@ -342,6 +343,96 @@ def address_that_closed_its_connections_is_served_again():
             expect_line(call("open", source=HOG), "code")
 
 
+def resumable_pair(sources=(None, None), joiner_buffer=None):
+    """Returns each side with its key, and then the ticket."""
+    opener = call("resumable open", source=sources[0])
+    joiner = call("resumable join " + expect_line(opener, "code"), joiner_buffer, sources[1])
+    ticket, opener_key = expect_line(opener, "joined").split()
+    return opener, opener_key, joiner, expect_line(joiner, "joined").split()[1], ticket
+
+
+def resume(key, received, source=None):
+    caller = call(f"resume {key} {received}", source=source)
+    return caller, int(expect_line(caller, "resumed"))
+
+
+def pass_on(sender, receiver, payload):
+    sending = threads.submit(sender.sendall, payload)
+    assert receiver.makefile("rb").read(len(payload)) == payload
+    sending.result()
+
+
+def resumed_side_goes_back_a_mebibyte():
+    payload = random.randbytes(5_000_000)
+    opener, key, joiner, _, ticket = resumable_pair()
+    pass_on(joiner, opener, payload)
+    reset(opener)
+    opener, taken = resume(key, 3951424, "127.0.0.3")
+    finish(joiner, b"")
+    finish(opener, b"")
+    assert taken == 0 and read_all(opener) == (payload[-MB:], True)
+    assert read_all(joiner) == (b"", True)
+    assert counts(ticket) == "opener 0 finished joiner 5000000 finished"
+
+
+def finish_survives_a_reset():
+    opener, key, joiner, _, ticket = resumable_pair()
+    finish(opener, b"hello")
+    assert read_all(joiner) == (b"hello", True)
+    reset(opener)
+    finish(joiner, b"bye")
+    joiner.close()
+    time.sleep(0.6)
+    assert counts(ticket).endswith(" sending")
+    opener, taken = resume(key, 0)
+    assert taken == 5 and read_all(opener) == (b"bye", True)
+    assert counts(ticket) == "opener 5 finished joiner 3 finished"
+    opener.close()
+    time.sleep(0.6)
+    assert expect_line(call(f"resume {key} 3"), "error").startswith("no-such-key ")
+
+
+def resumable_side_that_broke_is_only_away():
+    # As above, whatever meets the reset first mustn't make the read take it for a finish.
+    for reply, finishes in [(b"", False), (b"are you there?", False), (bytes(300_000), True)]:
+        opener, key, joiner, _, ticket = resumable_pair(joiner_buffer=4096)
+        fill_buffers(opener)
+        if finishes:
+            finish(joiner, reply)
+            time.sleep(0.1)
+        reset(opener)
+        if not finishes:
+            joiner.sendall(reply)
+        time.sleep(0.4)
+        receiving = threads.submit(read_all, joiner)
+        time.sleep(0.6)
+        assert re.match(r"opener \d+ sending ", counts(ticket))
+        opener, taken = resume(key, 0)
+        finish(opener, b"end")
+        assert receiving.result() == (bytes(taken) + b"end", True)
+
+
+def one_address_does_not_use_up_the_room_for_resuming():
+    payload = random.randbytes(2_000_000)
+    for open_files, memory, share in [(None, "3072M", 64), (256, "3072M", 40), (None, "128M", 2)]:
+        with running_relay(open_files, memory):
+            held = []
+            while code := hog_calls("resumable open", held):
+                if not hog_calls("resumable join " + code, held):
+                    break
+                opener, joiner = held[-2:]
+                expect_line(opener, "joined")
+                pass_on(opener, joiner, payload)
+                pass_on(joiner, opener, payload)
+                reset(opener)
+                reset(joiner)
+            assert len(held) == share, len(held)
+
+            opener, key, joiner, _, _ = resumable_pair(("127.0.0.3", "127.0.0.4"))
+            reset(opener)
+            pass_on(joiner, resume(key, 0, "127.0.0.3")[0], payload)
+
+
 def run(check):
     began = time.monotonic()
     check()
@@ -351,6 +442,7 @@ def run(check):
 run(each_start_draws_different_secrets)
 run(one_address_does_not_shut_out_the_others)
 run(address_that_closed_its_connections_is_served_again)
+run(one_address_does_not_use_up_the_room_for_resuming)
 with running_relay() as relay:
     run(large_transfer_both_ways)
     run(opener_sends_before_anyone_joins)
@@ -360,6 +452,9 @@ with running_relay() as relay:
     run(receiver_that_broke_before_the_end_never_confirms_it)
     run(broken_sender_never_looks_finished)
     run(opener_that_broke_while_waiting_never_looks_finished)
+    run(resumed_side_goes_back_a_mebibyte)
+    run(finish_survives_a_reset)
+    run(resumable_side_that_broke_is_only_away)
     run(many_pairs_at_once)
     run(one_guesser_does_not_lock_out_another_address)
 
