@@ -1,13 +1,15 @@
 #!/usr/bin/env python3
 """A small client, which pipes standard input and output through the relay.
 
-    meet.py HOST:PORT open
-    meet.py HOST:PORT join WORD WORD WORD WORD WORD
+    meet.py HOST:PORT [resumable] open
+    meet.py HOST:PORT [resumable] join WORD WORD WORD WORD WORD
     meet.py HOST:PORT counts TICKET
 
 The relay's own lines go to standard error. It exits with 0 only if it has written out all that the
-other side sent, and all of its own input has reached the other's computer.
+other side sent, and all of its own input has reached the other's computer. With `resumable`, it
+picks the transfer up again if it loses the relay.
 """
+import collections
 import contextlib
 import os
 import re
@@ -23,6 +25,13 @@ STOP_SIGNALS = [signal.SIGINT, signal.SIGTERM, signal.SIGHUP]
 COUNTS_PATIENCE = 10  # how many seconds the relay may be silent or busy when it's asked for counts
 INPUT_IS_TERMINAL = os.isatty(0)
 last_word = threading.RLock()  # This is never released, so only one thread reports a failure.
+place = None  # the relay's address and this side's key, once it has one
+
+RETRY_FOR = 300  # seconds
+RETRY_WITHIN = 4.5  # how many seconds one try at resuming may take
+QUIT_WITHIN = 1.8  # seconds
+CHECK_EVERY = 15  # how many seconds a link may be quiet before it's compared with the counts
+MAX_KEPT = 64 << 20  # This has to be more than the buffers between here and the relay can hold.
 
 
 def write_all(descriptor, data):
@@ -34,12 +43,36 @@ def say(line):
     write_all(2, f"{line}\n".encode())
 
 
+def start_thread(work):
+    def run():
+        signal.pthread_sigmask(signal.SIG_BLOCK, STOP_SIGNALS)
+        work()
+
+    thread = threading.Thread(target=run, daemon=True)
+    thread.start()
+    return thread
+
+
+def quit_place():
+    """Spares the other side a wait of five minutes, if the relay can be told in time."""
+
+    def tell_relay():
+        address, key = place
+        with contextlib.suppress(OSError), socket.create_connection(address) as relay:
+            relay.sendall(f"quit {key}\n".encode())
+            relay.recv(256)
+
+    if place:
+        start_thread(tell_relay).join(QUIT_WITHIN)
+
+
 def give_up(reason):
     """Ends the program, whatever the other thread is waiting for."""
     try:
         last_word.acquire()
         say(f"meet.py: {reason}")
     finally:
+        quit_place()
         os._exit(1)
 
 
@@ -58,6 +91,7 @@ def stop(number, _frame):
         last_word.acquire()
         say(f"meet.py: cut short by {signal.Signals(number).name}")
     finally:
+        quit_place()
         signal.raise_signal(number)
 
 
@@ -122,27 +156,318 @@ def ask_counts(address, ticket):
     while True:
         with socket.create_connection(address, COUNTS_PATIENCE) as relay:
             relay.sendall(f"counts {ticket}\n".encode())
-            line = relay.makefile("rb").readline().decode()
+            line = relay.makefile("rb").readline().decode(errors="replace")
         if not line.startswith("error busy") or time.monotonic() >= deadline:
             return line
         time.sleep(1)
 
 
-def wait_for_delivery(address, ticket, role, sent):
+def flow_in(line, role):
+    """Returns one side's bytes and state from a line of counts, or None if it doesn't have them."""
+    flow = re.search(rf" {role} (\d+) (sending|finished|broken)\s", line)
+    return flow and (int(flow[1]), flow[2])
+
+
+def wait_for_delivery(ask, role, sent):
     """Returns whether every byte reached the other's computer. It polls the counts to learn."""
     pause = 0.01
     while True:
-        line = ask_counts(address, ticket)
-        flow = re.search(rf" {role} (\d+) (sending|finished|broken)\s", line)
+        line = ask()
+        flow = flow_in(line, role)
         if not flow:
             raise ConnectionError(line.strip() or "the relay hung up")
-        if flow[2] != "sending":
-            return flow[2] == "finished" and int(flow[1]) == sent
+        if flow[1] != "sending":
+            return flow == (sent, "finished")
         time.sleep(pause)
         pause = min(pause * 2, 1)
 
 
-def transfer(relay, incoming, address, ticket, role):
+def call(address, request, timeout=None):
+    relay = socket.create_connection(address, timeout)
+    reset_on_close(relay, True)
+    relay.sendall(f"{request}\n".encode())
+    return relay
+
+
+def read_line(relay):
+    """Reads one line, and none of what follows it."""
+    return relay.makefile("rb", buffering=0).readline(256).decode(errors="replace")
+
+
+class CannotResume(Exception):
+    pass
+
+
+class Link:
+    """Stands in for the connection to the relay, and replaces the real one whenever that breaks.
+
+    One thread does all the reading and writing of the real one, since a system only reports a reset
+    once, and a read in another thread could then take it for a finish."""
+
+    def __init__(self, relay, address, ticket, key, role):
+        self.address, self.ticket, self.key, self.role = address, ticket, key, role
+        self.partner = "joiner" if role == "opener" else "opener"
+        self.outer, self.inner = socket.socketpair()
+        self.inner.setblocking(False)
+
+        self.kept, self.unsent = collections.deque(), collections.deque()
+        self.oldest = self.sent = 0  # `kept` has the input between these two offsets.
+        self.has_input_ended = False
+
+        self.unwritten, self.received = b"", 0
+        self.has_output_ended = False
+        self.is_written_out = threading.Event()
+
+        self.failure, self.is_partner_slow = None, False
+        self.adopt(relay)
+        start_thread(self.run)
+        start_thread(self.watch)
+
+    # These four are what `transfer` uses of a socket.
+
+    def sendall(self, chunk):
+        try:
+            self.outer.sendall(chunk)
+        except OSError as error:
+            raise self.failure or error
+
+    def shutdown(self, how):
+        self.outer.shutdown(how)
+
+    def setsockopt(self, *option):
+        with contextlib.suppress(OSError):  # It may be between connections.
+            self.relay.setsockopt(*option)
+
+    def read1(self, size):
+        chunk = self.outer.recv(size)
+        if not chunk:
+            if not self.has_output_ended:
+                raise self.failure
+            self.is_written_out.set()
+        return chunk
+
+    def confirm(self, sent):
+        if sent > 0:
+            return wait_for_delivery(self.ask_counts, self.role, sent)
+
+        # There's nothing to confirm, but the finish may yet have to be sent again.
+        with contextlib.suppress(OSError):
+            wait_for_delivery(self.ask_counts, self.role, sent)
+        return True
+
+    def ask_counts(self):
+        """Keeps trying for as long as the transfer may still be resumed."""
+        while not self.failure:
+            with contextlib.suppress(OSError):
+                line = ask_counts(self.address, self.ticket)
+                if re.fullmatch(r"(counts|error) .*\n", line):
+                    return line
+            time.sleep(1)
+        line = ask_counts(self.address, self.ticket)
+        if (flow := flow_in(line, self.role)) and flow[1] == "sending":
+            raise self.failure
+        return line
+
+    def adopt(self, relay):
+        # What's acknowledged but unread has to stay under the mebibyte that the relay keeps.
+        relay.setsockopt(socket.SOL_SOCKET, socket.SO_RCVBUF, 384 << 10)
+        relay.setsockopt(socket.SOL_SOCKET, socket.SO_KEEPALIVE, 1)
+        idle = getattr(socket, "TCP_KEEPIDLE", None) or socket.TCP_KEEPALIVE
+        for option, value in (idle, 30), (socket.TCP_KEEPINTVL, 10), (socket.TCP_KEEPCNT, 3):
+            relay.setsockopt(socket.IPPROTO_TCP, option, value)
+        relay.setblocking(False)
+        self.has_sent_finish = self.has_read_finish = False
+        self.doubt = self.counted = None
+        self.relay = relay
+
+    def run(self):
+        try:
+            while True:
+                try:
+                    self.carry()
+                    loss = None
+                except OSError as error:
+                    loss = error
+                self.drop_connection()
+                self.come_back(loss)
+        except CannotResume as reason:
+            self.fail(ConnectionError(reason))
+
+    def carry(self):
+        """Carries bytes until the connection breaks, or returns if this side's seem to be stuck."""
+        while not self.doubt:
+            if self.has_input_ended and not self.unsent and not self.has_sent_finish:
+                self.relay.shutdown(socket.SHUT_WR)
+                self.has_sent_finish = True
+            if self.has_read_finish and not self.has_output_ended:
+                self.has_output_ended = True
+                self.inner.shutdown(socket.SHUT_WR)
+
+            to_read, to_write = [], []
+            if self.unwritten:
+                to_write.append(self.inner)
+            elif not self.has_read_finish:
+                to_read.append(self.relay)
+            if self.unsent:
+                to_write.append(self.relay)
+            elif not self.has_input_ended:
+                to_read.append(self.inner)
+            readable, writable, _ = select.select(to_read, to_write, [], 0.25)
+
+            if self.inner in readable:
+                self.take_input()
+            if self.inner in writable:
+                self.unwritten = self.unwritten[self.inner.send(self.unwritten) :]
+            if self.relay in readable:
+                self.has_read_finish = not self.receive()
+            if self.relay in writable:
+                self.send()
+            if number := self.relay.getsockopt(socket.SOL_SOCKET, socket.SO_ERROR):
+                raise OSError(number, os.strerror(number))
+        if self.doubt == "silent":
+            raise TimeoutError("the link has gone silent")
+
+    def take_input(self):
+        if chunk := self.inner.recv(1 << 16):
+            self.unsent.append(chunk)
+        else:
+            self.has_input_ended = True
+
+    def receive(self):
+        chunk = self.relay.recv(1 << 16)
+        self.unwritten += chunk
+        self.received += len(chunk)
+        return len(chunk)
+
+    def send(self):
+        count = self.relay.send(self.unsent[0])
+        chunk = self.unsent.popleft()
+        if count < len(chunk):
+            self.unsent.appendleft(chunk[count:])
+        self.kept.append(chunk[:count])
+        self.sent += count
+        while self.sent - self.oldest > MAX_KEPT:
+            self.oldest += len(self.kept.popleft())
+
+    def go_back_to(self, taken):
+        if not self.oldest <= taken <= self.sent:
+            raise CannotResume("the relay asked for input that isn't kept")
+        while self.sent > taken:
+            chunk = self.kept.pop()
+            if (excess := self.sent - taken) < len(chunk):
+                self.kept.append(chunk[:-excess])
+                chunk = chunk[-excess:]
+            self.unsent.appendleft(chunk)
+            self.sent -= len(chunk)
+
+    def drop_connection(self):
+        """Keeps what had arrived, in case the meeting is over. An end here may only be a reset."""
+        with self.relay, contextlib.suppress(OSError):
+            while self.receive():
+                pass
+
+    def come_back(self, loss):
+        """Resumes. Without a `loss`, it says nothing unless the link turns out to have been dead."""
+        if loss:
+            self.report(f"lost the relay: {loss}")
+        deadline = time.monotonic() + RETRY_FOR
+        while True:
+            began = time.monotonic()
+            try:
+                relay, taken = self.resume(began + RETRY_WITHIN)
+                break
+            except (OSError, CannotResume) as error:
+                if not loss:
+                    self.report(f"lost the relay: {(loss := error)}")
+                if isinstance(error, CannotResume):
+                    raise
+                if began >= deadline:
+                    raise CannotResume(f"couldn't resume for five minutes: {error}")
+            time.sleep(max(0, began + 1 - time.monotonic()))
+
+        # If the other side were the one holding things up, the relay would have had bytes in hand.
+        if not loss and taken == self.counted and taken < self.sent:
+            self.report(loss := "lost the relay: the link has gone silent")
+        self.is_partner_slow = not loss
+        self.go_back_to(taken)
+        self.adopt(relay)
+        if loss:
+            self.report("back with the relay")
+
+    def resume(self, deadline):
+        relay = call(self.address, f"resume {self.key} {self.received}", RETRY_WITHIN / 2)
+        relay.settimeout(max(deadline - time.monotonic(), 0.1))
+        line = read_line(relay)
+        if taken := re.fullmatch(r"resumed (\d+)\n", line):
+            return relay, int(taken[1])
+        relay.close()
+
+        # The rest isn't shown, since on a strange network it could be an echo of the key.
+        refusal = re.match(r"error ([a-z-]+)(?=\s)", line)
+        if refusal and refusal[1] in ["no-such-key", "bad-offset"]:
+            raise CannotResume(refusal[0])
+        raise ConnectionError(refusal[0] if refusal else "the relay didn't answer")
+
+    def report(self, news):
+        with last_word:  # If the program is ending, this stops the thread instead.
+            with contextlib.suppress(OSError):
+                say(f"meet.py: {news}")
+
+    def fail(self, failure):
+        # The other side's bytes may all be here, with only their finish lost in the break.
+        with contextlib.suppress(OSError):
+            if not self.has_output_ended:
+                flow = flow_in(ask_counts(self.address, self.ticket), self.partner)
+                self.has_output_ended = flow == (self.received, "finished")
+
+        self.failure = failure
+        self.inner.setblocking(True)
+        if self.unwritten:
+            self.inner.sendall(self.unwritten)
+        self.inner.shutdown(socket.SHUT_RDWR)
+        if not self.has_input_ended:
+            self.is_written_out.wait()
+            give_up(f"the transfer was cut short while sending: {failure}")
+
+    def watch(self):
+        """Keepalives only notice a dead link while it's idle, so this goes by the counts too."""
+        earlier = None
+        while not self.failure:
+            before = self.relay, self.received
+            for _ in range(CHECK_EVERY):
+                time.sleep(1)
+                # After both finishes no reset can come, though a tunnel may still lose the bytes.
+                if self.has_sent_finish and self.has_read_finish and not self.is_partner_slow:
+                    break
+            doubt = self.check_counts() if (self.relay, self.received) == before else None
+            if (self.relay, self.received) != before:
+                doubt = None
+            if doubt and earlier:
+                self.doubt = doubt
+            earlier = doubt
+
+    def check_counts(self):
+        """Returns "silent" if the link looks dead, or "stuck" if the other side may just be slow."""
+        try:
+            line = ask_counts(self.address, self.ticket)
+        except ConnectionResetError:
+            return None  # A crowded relay does that.
+        except OSError:
+            return "silent"
+        own, theirs = flow_in(line, self.role), flow_in(line, self.partner)
+        if not own or not theirs:
+            return None
+
+        is_listening = not self.unwritten and not self.has_read_finish
+        if is_listening and theirs != (self.received, "sending"):
+            return "silent"
+        has_stood_still, self.counted = own == (self.counted, "sending"), own[0]
+        if has_stood_still and (self.counted < self.sent or self.has_sent_finish):
+            return "stuck"
+        return None
+
+
+def transfer(relay, incoming, confirm):
     # Ctrl-C also ends a program that feeds this one, which looks like the end of the input. So the
     # thread that sends is the one that takes signals, and it's stopped before it can finish.
     may_receive = threading.Event()
@@ -155,30 +480,41 @@ def transfer(relay, incoming, address, ticket, role):
 
     # This asks at once, since the counts could be forgotten before a slow output has been written.
     with exit_on_error("couldn't find out whether the input arrived", but_first=receiver.join):
-        has_arrived = sent == 0 or wait_for_delivery(address, ticket, role, sent)
+        has_arrived = confirm(sent)
     receiver.join()
     if not has_arrived:
         give_up("the transfer was cut short: some of the input may not have arrived")
     reset_on_close(relay, False)
 
 
+def begin(relay, address, role, ticket, key=None):
+    global place
+    place = key and (address, key)
+    say(f"joined {ticket}")
+    if key:
+        link = Link(relay, address, ticket, key, role)
+        return transfer(link, link, link.confirm)
+
+    def confirm(sent):
+        return sent == 0 or wait_for_delivery(lambda: ask_counts(address, ticket), role, sent)
+
+    transfer(relay, relay.makefile("rb"), confirm)
+
+
 def meet(host_and_port, request):
     host, _, port = host_and_port.rpartition(":")
     address = (host.strip("[]"), int(port))
-    relay = socket.create_connection(address)
-    reset_on_close(relay, True)
-    relay.sendall(" ".join(request).encode() + b"\n")
-    incoming = relay.makefile("rb")
+    relay = call(address, " ".join(request))
 
     role = "joiner"
     while True:
-        line = incoming.readline().decode().strip() or "error the relay hung up"
-        say(line)
+        line = read_line(relay).strip() or "error the relay hung up"
         kind, _, rest = line.partition(" ")
+        if kind == "joined":
+            return begin(relay, address, role, *rest.split(" ", 1))
+        say(line)
         if kind == "code":
             role = "opener"
-        elif kind == "joined":
-            return transfer(relay, incoming, address, rest, role)
         else:
             sys.exit(0 if kind == "counts" else 1)
 

@@ -1,0 +1,70 @@
+#!/usr/bin/env python3
+"""Checks the resumable client's long waits, which takes a little over five minutes.
+
+    PROGRAM=tmp/main PORT=9000 slow/silence.py
+"""
+import os
+import random
+import sys
+import time
+from concurrent.futures import ThreadPoolExecutor
+
+sys.dont_write_bytecode = True
+sys.path.insert(0, os.path.join(os.path.dirname(__file__), "..", "test"))
+from resuming import in_background, pair_under_way, running_relay
+
+
+def silent_link_is_noticed(whose, size, answer):
+    """The proxy still answers keepalives, so only the counts can show this."""
+    sender, receiver, _ = pair_under_way()
+    client = sender if whose == "sender" else receiver
+    client.link.answer = answer
+    client.link.end_transfer("silent")
+    began, payload = time.monotonic(), random.randbytes(size)
+    in_background(sender.finish, payload)
+    client.expect_loss()
+    assert time.monotonic() - began < 90
+    client.link.answer = None
+    client.expect_return()
+    assert receiver.stdout.read() == payload
+    sender.expect_exit(0)
+    receiver.expect_exit(0)
+
+
+def pause_is_not_a_loss(size):
+    sender, receiver, _ = pair_under_way()
+    payload = random.randbytes(size)
+    if payload:
+        in_background(sender.finish, payload)
+    time.sleep(150)
+    if not payload:
+        sender.finish(payload)
+    assert receiver.stdout.read() == payload
+    sender.expect_exit(0)
+    receiver.expect_exit(0)
+
+
+def client_retries_for_five_minutes(answer):
+    sender, receiver, _ = pair_under_way()
+    sender.link.answer = answer
+    sender.link.end_transfer("reset")
+    sender.expect_loss()
+    sender.expect_exit(1, "five minutes")
+    tries = [at for request, at in sender.link.requests if request.startswith("resume ")]
+    assert tries[-1] - tries[0] > 299 and max(b - a for a, b in zip(tries, tries[1:])) <= 5
+    receiver.expect_loss()
+    receiver.expect_exit(1, "no-such-key")
+
+
+checks = [
+    (silent_link_is_noticed, whose, size, answer)
+    for whose in ["sender", "receiver"]
+    for size in [10, 50_000_000]
+    for answer in [None, b""]
+]
+checks += [(pause_is_not_a_loss, size) for size in [0, 300_000, 1_200_000, 50_000_000]]
+checks += [(client_retries_for_five_minutes, answer) for answer in [b"", b"error busy\n"]]
+with ThreadPoolExecutor(len(checks)) as threads, running_relay(time_limit=400):
+    for check, job in [(check, threads.submit(*check)) for check in checks]:
+        job.result()
+        print(f"{check[0].__name__}{check[1:]} passed", flush=True)
