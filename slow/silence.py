@@ -21,14 +21,26 @@ def silent_link_is_noticed(whose, size, answer):
     client.link.answer = answer
     client.link.end_transfer("silent")
     began, payload = time.monotonic(), random.randbytes(size)
-    in_background(sender.finish, payload)
+
+    # The input stays open, or the proxy could acknowledge its finish and so end the meeting.
+    in_background(sender.give, payload)
     client.expect_loss()
     assert time.monotonic() - began < 90
     client.link.answer = None
     client.expect_return()
-    assert receiver.stdout.read() == payload
+    assert receiver.stdout.read(size) == payload
+    sender.finish(b"")
+    assert receiver.stdout.read() == b""
     sender.expect_exit(0)
     receiver.expect_exit(0)
+
+
+def end_that_a_proxy_acknowledged_and_lost_is_a_failure():
+    sender, receiver, _ = pair_under_way()
+    receiver.link.end_transfer("silent")
+    sender.finish(b"second")
+    receiver.expect_loss()
+    receiver.expect_exit(1, "no-such-key")
 
 
 def pause_is_not_a_loss(size):
@@ -62,6 +74,7 @@ checks = [
     for size in [10, 50_000_000]
     for answer in [None, b""]
 ]
+checks += [(end_that_a_proxy_acknowledged_and_lost_is_a_failure,)]
 checks += [(pause_is_not_a_loss, size) for size in [0, 300_000, 1_200_000, 50_000_000]]
 checks += [(client_retries_for_five_minutes, answer) for answer in [b"", b"error busy\n"]]
 with ThreadPoolExecutor(len(checks)) as threads, running_relay(time_limit=400):
