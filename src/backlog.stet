@@ -16,9 +16,13 @@ pub type Backlog {
   kept: List<u8>,
   pub readonly oldest: Int = 0,  // the offset of the first byte that's kept
   pub readonly acknowledged: Int = 0,
-  pub readonly next: Int = 0,       // the offset of the next byte for the receiver's connection
+  pub readonly next: Int = 0,  // the offset of the next byte for the receiver's connection
   pub readonly passed_on: Int = 0,  // the furthest that `next` has been
+  pub readonly all: ProofOnly<List<u8>> = proof_only([]),  // every byte that was ever added
 }
+  claim 0 <= @oldest <= @acknowledged <= @next <= @passed_on <= @all.size
+  claim @all.size == @oldest + @kept.size and @kept == @all[@oldest..]
+  claim @kept.size <= @lookback + 1_048_576
 
 pub fn Backlog.new(lookback: Size) -> Backlog {
   var kept = List<u8>()
@@ -35,6 +39,11 @@ pub fn Backlog.room(self) -> Int { max(@acknowledged + window - @taken(), 0) }
 pub fn Backlog.add(edit self, bytes: [u8]) {
   require bytes.size <= @room()
 
+  claim @all == old @all + bytes
+
+  // Nothing is dropped unless it's a whole lookback behind what has been acknowledged.
+  claim @oldest == old @oldest or @oldest <= @acknowledged - @lookback
+
   if @kept.size + bytes.size > @lookback + headroom {
     needed_from = @acknowledged - @lookback
     @kept.remove_range(0, needed_from - @oldest)
@@ -42,9 +51,14 @@ pub fn Backlog.add(edit self, bytes: [u8]) {
   }
 
   @kept.extend(bytes)
+  @all = proof_only(@all + bytes)
 }
 
-pub fn Backlog.unsent(self) -> [u8] { @kept[@next - @oldest..] }
+pub fn Backlog.unsent(self) -> [u8] {
+  claim result == @all[@next..]
+
+  @kept[@next - @oldest..]
+}
 
 pub fn Backlog.mark_sent(edit self, count: Int) {
   require 0 <= count <= @taken() - @next

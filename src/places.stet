@@ -5,14 +5,13 @@
 must not panic
 
 import net
-import ./backlog
 import ./code { Code }
 import ./switchboard { ResumeKey, changes_to }
 
 const max_places = 1024
 
 // That's the backlog for a resumable side, and the one for its partner if that isn't resumable.
-const memory_per_place = backlog.resumable_lookback + 2 * backlog.headroom
+const memory_per_place = 3 << 20
 
 pub shared port Places = Register {
   has_room,
@@ -45,10 +44,34 @@ type Place {
 }
 
 pub type Register { limit: Int, share: Int, places: Map<ResumeKey, Place> = Map() }
+  // There are only so many places, and no address has more than a quarter of that number.
+  claim @places.size <= @limit <= 1024 and 0 <= 4 * @share <= @limit
+  claim every address: u64 { @held(address) <= @share }
+  // Only a `resume` gives a place to another connection.
+  claim every method except [resume] {
+    every key, was in old @places {
+      if @places.get(key) is some(place) {
+        place.turn == was.turn
+          and (place.holder is none or identical(place.holder, was.holder))
+          and (place.arrival is none or identical(place.arrival, was.arrival))
+      }
+    }
+  }
+  claim every method except [add] {
+    every key, place in @places { (old @places).get(key)?.code == place.code }
+  }
+
+spec fn is_same_except(key: Str, before: Register, after: Register) -> Bool {
+  every other: Text {
+    other == key or identical(after.places.get(other), before.places.get(other))
+  }
+}
 
 // Places may take a quarter of the memory, and one address a quarter of the places. There are no
 // more than there are connections, since an opener's first one is in use until its meeting ends.
-pub fn Register.new(connections: Int, memory: Int) -> Register {
+pub fn Register.new(connections: Size, memory: Int) -> Register {
+  require memory >= 0
+
   limit = min(max_places, min(connections, memory / 4 / memory_per_place))
   Register { limit, share: limit / 4 }
 }
@@ -63,6 +86,10 @@ pub fn Register.has_room(self, address: u64) -> Bool {
 
 // Returns false if there's no room, or the key is in use.
 pub fn Register.add(edit self, key: Str, code: Code, address: u64, holder: net.ConnId) -> Bool {
+  claim result == ((old self).has_room(address) and not (old @places).has(key))
+  claim if result { identical(@places[key], Place { code, address, holder }) }
+  claim is_same_except(key, old self, self)
+
   if not @has_room(address) or @places.has(key) { return false }
   @places[key] = Place { code, address, holder }
   true
@@ -75,6 +102,27 @@ pub type Resumption =
   | bad_offset
 
 pub fn Register.resume(edit self, key: Str, take arrival: Return) -> Resumption {
+  // It works just when the key is live and the offset is in range. A refusal changes nothing.
+  claim (result is :no_such_key) == not (old @places).has(key)
+  claim if (old @places).get(key) is some(was) {
+    (result is :bad_offset) == not (was.oldest <= (old arrival).received <= was.passed_on)
+  }
+
+  claim if result is :no_such_key | :bad_offset { identical(self, old self) }
+
+  // The caller alone then holds that key's place, and is told whose it was.
+  claim if result is :resumed(code, turn, replaced) {
+    was = (old @places)[key]
+    code == was.code
+      and turn != was.turn
+      and identical(replaced, was.holder)
+      and identical(@places[key].holder, some((old arrival).socket))
+      and identical(@places[key].arrival, some(old arrival))
+      and every asked: Turn { @is_held_by(key, asked) == (asked == turn) }
+  }
+
+  claim is_same_except(key, old self, self)
+
   edit place = @places.get(key) else return :no_such_key
   if not (place.oldest <= arrival.received <= place.passed_on) { return :bad_offset }
 
@@ -88,6 +136,15 @@ pub fn Register.resume(edit self, key: Str, take arrival: Return) -> Resumption 
 pub type News = nothing | returned(Return) | given_up
 
 pub fn Register.take_news(edit self, key: Str) -> News {
+  claim match result {
+    :given_up => not (old @places).has(key)
+    :nothing => (old @places).get(key) is some(was) and was.arrival is none
+    :returned(arrival) => identical((old @places).get(key)?.arrival, some(arrival))
+  }
+
+  claim @places.get(key)?.arrival is none
+  claim is_same_except(key, old self, self)
+
   edit place = @places.get(key) else return :given_up
   :returned(place.arrival.take() else return :nothing)
 }
@@ -109,12 +166,19 @@ pub fn Register.vacate(edit self, key: Str) {
 pub type Removal = removed(holder: net.ConnId?) | no_such_key
 
 pub fn Register.remove(edit self, key: Str) -> Removal {
+  claim not @places.has(key) and (result is :no_such_key) == not (old @places).has(key)
+  claim is_same_except(key, old self, self)
+
   place = @places.swap_remove(key) else return :no_such_key
   changes_to(place.code).wake_all()
   :removed(place.holder)
 }
 
 pub fn Register.end(edit self, code: Code) {
+  claim every key, was in old @places {
+    if was.code == code { not @places.has(key) } else { identical(@places.get(key), some(was)) }
+  }
+
   @places.retain((_, place) => place.code != code)
   changes_to(code).wake_all()
 }

@@ -1,8 +1,11 @@
 import tasks
 import server/scenarios { checkpoint, host, wait }
+import ./backlog
 import ./callers { Meeting, ask, call, meet, open, resume, with_relay, with_small_relay }
 
 with scenarios
+
+expect memory_per_place == backlog.resumable_lookback + 2 * backlog.headroom
 
 test "there are 1,024 places, unless connections or memory are short" {
   for (connections, memory, limit, share) in [

@@ -34,6 +34,10 @@ type Side {
   state: FlowState = :sending,
   held_up_since: MonotonicTime? = none,
 }
+  // A side only counts as finished once its finish has been taken, and all of its bytes passed on.
+  claim if @state is :finished {
+    @finish is not :not_yet and @backlog.passed_on == @backlog.all.size
+  }
 
 fn Side.new(role: Role, party: Party, partner: Party) -> Side {
   Side {
@@ -48,6 +52,16 @@ fn Side.new(role: Role, party: Party, partner: Party) -> Side {
 // Greets each party, and sends it what the other sends until the meeting is over. It closes a
 // resumable side's connection if all went well, and leaves it to be reset otherwise.
 pub fn both_ways(code: Code, opening: Party, joining: Party, ticket: Str) {
+  // Each of these has its own claims.
+  claim never uses Net.write except [Side.welcome, come_back, deliver]
+  claim never uses Net.read except [Side.read]
+  claim never uses Net.shutdown except [deliver]
+  claim never uses Backlog.add except [Side.read]
+  claim never uses Backlog.mark_sent except [deliver]
+  claim never uses Backlog.restart_at except [come_back]
+  claim never uses come_back except [follow_place]
+  claim never uses Board except [Side.record]
+
   var opener = Side.new(:opener, opening, joining), joiner = Side.new(:joiner, joining, opening)
   opener.welcome(ticket)
   joiner.welcome(ticket)
@@ -86,6 +100,16 @@ fn exchange(code: Code, edit opener: Side, edit joiner: Side) {
 }
 
 fn Side.welcome(edit self, ticket: Str) {
+  // A key is only shown to its own side.
+  claim before Net.write_some(to, line) {
+    identical(to.id(), old @socket)
+      and if old @key is some(own) {
+        line == "joined {ticket} {own}\n".bytes
+      } else {
+        line == "joined {ticket}\n".bytes
+      }
+  }
+
   @greet(if @key is some(key) { "joined {ticket} {key}\n" } else { "joined {ticket}\n" })
 
   // A side that was never sent its key can't come back.
@@ -108,6 +132,14 @@ fn Side.note_break(edit self) {
 
 // Acts on a `resume` or a `quit`, or on the end of the side's five minutes.
 fn follow_place(edit side: Side, edit partner: Side) {
+  // A side's connection is only replaced by one that brought its key.
+  claim before come_back(_, _, arrival) {
+    last Places.take_news(asked) returned :returned(brought)
+      and old side.key is some(own)
+      and asked == own
+      and identical(arrival, brought)
+  }
+
   key = side.key else return
   match Places.take_news(key) {
     :returned(arrival) => come_back(edit side, edit partner, arrival)
@@ -120,6 +152,22 @@ fn follow_place(edit side: Side, edit partner: Side) {
 }
 
 fn come_back(edit side: Side, edit partner: Side, arrival: Return) {
+  // The caller is told how many of its bytes were taken, and goes on from its own offset.
+  claim before Net.write_some(to, line) {
+    identical(to.id(), arrival.socket)
+      and line == "resumed {(old side).backlog.taken()}\n".bytes
+      and Net.reset_on_close(to) called
+  }
+
+  claim identical(side.socket, arrival.socket) and side.early_bytes == arrival.early_bytes
+  claim partner.backlog.next == arrival.received
+
+  // Neither side's bytes, count or finish is lost.
+  claim identical(side.backlog, old side.backlog) and side.finish == old side.finish
+  claim partner.backlog.all == old partner.backlog.all
+    and partner.backlog.passed_on == old partner.backlog.passed_on
+    and partner.finish == if old partner.finish is :not_yet { :not_yet } else { :taken }
+
   partner.backlog.restart_at(arrival.received)
   partner.held_up_since = none
   if partner.finish is not :not_yet { partner.finish = :taken }
@@ -165,6 +213,22 @@ fn Side.is_worth_reading(self) -> Bool {
 }
 
 fn Side.read(edit self, edit chunk: List<u8>) {
+  // It takes the early bytes first, and then just what its own socket gives, up to its finish.
+  claim before Net.read_some(from, _, _) {
+    identical(from.id(), old @socket)
+      and (old @early_bytes).is_empty()
+      and Net.read_some never called
+  }
+
+  claim if old @finish is not :not_yet {
+    @backlog.all == old @backlog.all and @finish == old @finish
+  } else if last Net.read_some(_, got, _) returned :ok(_) {
+    @backlog.all == old @backlog.all + got and @finish is :not_yet
+  } else {
+    @backlog.all + @early_bytes == old @backlog.all + old @early_bytes
+      and @finish == if Net.read_some returned :closed { :taken } else { :not_yet }
+  }
+
   is_open = @finish is :not_yet  // Otherwise this only drops bytes, until it finishes again.
   most = if is_open { @backlog.room() } else { chunk_size }
   chunk.clear()
@@ -191,6 +255,32 @@ fn Side.read(edit self, edit chunk: List<u8>) {
 }
 
 fn deliver(code: Code, edit sender: Side, edit receiver: Side) {
+  // The receiver is written the sender's bytes from where it has got to, which then moves on by
+  // just as many as were sent.
+  claim before Net.write_some(to, bytes) {
+    identical(to.id(), old receiver.socket)
+      and bytes == (old sender).backlog.all[(old sender).backlog.next..]
+      and Net.write_some never called
+  }
+
+  claim if last Net.write_some returned :sent(sent) {
+    sender.backlog.next == old sender.backlog.next + sent
+  } else {
+    sender.backlog.next == old sender.backlog.next
+  }
+
+  // A byte that's sent again isn't counted again.
+  claim sender.backlog.passed_on == max(old sender.backlog.passed_on, sender.backlog.next)
+
+  // A clean end is only passed on, or counted, once the sender has finished and it has all arrived.
+  claim before Net.shutdown(to) {
+    identical(to.id(), old receiver.socket)
+      and old sender.finish is :taken
+      and last has_all_arrived returned true
+  }
+
+  claim sender.state == old sender.state or has_all_arrived returned true
+
   if not sender.backlog.unsent().is_empty() {
     :sent(count) = Net.write_some(receiver.socket, sender.backlog.unsent()) else {
       receiver.note_break()
@@ -220,6 +310,19 @@ fn deliver(code: Code, edit sender: Side, edit receiver: Side) {
 
 // Finds out what the receiver's computer has acknowledged, and returns whether that's everything.
 fn has_all_arrived(edit sender: Side, edit receiver: Side) -> Bool {
+  claim if result {
+    sender.backlog.next == sender.backlog.all.size
+      and last Net.unacked_bytes(old receiver.socket) returned 0
+      and last Net.is_open(old receiver.socket) returned true
+  }
+
+  claim if result
+      and (receiver.key is not none or (sender.state is :sending and sender.backlog.all.size > 0)) {
+    after Net.unacked_bytes returned _ {
+      last Net.peek(old receiver.socket) returned state and state is not :broken
+    }
+  }
+
   unacknowledged = Net.unacked_bytes(receiver.socket)
 
   // A system may forget what was unacknowledged at a reset, so then that number shows nothing.
@@ -250,6 +353,13 @@ fn Side.check_for_stall(edit self) {
 }
 
 fn Side.record(self, code: Code) {
+  claim before Board.record_flow(meeting, side, flow) {
+    meeting == code
+      and side == @role
+      and flow.bytes == @backlog.passed_on
+      and if flow.state is :finished { @finish is not :not_yet and flow.bytes == @backlog.all.size }
+  }
+
   Board.record_flow(code, @role, Flow { bytes: @backlog.passed_on, state: @state })
 }
 

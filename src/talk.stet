@@ -103,7 +103,10 @@ pub fn handle_connection(edit connection: listener.Connection) {
 
   // Once a caller is in a pair, no line of the relay's own gets mixed into its stream.
   claim before listener.Connection.send(_, _) {
-    carry.both_ways never called and Board.join never returned true
+    carry.both_ways never called
+      and Board.join never returned true
+      and resumable.both_ways never called
+      and Places.resume never returned :resumed(_, _, _)
   }
 
   // A meeting that isn't done on both sides ends in a reset, for the opener and for the joiner.
@@ -111,8 +114,28 @@ pub fn handle_connection(edit connection: listener.Connection) {
     reset_unless_done(old connection.socket, code) called
   }
 
+  claim resumable.both_ways never called or Board.is_done returned true or fails :aborted
+
   claim after Board.join(code, _) returned true {
     reset_unless_done(old connection.socket, code) called
+      or hold_place(old connection.socket, code) called
+  }
+
+  // It only takes or gives up the place whose key it brought, and from the offset that it gave.
+  claim before Places.resume(key, arrival) {
+    last protocol.parse_request returned :resume(brought, received)
+      and key == brought
+      and arrival.received == received
+      and identical(arrival.socket, old connection.socket)
+  }
+
+  claim before quit(_, key) {
+    last protocol.parse_request returned :quit(brought) and key == brought
+  }
+
+  // Only a `join` is charged a guess, and not if there was no room for it to be resumable.
+  claim before rate.try_charge(_, _, _) {
+    last protocol.parse_request returned :join(_, _) and new_key never failed _
   }
 
   // It only ends a meeting that it opened. A proof can't follow a cleanup after a panic.
@@ -122,10 +145,11 @@ pub fn handle_connection(edit connection: listener.Connection) {
     }
   }
 
-  // It's only sent its own code, the counts for its ticket, or a refusal.
+  // It's only sent its own code, the counts for its ticket, the `ok` to its `quit`, or a refusal.
   claim before listener.Connection.send(_, bytes) {
     (last Board.open(own, _) returned :opened and bytes == "code {own.spoken()}\n".bytes)
       or (last Board.counts returned some(counts) and bytes == protocol.counts_line(counts).bytes)
+      or (last Places.remove returned :removed(_) and bytes == "ok\n".bytes)
       or (last Refusal.line returned line and bytes == line.bytes)
   }
 
@@ -207,6 +231,10 @@ fn hold_new_code(address: Str) -> Hold {
 
 // Draws a key, if there's room for a place. Nothing may wait between this and `add_place`.
 fn new_key(address: u64) -> ResumeKey {
+  claim if succeeds {
+    last Random.bytes(16) returned secret and codec.hex_decoded(result) == some(secret)
+  }
+
   if not Places.has_room(address) { fail Refusal.busy }
   codec.hex(Random.bytes(16))
 }
@@ -231,7 +259,18 @@ fn open(edit connection: listener.Connection, edit seat: Seat?, is_resumable: Bo
       and identical(joiner, taken)
   }
 
-  claim carry.both_ways.calls.size <= 1
+  claim before resumable.both_ways(code, opener, joiner, ticket) {
+    last Board.open(opened, given) returned :opened
+      and opened == code
+      and given == ticket
+      and last party_of returned own
+      and identical(opener, own)
+      and identical(opener.socket, old connection.socket)
+      and last Board.take_joiner(code) returned some(taken)
+      and identical(joiner, taken)
+  }
+
+  claim carry.both_ways.calls.size + resumable.both_ways.calls.size <= 1
 
   key: ResumeKey? = if is_resumable { new_key(connection.source()) } else { none }
   hold = hold_new_code("{connection.source()}")
@@ -317,6 +356,8 @@ fn quit(edit connection: listener.Connection, key: Str) {
 // Keeps a resumable side's socket open for as long as it holds the place. If the meeting ended
 // well, it has been closed by then, and the reset does nothing.
 fn hold_place(socket: net.Conn, code: Code, key: Str, turn: Turn) {
+  claim net.reset(socket) called
+
   _ = switchboard.changes_to(code).wait_until(forever, () => not Places.is_held_by(key, turn))
   net.reset(socket)
 }
