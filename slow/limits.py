@@ -1,5 +1,5 @@
 #!/usr/bin/env python3
-"""Takes the built relay to its limits, which needs about six minutes and 20,000 open files.
+"""Takes the built relay to its limits, which needs six minutes, 20,000 open files and 12 GiB.
 
     PROGRAM=tmp/main PORT=9000 slow/limits.py
 """
@@ -14,6 +14,7 @@ import time
 
 PORT = int(os.environ["PORT"])
 MAX_MEETINGS = 250_000
+MAX_PLACES = 1024
 WAITING = 8_000
 PAUSE = 300  # This is longer than the kernel waits for keepalives, or keeps a closed socket.
 
@@ -66,6 +67,31 @@ def start_paused_transfer(size):
     return payload, opener, joiner
 
 
+def fill_places():
+    """A place takes the most memory when its partner is plain, and both have sent a lot."""
+    payload, held = random.randbytes(3_000_000), []
+    for place in range(MAX_PLACES):
+        number = 3 * MAX_MEETINGS + place // (MAX_PLACES // 4) * 400
+        opener = call(b"resumable open", number)
+        joiner = join(reply(opener), number)
+        key = reply(opener).split()[2]
+        for sender, receiver in (opener, joiner), (joiner, opener):
+            threading.Thread(target=sender.sendall, args=(payload,), daemon=True).start()
+            assert receiver.makefile("rb").read(len(payload)) == payload
+        held.append((key, opener, joiner))
+    assert reply(call(b"resumable open", 4 * MAX_MEETINGS)).startswith(b"error busy ")
+    report(f"{MAX_PLACES} places")
+    time.sleep(10)
+    report("still held")
+
+    for key, opener, joiner in held:
+        with opener, joiner, call(b"resume %s %d" % (key, len(payload) - (1 << 20)), 0) as back:
+            assert reply(back) == b"resumed %d" % len(payload)
+            finish(joiner, b"")
+            assert read_all(back) == payload[-(1 << 20) :]
+    report("all resumed")
+
+
 _, most_files = resource.getrlimit(resource.RLIMIT_NOFILE)
 resource.setrlimit(resource.RLIMIT_NOFILE, (most_files, most_files))
 relay = subprocess.Popen(
@@ -100,6 +126,7 @@ try:
     for payload, _, joiner in paused:
         assert read_all(joiner) == payload
     report("paused receivers got everything")
+    fill_places()
 finally:
     relay.kill()
     relay.wait()

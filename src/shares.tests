@@ -16,6 +16,7 @@ type Move =
   | wait_for_joiner
   | finish_and_wait
   | pair_up
+  | leave_and_resume
   | stay_after_refusal
   | drop_one
   | pause
@@ -55,6 +56,21 @@ fn Hoard.pair_up(edit self) {
   @pairs.push((opener, joiner))
 }
 
+// The opener's first connection goes on taking up a slot, since its task runs the meeting.
+fn Hoard.leave_and_resume(edit self) {
+  wait(600ms)
+  opener = call("resumable open\n")
+  line = opener.line()
+  if line == busy { return }
+  joiner = call("join {line.trim_prefix("code ")}\n")
+  if joiner.line() == busy { return }
+
+  (_, key) = opener.joined()
+  opener.reset()
+  @others.push(joiner)
+  @others.push(call("resume {key} 0\n"))
+}
+
 fn Hoard.make(edit self, move: Move) {
   match move {
     :stay_silent => @others.push(call(""))
@@ -62,6 +78,7 @@ fn Hoard.make(edit self, move: Move) {
     :wait_for_joiner => _ = @open()
     :finish_and_wait => if @open() { @waiting[@waiting.size - 1].0.finish() }
     :pair_up => @pair_up()
+    :leave_and_resume => @leave_and_resume()
     :stay_after_refusal => @others.push(call("hello\n"))
     :drop_one => if @others.pop() is some(caller) { net.reset(caller.socket) }
     :pause => wait(1s)
