@@ -24,6 +24,8 @@ The client closes its output when the other side finishes, so a program that rea
 - Whether the other side saved the bytes that reached its computer. The other client's status says that.
 - Whether a program that feeds it through a pipe has failed, since that looks like the end of its input.
 
+To survive a dropped link or a change of network, either of them puts `resumable` before `open` or `join`. That client notices a dead link within 90 seconds, and tries to resume at least every five seconds for five minutes, unless it gets `no-such-key` or `bad-offset`. It prints one line when it loses the relay and one when it's back, and keeps up to 64 MiB of its input in memory. If it fails or is stopped, it spends up to two seconds telling the relay. After SIGKILL it can't, so its partner waits out the five minutes.
+
 Nothing is encrypted, so encrypt whatever the relay or the network mustn't read. The relay saves nothing. At SIGTERM, pairs get about three seconds to finish, but the counts can't be asked for any more, so a client that's sending then can't find out whether its input arrived.
 
 ## The protocol
@@ -35,6 +37,9 @@ A caller has a minute to begin one line, and may pause for as long in the middle
 | `open` | `code` and five words, and once somebody joins, `joined TICKET` |
 | `join` and five words, in five to ten pieces | `joined TICKET` |
 | `counts TICKET` | `counts opener BYTES STATE joiner BYTES STATE` |
+| `resumable open`, or `resumable join` and the words | The same as without `resumable`, but with `joined TICKET KEY` |
+| `resume KEY N` | `resumed M` |
+| `quit KEY` | `ok` |
 
 After the `joined` line, every byte is the other side's. You may send right behind your request, and those bytes wait for your partner.
 
@@ -43,7 +48,7 @@ After the `joined` line, every byte is the other side's. You may send right behi
 - **The counts** are the bytes that the relay has passed on from each side. A side is `finished` once it has finished sending and the other's computer has acknowledged every byte. Until then it's `sending`, or `broken` if the meeting ended first or the relay found the other's connection gone, in which case some of those bytes may not have arrived. The counts are kept for an hour after the meeting.
 - **A code** is four random words out of 251, and a check word. It lasts ten minutes. The words were chosen to be far apart in spelling, and haven't been tried by ear.
 - **A misspelling** may have up to two slips, each a letter that's added, dropped, changed, or swapped with the next.
-- **A word may be typed as two pieces,** as in `back pack`, and the space isn't a slip. The relay tries every way to group the pieces into five words, and the whole line is one guess.
+- **A word may be typed as two pieces,** as in `back pack`, and the space isn't a slip. The relay tries every way to group the pieces into five words, and the whole line is one guess. If a misheard word is typed as three or more pieces, and another word has a slip too, the line can be read as somebody else's code.
 - **A pair** may be silent for any time, but is cut off if one side accepts nothing for an hour while that holds up the other's bytes or its finish.
 
 A refusal is one line, `error REASON` and some advice, after which the relay hangs up.
@@ -57,7 +62,9 @@ A refusal is one line, `error REASON` and some advice, after which the relay han
 | `too-many-codes SECONDS` | An address gets 500 codes, and then one a second |
 | `expired` | Nobody joined in time |
 | `no-such-ticket` | The ticket is wrong, or its counts have been forgotten |
-| `busy` | The relay is full, or your address holds too much of it |
+| `no-such-key` | The key is wrong, its side has been given up, or its meeting is over |
+| `bad-offset` | N is older than what's kept, or beyond what was passed on |
+| `busy` | The relay is full, your address holds too much of it, or there's no room for another resumable side |
 | `bad-request`, `shutting-down` | As they say |
 
 ### How much one address may hold
@@ -79,6 +86,30 @@ A refusal is one line, `error REASON` and some advice, after which the relay han
 
 A tunnel or proxy on the way has to pass a reset on as a reset.
 
+### Resuming
+
+When a resumable side's connection breaks, it's away. Its partner, which needn't be resumable, sees only a pause, and the counts call nobody `broken`. Five minutes after the relay saw the break, the meeting ends as if a plain side had been reset. Each break gets five minutes afresh.
+
+To resume in your own client, do all of the above, and this too:
+
+1. Keep the KEY from your `joined` line secret. Whoever has it can take your place, from any address.
+2. Count the bytes that you receive after that line, over all of your connections. That's N. Keep what you send, since the relay may not have taken it: either more than all the buffers on the way can hold, or everything past your side's number in the counts.
+3. When the connection breaks, stop reading it, and send `resume KEY N` on a new one. That costs no guess. If the old one still looks alive to the relay, it's reset. Try again after `busy` or no answer, but not after `no-such-key` or `bad-offset`. A refusal changes nothing.
+4. Wait for `resumed M`, and send what follows your first M bytes. You receive what follows your partner's first N, and then its finish if it has finished.
+5. If you had finished, finish again, even if M is everything. The meeting lasts until you do. Don't leave until the counts say that your side is no longer `sending`.
+6. To give up, send `quit KEY` on a new connection, since a reset now only makes you away.
+
+A system reports a reset only once, so if a write meets it, don't take the end that a read then returns for a finish. The relay sends no heartbeats. To notice a silent link, the example client uses TCP keepalives, and compares the counts with its own every 15 seconds while nothing arrives. If its own bytes stand still, it resumes to find out why, which does no harm.
+
+The limits are:
+
+- **N may go back at least 1 MiB** behind what your computer had acknowledged, so keep your receive buffer under that. The relay keeps at most 2 MiB for you. Your partner may get 768 KiB ahead of your acknowledgments, which is also the most that you receive in a round trip.
+- **A tunnel or proxy that acknowledges bytes counts as your computer.** If it loses more than that mebibyte, or loses the end of a meeting that the relay then takes to be over, you can't resume.
+- **There's room for 1,024 resumable sides,** but no more than the relay has connections, or than one for each 12 MiB of its memory limit. Each takes up to 3 MiB, from its request until it's given up or its code or meeting ends.
+- **One address may have a quarter of that room,** rounded down. Beyond that, a `resumable` request gets `busy`, which costs no guess and leaves the code live.
+- A connection that has been replaced no longer counts toward its address's half. But an opener's first one counts toward the three quarters until its meeting ends.
+- A restart loses every key, and all that was kept.
+
 ## What's proved, and what's tested
 
 The proofs are about the relay's own code. They trust the system's sockets and random numbers, and Stet's listener and rate limiter, to do as they say.
@@ -96,13 +127,24 @@ That the formula gives the fewest slips is only tested, by making slips one afte
 
 **Carrying bytes.** Proved:
 - An opener's socket is only ever joined to that of the caller who brought its code, and each side's bytes go only to the other.
-- The copying loop writes the `joined` line, the bytes that came behind the request, and then exactly what it reads, once and in order. It writes nothing after a write that failed, and only stops early if a socket or a wait fails, or times out.
-- It passes on a clean end only after it has read the sender's, and every write has succeeded. It does that without closing the other direction.
-- Both sockets are set to reset on any other ending before the first byte is carried, and the connections are reset when a meeting ends before both sides have finished.
+- For a pair with no resumable side, the copying loop writes the `joined` line, the bytes that came behind the request, and then exactly what it reads, once and in order. It writes nothing after a write that failed, and only stops early if a socket or a wait fails, or times out.
+- That loop passes on a clean end only after it has read the sender's, and every write has succeeded. It does that without closing the other direction.
+- Such a pair's sockets are set to reset on any other ending before the first byte is carried, and they're reset when a meeting ends before both sides have finished.
 
 That the listener keeps what an opener sends while it waits is only tested. So is that a transfer gets under way and keeps moving, and that the listener's last message at a shutdown stays out of a pair's stream.
 
-**The counts.** Proved:
+**Resuming.** A pair with a resumable side has a loop of its own, whose steps are proved one at a time:
+- A side's stream only grows by its early bytes and what's read from its current connection, and not at all once its finish has been taken.
+- Each write is that stream from where the receiver has got to, which moves on by just what was sent. A `resume` sets that place to N, loses nothing of either stream, and is told how much of its own was taken.
+- A clean end is only passed on once the sender's has been taken, everything has been written, and the system reports nothing unacknowledged.
+- The count is the furthest that the writes have got, so no byte counts twice. A side is only `finished` once its finish has been taken and that count is all of its bytes.
+- A connection only resumes or quits with the key that it brought. A `resume` works just when the key is live and N is in the recorded range. That connection is then the place's only holder, and no other place changes. A refused one changes no place.
+- A new key spells out 16 random bytes, and a `joined` line has no key but its own side's.
+- There are at most 1,024 places, and an address has at most a quarter of the relay's limit. A stream keeps at most 1 MiB more than its receiver may go back, and drops nothing nearer than that to the acknowledgments that it was told of.
+
+That those steps add up to every byte arriving once and in order is only tested, with breaks at random. So are the mebibyte itself, keeping the recorded range up to date, resetting a replaced connection, the five minutes, what `quit` does to the meeting, and when such a meeting ends.
+
+**The counts.** Proved, the first three for a pair with no resumable side:
 - A side's count is the number of its bytes that the system took for the other side. Only its own copying loop changes it.
 - A side is `finished` only on the terms of a clean end, after the system has reported nothing unacknowledged. If it sent anything, the system must then also report no reset.
 - When a side's copying loop ends, it leaves that side `finished` or `broken`.
@@ -111,10 +153,10 @@ That the listener keeps what an opener sends while it waits is only tested. So i
 The wording of the counts line is only tested.
 
 **Secrets.** Proved:
-- A connection only asks about the meeting that it opened or joined, or whose ticket it brought, and the answers don't depend on any other meeting. Beyond that, it only finds out whether the code that it guessed was waiting, whether a new code or ticket is already in use, and whether the relay is full.
-- In answer to its request, a caller is only sent its own code, its own ticket, the counts for the ticket that it brought, or a refusal. A refusal never holds a code that was drawn and found in use.
+- A connection only asks about the meeting that it opened or joined, or whose ticket it brought, and the answers don't depend on any other meeting. Beyond that, it only finds out whether the code that it guessed was waiting, whether a new code or ticket is already in use, whether the relay is full, and what a `resume` or a `quit` says of the key that it brought.
+- In answer to its request, a caller is only sent its own code, its own ticket, the counts for the ticket that it brought, the lines for resuming and quitting above, or a refusal. A refusal never holds a code that was drawn and found in use.
 
-That near misses get the same reply as any other, and that no code or ticket is logged, are tested. How long a reply takes is neither proved nor tested.
+That near misses get the same reply as any other, and that no code, ticket or key is logged, are tested. How long a reply takes is neither proved nor tested.
 
 **Guesses and quotas.** Proved:
 - A connection gets at most one guess at the meetings, and only after its own address has been charged, against an allowance of 10 and then one a minute. It's refunded just when it joined.
@@ -125,6 +167,6 @@ That a place is given back at the right time, and that others can meet whatever 
 
 **The rest.** The code that keeps the shared meetings is proved not to panic. The size of a request, the time limits and shutting down are only tested. The tests run the real program on a simulated network, with callers that race, stall and break, and test/sockets.py runs it on real sockets.
 
-The example client is only tested. test/endings.py runs it at both ends, stops either end or the relay in many ways, and checks the clients' statuses and the counts.
+The example client is only tested. test/endings.py runs it at both ends, stops either end or the relay in many ways, and checks the clients' statuses and the counts. test/resuming.py cuts a resumable client's link, and slow/silence.py, which is run by hand, silences it and waits out the five minutes. Those use a proxy, so the client's keepalives aren't tested.
 
 slow/limits.py, which is run by hand, fills the relay with 250,000 meetings and 8,000 waiting callers, which takes about 150 MB.
