@@ -3,6 +3,7 @@
 
     PROGRAM=tmp/main PORT=9000 slow/limits.py
 """
+import contextlib
 import os
 import random
 import resource
@@ -92,13 +93,25 @@ def fill_places():
     report("all resumed")
 
 
+@contextlib.contextmanager
+def running_relay():
+    command = [os.environ["PROGRAM"], "--listen", f"127.0.0.1:{PORT}"]
+    relay = subprocess.Popen(command, stdout=subprocess.PIPE)
+    try:
+        assert relay.stdout.readline().startswith(b"listening on ")
+        yield relay
+    finally:
+        relay.kill()
+        relay.wait()
+
+
 _, most_files = resource.getrlimit(resource.RLIMIT_NOFILE)
 resource.setrlimit(resource.RLIMIT_NOFILE, (most_files, most_files))
-relay = subprocess.Popen(
-    [os.environ["PROGRAM"], "--listen", f"127.0.0.1:{PORT}"], stdout=subprocess.PIPE
-)
-try:
-    assert relay.stdout.readline().startswith(b"listening on ")
+with running_relay() as relay:
+    began = time.monotonic()
+    fill_places()
+
+with running_relay() as relay:
     began = time.monotonic()
     paused = [start_paused_transfer(size) for size in [500_000, 50_000_000]]
 
@@ -126,7 +139,3 @@ try:
     for payload, _, joiner in paused:
         assert read_all(joiner) == payload
     report("paused receivers got everything")
-    fill_places()
-finally:
-    relay.kill()
-    relay.wait()
