@@ -55,6 +55,43 @@ pub proof fn codes_differ_in_two_words(a: Code, b: Code) {
   }
 }
 
+// Whether the codes have three words in common, each in its place. A blank and one misheard word
+// could then turn one into the other.
+pub spec fn is_near(a: Code, b: Code) -> Bool {
+  any k in 0..code_length {
+    any j in 0..k {
+      any i in 0..j {
+        a.words[i] == b.words[i] and a.words[j] == b.words[j] and a.words[k] == b.words[k]
+      }
+    }
+  }
+}
+
+// Three of a code's words. It's in bytes, since a full relay keeps millions of these.
+pub type Trio { choice: u8, first: u8, second: u8, third: u8 }
+
+pub const trio_count = 10
+
+const trio_places: [(Int, Int, Int); trio_count] = [
+  (0, 1, 2),
+  (0, 1, 3),
+  (0, 1, 4),
+  (0, 2, 3),
+  (0, 2, 4),
+  (0, 3, 4),
+  (1, 2, 3),
+  (1, 2, 4),
+  (1, 3, 4),
+  (2, 3, 4),
+]
+
+pub fn Code.trio(self, choice: Int) -> Trio {
+  require 0 <= choice < trio_count
+
+  (i, j, k) = trio_places[choice]
+  Trio { choice: u8(choice), first: u8(@words[i]), second: u8(@words[j]), third: u8(@words[k]) }
+}
+
 expect Code.new(1, 0, 0, 1).spoken() == "alligator acrobat acrobat alligator apricot"
 
 test "a code with one wrong word, or two words swapped, isn't a code" (

@@ -27,6 +27,18 @@ test "the codes and tickets that callers are given vary in every word and every 
   })
 }
 
+test "of openers that call together and draw near codes, only one keeps its draw" {
+  with_relay(() => {
+    for fourth in 0..3 {
+      for word in [0, 0, 0, fourth] { Random.bytes.answer_next(copy u64(word).le_bytes()) }
+      Random.bytes.answer_next(List.filled(16, u8(fourth)))  // the ticket
+    }
+
+    codes = simulate(only: [], () => tasks.map_index(3, _ => open().1))
+    expect codes.count(code => code.starts_with("acrobat acrobat acrobat ")) == 1
+  })
+}
+
 test "a code expires after ten minutes, even if its opener has finished sending" {
   with_relay(() => {
     (opener, code) = open()
@@ -295,14 +307,14 @@ test "a line that may be another code with one word misheard is refused, though 
 
 test "a misheard word in three pieces doesn't lead to another live code" {
   with_relay(() => {
-    // These two codes differ only in their first two words.
-    (ann, meant) = open_with("vacation triangle pretzel volcano")
-    (stranger, other) = open_with("electric rectangle pretzel volcano")
-    expect meant.replace("vacation triangle", "electric rectangle") == other
+    // These two codes differ only in their first two words, so only one can be live.
+    live = each("vacation triangle", "electric rectangle")
+    (opener, code) = open_with("{live} pretzel volcano")
+    expect code == "{live} pretzel volcano fireplace"
 
-    typed = meant.replace("vacation", "elec tric rec")
-    expect call("join {typed}\n").line().starts_with("error misheard ")
-    expect ann.hear() == ("", :open) and stranger.hear() == ("", :open)
+    expect ask("join elec tric rec triangle pretzel volcano fireplace")
+      .starts_with("error misheard ")
+    expect opener.hear() == ("", :open)
   })
 }
 

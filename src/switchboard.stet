@@ -7,7 +7,7 @@ must not panic
 
 import net
 import tasks
-import ./code { Code }
+import ./code { Code, Trio, is_near, trio_count }
 
 const max_meetings = 250_000
 const remembered_for = 1h
@@ -63,11 +63,19 @@ fn Meeting.flow(self, sender: Role) -> edit Flow {
   }
 }
 
+fn Meeting.is_old(self, now: MonotonicTime) -> Bool {
+  @stage is :over(at) and now - at >= remembered_for
+}
+
 fn Meeting.is_done(self) -> Bool {
   @from_opener.state is :finished and @from_joiner.state is :finished
 }
 
-pub type Switchboard { meetings: Map<Code, Meeting> = Map(), tickets: Map<Ticket, Code> = Map() }
+pub type Switchboard {
+  meetings: Map<Code, Meeting> = Map(),
+  tickets: Map<Ticket, Code> = Map(),
+  trios: Set<Trio> = Set(),  // those of the meetings' codes, to find a near one without a search
+}
   claim @meetings.size <= max_meetings
   // A code that has been joined, or whose meeting is over, never waits for a joiner again.
   claim every method {
@@ -157,8 +165,9 @@ pub fn Switchboard.open(edit self, code: Code, ticket: Str) -> Opening {
   claim if result is :opened { not (old @meetings).has(code) and @is_waiting(code) }
   claim if result is not :opened { identical(self, old self) }
 
-  // It's only refused if the code or the ticket is in use, or there's no room.
-  claim (result is :taken) == ((old @meetings).has(code) or (old @tickets).has(ticket))
+  // It's only refused if the code, one that's near it or the ticket is in use, or there's no room.
+  claim (result is :taken)
+    == ((old @tickets).has(ticket) or any other, _ in old @meetings { is_near(code, other) })
   claim if result is :full { (old @meetings).size >= 250_000 }
 
   // The new meeting has this ticket and no other, and the other meetings are left alone.
@@ -170,11 +179,20 @@ pub fn Switchboard.open(edit self, code: Code, ticket: Str) -> Opening {
 
   claim is_same_except(code, old self, self)
 
-  if @meetings.has(code) or @tickets.has(ticket) { return :taken }
+  if @has_code_near(code) or @tickets.has(ticket) { return :taken }
   if @meetings.size >= max_meetings { return :full }
   @meetings[code] = Meeting {}
   @tickets[ticket] = code
+  for choice in 0..trio_count { @trios.add(code.trio(choice)) }
   :opened
+}
+
+fn Switchboard.has_code_near(self, code: Code) -> Bool {
+  for choice in 0..trio_count {
+    if @trios.has(code.trio(choice)) { return true }
+  }
+
+  false
 }
 
 // Returns false if nobody is waiting with this code.
@@ -241,7 +259,12 @@ pub fn Switchboard.forget_old(edit self, now: MonotonicTime) {
     }
   }
 
-  @meetings.retain((_, meeting) => not (meeting.stage is :over(at) and now - at >= remembered_for))
+  for code, meeting in @meetings {
+    if not meeting.is_old(now) { continue }
+    for choice in 0..trio_count { @trios.swap_remove(code.trio(choice)) }
+  }
+
+  @meetings.retain((_, meeting) => not meeting.is_old(now))
   @tickets.retain((_, code) => @meetings.has(code))
 }
 
