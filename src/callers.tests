@@ -101,6 +101,12 @@ pub fn open_with(four_words: Str) -> (Caller, Text) {
   open()
 }
 
+pub fn with_word(code: Str, position: Int, word: Str) -> Text {
+  var spoken = code.words().map(each => "{each}")
+  spoken[position] = word
+  spoken.join(" ")
+}
+
 // Returns an opener and a joiner who have both been told that they're joined.
 pub fn pair() -> (Caller, Caller) {
   (opener, joiner, _) = pair_with_ticket()

@@ -47,6 +47,22 @@ pub fn Code.from_words(heard: [Word; code_length]) -> Code? {
   if code.words[4] == heard[4] { code } else { none }
 }
 
+// Returns the code that has these words everywhere but at the gap.
+pub fn Code.fill_in(heard: [Word; code_length], gap: Int) -> Code? {
+  require 0 <= gap < code_length
+  claim every code: Code {
+    (result == code) == every i in 0..code_length { i == gap or code.words[i] == heard[i] }
+  }
+
+  var filled = copy heard
+  for word in 0..word_count {
+    filled[gap] = word
+    if Code.from_words(filled) is some(code) { return code }
+  }
+
+  none
+}
+
 pub proof fn codes_differ_in_two_words(a: Code, b: Code) {
   require a != b
 
@@ -113,6 +129,13 @@ test "a code with one wrong word, or two words swapped, isn't a code" (
       swapped.swap(i, j)
       expect swapped == code.words or Code.from_words(swapped) is none
     }
+  }
+}
+
+test "any four words make a code, wherever the gap is" (heard: [Word; code_length]) {
+  for gap in 0..code_length {
+    code = Code.fill_in(heard, gap) else panic("no word fits")
+    for i in 0..code_length { expect i == gap or code.words[i] == heard[i] }
   }
 }
 

@@ -1,7 +1,7 @@
 import net
 import tasks
 import server/scenarios { checkpoint, host, move_clock, send_sigterm, wait }
-import ./callers { ask, call, open, open_with, pair, pair_with_ticket, with_relay }
+import ./callers { ask, call, open, open_with, pair, pair_with_ticket, with_relay, with_word }
 
 with scenarios
 
@@ -226,12 +226,6 @@ test "a join that comes just as its opener breaks is refused or reset, and never
   })
 }
 
-fn with_word(code: Str, position: Int, word: Str) -> Text {
-  var spoken = code.words().map(each => "{each}")
-  spoken[position] = word
-  spoken.join(" ")
-}
-
 test "a misheard word is refused, and the code still works" {
   with_relay(() => {
     (opener, code) = open()
@@ -239,7 +233,7 @@ test "a misheard word is refused, and the code still works" {
     wrong = if code.words().get(position) == "walrus" { "waffle" } else { "walrus" }
     expect ask("join {with_word(code, position, wrong)}").starts_with("error misheard ")
     expect ask("join {with_word(code, position, "xyzzy")}")
-      == "error unknown-word {position + 1} ask for that word again"
+      == "error unknown-word {position + 1} ask for that word again, or type _ in place of one word"
     expect opener.hear() == ("", :open)
     expect call("join {code}\n").line().starts_with("joined")
   })
@@ -318,6 +312,87 @@ test "a misheard word in three pieces doesn't lead to another live code" {
   })
 }
 
+test "a blank may stand for any one word, and the pair is like any other" {
+  with_relay(() => {
+    (opener, code) = open_with("walrus dolphin pretzel volcano")
+    joiner = call("{each("join", "resumable join")} {with_word(code, each(0..5), "_")}\n")
+    (ticket, _) = joiner.joined()
+    expect opener.line() == "joined {ticket}"
+
+    opener.send("hello")
+    opener.finish()
+    joiner.send("goodbye")
+    joiner.finish()
+    expect joiner.hear() == ("hello", :finished) and opener.hear() == ("goodbye", :finished)
+    expect ask("counts {ticket}") == "counts opener 5 finished joiner 7 finished"
+
+    expect ask("join _ dolphin pretzel volcano zigzag").starts_with("error no-such-code ")
+    expect ask("join walrus dolphin pretzel volcano zigzag").starts_with("error no-such-code ")
+  })
+}
+
+test "the words beside a blank may have slips, or be typed as two pieces" {
+  with_relay(() => {
+    (first, request) = each(
+      ("walrus", "JOIN Walrus-dolfin-pretsel-_-zigzag"),
+      ("walrus", "join walrus dolph_n pretzel volcano _"),
+      ("walrus", "join wal rus dol phin _ vol cano zig zag"),
+      ("backpack", "join back pack _ pretzel volcano bracelet"),
+    )
+    (opener, _) = open_with("{first} dolphin pretzel volcano")
+    expect call("{request}\n").joined() == opener.joined()
+    expect guesses_left() == 10
+  })
+}
+
+test "a refused line with blanks leaves the code waiting" {
+  with_relay(() => {
+    (opener, _) = open_with("walrus dolphin pretzel volcano")
+    expect ask("join walrus _ qqqqq volcano zigzag").starts_with("error unknown-word 3 ")
+    expect ask("join walrus _ pretzel volcano").starts_with("error bad-request ")
+    for _ in 0..20 {
+      expect ask("join walrus _ _ volcano zigzag").starts_with("error bad-request ")
+    }
+
+    expect call("join walrus _ pretzel volcano zigzag\n").joined() == opener.joined()
+  })
+}
+
+test "an address gets ten wrong lines with a blank, and then even a right one is refused" {
+  with_relay(() => {
+    (opener, _) = open_with("backpack dolphin pretzel volcano")
+    for _ in 0..10 {
+      expect ask("join _ dolphin pretzel volcano zigzag").starts_with("error no-such-code ")
+    }
+
+    request = "join _ dolphin pretzel volcano bracelet"
+    expect ask(request).starts_with("error too-many-guesses ")
+    expect host("bob").run_function(() => call("{request}\n").joined()) == opener.joined()
+  })
+}
+
+test "of callers who bring one code together, with blanks in different places, one is joined" {
+  with_relay(() => {
+    (opener, code) = open()
+    replies = simulate(
+      only: [],
+      () => tasks.map_index(3, place => call("join {with_word(code, place, "_")}\n").line()),
+    )
+    expect replies.has(opener.line())
+    expect replies.count(reply => reply.starts_with("error no-such-code ")) == 2
+  })
+}
+
+test "a blank and a misheard word don't lead to an opener who drew the code that they spell" {
+  with_relay(() => {
+    (ann, _) = open_with("walrus dolphin pretzel volcano")
+    if each(false, true) { ann.reset() }
+    (stranger, _) = open_with("waffle dolphin pretzel volcano")
+    expect ask("join waffle dolphin pretzel volcano _").starts_with("error no-such-code ")
+    expect stranger.hear() == ("", :open)
+  })
+}
+
 test "a code is withdrawn when its opener's connection breaks" {
   with_relay(() => {
     (opener, code) = open()
@@ -374,6 +449,13 @@ test "every kind of wrong guess costs one, and nothing else does" {
       ("join acrobat acrobat acrobat acrobat walrus", "misheard", 1),
       ("join xyzzy b c d e", "unknown-word", 1),
       ("join a b c d", "bad-request", 0),
+      ("join acrobat _ acrobat acrobat acrobat", "no-such-code", 1),
+      ("resumable join acrobat _ acrobat acrobat acrobat", "no-such-code", 1),
+      ("join walrus _ qqqqq volcano zigzag", "unknown-word 3", 1),
+      ("join elect rec tangle _ volcano zigzag", "misheard", 1),
+      ("join wal rus dol phin _ pret zel vol cano zigzag", "unknown-word 3", 1),
+      ("join walrus _ pretzel volcano", "bad-request", 0),
+      ("resumable join _ dolphin pretzel volcano _", "bad-request", 0),
       ("counts 0", "no-such-ticket", 0),
     )
     for _ in 0..3 {

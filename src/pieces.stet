@@ -5,13 +5,19 @@ import ./words { Word }
 
 const max_pieces = 2 * code_length
 
-pub type Pieces = List<Text> where code_length <= it.size <= max_pieces
+// This piece stands for one whole word that the joiner didn't catch.
+pub const blank = "_"
+
+pub type Pieces = List<Text>
+  where code_length <= it.size <= max_pieces and it.count(piece => piece == blank) <= 1
 
 // Word i is made of the pieces from cuts[i] up to cuts[i + 1].
 pub type Cuts = [Int; 6]
 
-// What each word was taken for, if anything.
-pub type Reading = [Word?; code_length]
+// What a word's pieces were taken for.
+pub type Heard = word(Word) | blank | unknown
+
+pub type Reading = [Heard; code_length]
 
 // Whether the cuts share out all of the pieces, in order, with at least one for each word.
 pub spec fn is_cutting(cuts: Cuts, count: Int) -> Bool {
@@ -77,11 +83,17 @@ fn run_together(typed: [Text], cuts: Cuts, i: Int) -> Text {
 
 // What a cutting's ith word is taken for. Only a grouping has its slips forgiven, since a piece
 // of a rightly typed word may be close to another, as in "elec tric rec tangle".
-pub spec fn word_at(typed: [Text], cuts: Cuts, i: Int) -> Word? {
+pub spec fn word_at(typed: [Text], cuts: Cuts, i: Int) -> Heard {
   require is_cutting(cuts, typed.size), 0 <= i < code_length
 
+  own = typed[cuts[i]..cuts[i + 1]]
+  if own.has(blank) {
+    return if own.size == 1 { :blank } else { :unknown }
+  }
+
   run = run_together(typed, cuts, i)
-  if is_grouping(cuts, typed.size) { words.recognize(run) } else { words.find_exact(run) }
+  found = if is_grouping(cuts, typed.size) { words.recognize(run) } else { words.find_exact(run) }
+  if found is some(word) { :word(word) } else { :unknown }
 }
 
 // Recognizing a word is slow, and the groupings of a line have many words in common.
@@ -94,17 +106,30 @@ pub fn Reader.read(edit self, typed: [Text], cuts: Cuts) -> Reading {
   proved require is_cutting(cuts, typed.size)
   claim every i in 0..code_length { result[i] == word_at(typed, cuts, i) }
 
-  var reading: Reading = [none; code_length]
+  var reading: Reading = [:unknown; code_length]
   for i in 0..code_length {
+    own = typed[cuts[i]..cuts[i + 1]]
+    if own.has(blank) {
+      if own.size == 1 { reading[i] = :blank }
+      continue
+    }
+
     run = run_together(typed, cuts, i)
-    reading[i] = if has_long_word(cuts) {
+    found = if has_long_word(cuts) {
       words.find_exact(run)
     } else {
       @known.get_or_insert_by(run, () => words.recognize(run))
     }
+
+    if found is some(word) { reading[i] = :word(word) }
   }
 
   reading
+}
+
+// Whether the reading has run the blank together with another piece, which it never is.
+pub fn swallows_blank(reading: Reading, typed: [Text]) -> Bool {
+  typed.has(blank) and not reading.has(:blank)
 }
 
 expect groupings(5) == [[0, 1, 2, 3, 4, 5]]

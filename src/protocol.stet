@@ -1,6 +1,6 @@
 // The line that a caller begins with, and the lines that answer it.
-import ./code { Code, code_length }
-import ./pieces { Cuts, Pieces, Reader, Reading, is_cutting, is_grouping, word_at }
+import ./code { Code, code_length, is_near }
+import ./pieces { Cuts, Pieces, Reader, Reading, blank, is_cutting, is_grouping, word_at }
 import ./switchboard { Counts, Flow, FlowState, ResumeKey, Ticket }
 import ./words { Word }
 
@@ -49,29 +49,54 @@ fn parse_offset(digits: Str, line: [u8]) -> Int {
   digits.to_int() else Int.max_value()  // Either way, it's more than has been passed on.
 }
 
+// Whether every word but one is the code's own, or the blank.
 spec fn is_right_except(wrong: Int, typed: [Text], cuts: Cuts, meant: Code) -> Bool {
-  is_cutting(cuts, typed.size)
-    and every i in 0..code_length { i == wrong or word_at(typed, cuts, i) == meant.words[i] }
+  is_cutting(cuts, typed.size) and keeps_blank_whole(typed, cuts) and every i in 0..code_length {
+    i == wrong
+      or word_at(typed, cuts, i) is :blank
+      or word_at(typed, cuts, i) == :word(meant.words[i])
+  }
 }
 
-// Whether the cuts give at least four words, of which some aren't the ones that were heard.
+spec fn keeps_blank_whole(typed: [Text], cuts: Cuts) -> Bool {
+  require is_cutting(cuts, typed.size)
+
+  not typed.has(blank) or any i in 0..code_length { word_at(typed, cuts, i) is :blank }
+}
+
+// Whether the cuts give at least four words, counting a blank, of which some aren't the code's.
 spec fn is_rival(typed: [Text], cuts: Cuts, heard: [Word; code_length]) -> Bool {
   is_cutting(cuts, typed.size)
+    and keeps_blank_whole(typed, cuts)
     and every i in 0..code_length {
       every j in 0..i {
-        word_at(typed, cuts, i) is not none or word_at(typed, cuts, j) is not none
+        word_at(typed, cuts, i) is not :unknown or word_at(typed, cuts, j) is not :unknown
       }
     }
-    and any i in 0..code_length { word_at(typed, cuts, i) is some(word) and word != heard[i] }
+    and any i in 0..code_length { word_at(typed, cuts, i) is :word(word) and word != heard[i] }
 }
 
 // Returns the code that a joiner's words stand for.
 pub fn read_code(typed: Pieces) -> Code {
-  // Whatever was typed for one word, the other four can only lead to the code that was meant.
+  // Whatever was typed for one word, even a blank, four others can only lead to the code that was
+  // meant.
   claim every meant: Code {
     every cuts: Cuts {
       every wrong in 0..code_length {
-        if succeeds and is_right_except(wrong, typed, cuts, meant) { result == meant }
+        if succeeds
+            and is_right_except(wrong, typed, cuts, meant)
+            and (not typed.has(blank) or word_at(typed, cuts, wrong) is :blank) {
+          result == meant
+        }
+      }
+    }
+  }
+
+  // With a blank among those four, it's at worst a near code, which can't be live beside that one.
+  claim every meant: Code {
+    every cuts: Cuts {
+      every wrong in 0..code_length {
+        if succeeds and is_right_except(wrong, typed, cuts, meant) { is_near(result, meant) }
       }
     }
   }
@@ -103,15 +128,15 @@ pub fn read_code(typed: Pieces) -> Code {
   }
 
   var reader = Reader.new()
-  heard = read_five_words(typed, edit reader)
-  if has_rival(typed, heard, edit reader) { fail Refusal.misheard }
-  Code.from_words(heard) else fail Refusal.misheard
+  heard = code_of(read_five_words(typed, edit reader)) else fail Refusal.misheard
+  if has_rival(typed, heard.words, edit reader) { fail Refusal.misheard }
+  heard
 }
 
 // Returns the words of a grouping that has all five, or fails with how far the best one got.
-fn read_five_words(typed: Pieces, edit reader: Reader) -> [Word; code_length] {
+fn read_five_words(typed: Pieces, edit reader: Reader) -> Reading {
   claim if succeeds {
-    any cuts: Cuts {
+    not result.has(:unknown) and any cuts: Cuts {
       is_grouping(cuts, typed.size)
         and every i in 0..code_length { word_at(typed, cuts, i) == result[i] }
     }
@@ -119,36 +144,62 @@ fn read_five_words(typed: Pieces, edit reader: Reader) -> [Word; code_length] {
 
   claim every cuts: Cuts {
     if fails and is_grouping(cuts, typed.size) {
-      any i in 0..code_length { word_at(typed, cuts, i) is none }
+      any i in 0..code_length { word_at(typed, cuts, i) is :unknown }
     }
   }
 
+  groupings = pieces.groupings(typed.size)
   var furthest = 0
-  for cuts in pieces.groupings(typed.size) {
+  for cuts in groupings {
     reading = reader.read(typed, cuts)
-    if reading is [some(a), some(b), some(c), some(d), some(e)] { return [a, b, c, d, e] }
-    furthest = max(furthest, reading.find(none) else panic("a word is missing"))
+    unknown = reading.find(:unknown) else return reading
+
+    // Ten pieces can only be paired off, so there's nothing else to go by.
+    if groupings.size == 1 or not pieces.swallows_blank(reading, typed) {
+      furthest = max(furthest, unknown)
+    }
   }
 
   fail Refusal.unknown_word(furthest + 1)
+}
+
+// Returns none if a word is unknown, or the words don't fit their check word.
+fn code_of(reading: Reading) -> Code? {
+  var heard: [Word; code_length] = [0; code_length], gap: Int? = none
+  for i in 0..code_length {
+    match reading[i] {
+      :word(word) => heard[i] = word
+      :blank => gap = i
+      :unknown => return none
+    }
+  }
+
+  if gap is some(at) { Code.fill_in(heard, at) } else { Code.from_words(heard) }
 }
 
 // Four words are enough to tell a code, so a rival may be another code with one word misheard.
 fn has_rival(typed: Pieces, heard: [Word; code_length], edit reader: Reader) -> Bool {
   claim result == any cuts: Cuts { is_rival(typed, cuts, heard) }
 
-  pieces.cuttings(typed.size).any(cuts => contradicts(reader.read(typed, cuts), heard))
+  pieces.cuttings(typed.size).any(cuts => {
+    reading = reader.read(typed, cuts)
+    not pieces.swallows_blank(reading, typed) and contradicts(reading, heard)
+  })
 }
 
 fn contradicts(reading: Reading, heard: [Word; code_length]) -> Bool {
   claim result
     == (every i in 0..code_length {
-      every j in 0..i { reading[i] is not none or reading[j] is not none }
-    } and any i in 0..code_length { reading[i] is some(word) and word != heard[i] })
+      every j in 0..i { reading[i] is not :unknown or reading[j] is not :unknown }
+    } and any i in 0..code_length { reading[i] is :word(word) and word != heard[i] })
 
   var missing = 0, differs = false
   for i in 0..code_length {
-    if reading[i] is some(word) { differs = differs or word != heard[i] } else { missing += 1 }
+    match reading[i] {
+      :word(word) => differs = differs or word != heard[i]
+      :blank => {}
+      :unknown => missing += 1
+    }
   }
 
   missing <= 1 and differs
@@ -169,7 +220,8 @@ fn describe(flow: Flow, is_over: Bool) -> Text {
 pub fn Refusal.line(self) -> Text {
   reason: Text = match self {
     :bad_request => "bad-request say open, join and five words, or counts and a ticket"
-    :unknown_word(position) => "unknown-word {position} ask for that word again"
+    :unknown_word(position) =>
+      "unknown-word {position} ask for that word again, or type _ in place of one word"
     :misheard => "misheard a word is wrong or out of place, so ask for them all again"
     :no_such_code => "no-such-code nobody is waiting with that code"
     :no_such_ticket => "no-such-ticket it's wrong, or its counts have been forgotten"

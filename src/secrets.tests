@@ -2,7 +2,7 @@
 // connections, so these tests expect the same replies, byte for byte, in each of several worlds.
 import net
 import server/scenarios { checkpoint, wait }
-import ./callers { Caller, ask, call, open, pair_with_ticket, with_relay }
+import ./callers { Caller, ask, call, open, pair_with_ticket, with_relay, with_word }
 import ./code { Code }
 import ./protocol
 import ./words
@@ -61,7 +61,8 @@ test "a wrong guess is told nothing about a code, however near it is" {
     (four_words, last) = code.cut_last(' ')
     expect ask("join {four_words} {if last == "walrus" { "waffle" } else { "walrus" }}")
       == "error misheard a word is wrong or out of place, so ask for them all again"
-    expect ask("join {four_words} xyzzy") == "error unknown-word 5 ask for that word again"
+    expect ask("join {four_words} xyzzy")
+      == "error unknown-word 5 ask for that word again, or type _ in place of one word"
     expect ask("join {four_words}")
       == "error bad-request say open, join and five words, or counts and a ticket"
 
@@ -72,6 +73,20 @@ test "a wrong guess is told nothing about a code, however near it is" {
 
     for guess in [code, neighbor(code, 0), "{four_words} xyzzy"] {
       expect ask("join {guess}") == "error too-many-guesses 60 wait that many seconds"
+    }
+  })
+}
+
+test "a wrong guess with a blank is told nothing about a code, nor the missing word" {
+  with_relay(() => {
+    world = each(World.all)
+    secrets = set_up(world)
+    for place in 0..5 {
+      near = neighbor(secrets.code, place % 4)
+      expect ask("join {with_word(near, place, "_")}") == no_such_code
+      if world is not :waiting {
+        expect ask("join {with_word(secrets.code, place, "_")}") == no_such_code
+      }
     }
   })
 }
