@@ -22,7 +22,7 @@ None.
 - A `join` has five to ten pieces. A grouping takes them in order as five words, each of one piece or two. If no grouping has all five recognized, the reply is `unknown-word N` for the one that gets furthest. If one has, but another recognizes four and any of those differs, it's `misheard`. Neither the check word nor the live codes choose between groupings.
 - A blank is a word by itself in every grouping, and counts as recognized. So with a blank, it's `misheard` if another grouping recognizes three typed words and any of those differs from the code.
 - Any four words and a blank make a code, so a blank and a wrong word from the list get `no-such-code`, and not `misheard`.
-- A blank and nine other pieces have no grouping. That line costs a guess, and gets `unknown-word N` for the first pair of pieces that isn't a word or holds the blank.
+- If the pieces around a blank are too many for four words, as with ten pieces, the line still costs a guess. It gets `unknown-word N`, as if the blank were a piece that's part of no word.
 - Every word on the list that's made of two English words works when it's typed as those two, in any place in a code.
 - A word that's split anywhere else may get `misheard`, if a piece is close to another word, as in "rec tangle" (triangle) or "dino saur" (domino).
 - A code isn't given out again for an hour after its meeting ends or it expires, so a late joiner can't land in a newer meeting. Until then, no code is given out that has three of its words in their places. That rules out at most a sixth of the 3.9 billion codes, and the rest are equally likely.

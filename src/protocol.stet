@@ -148,19 +148,15 @@ fn read_five_words(typed: Pieces, edit reader: Reader) -> Reading {
     }
   }
 
-  groupings = pieces.groupings(typed.size)
-  var furthest = 0
-  for cuts in groupings {
+  // One that swallows the blank only counts if they all do, as with ten pieces.
+  var best = (false, 0)
+  for cuts in pieces.groupings(typed.size) {
     reading = reader.read(typed, cuts)
     unknown = reading.find(:unknown) else return reading
-
-    // Ten pieces can only be paired off, so there's nothing else to go by.
-    if groupings.size == 1 or not pieces.swallows_blank(reading, typed) {
-      furthest = max(furthest, unknown)
-    }
+    best = max(best, (not pieces.swallows_blank(reading, typed), unknown))
   }
 
-  fail Refusal.unknown_word(furthest + 1)
+  fail Refusal.unknown_word(best.1 + 1)
 }
 
 // Returns none if a word is unknown, or the words don't fit their check word.
