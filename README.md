@@ -19,6 +19,11 @@ Bob types the words that she reads out, slips and all, and either of them asks f
     $ examples/meet.py 127.0.0.1:9000 counts 6f1c0d2e9ab34c57a8e0b1f2d3c4e5f6
     counts opener 4096 finished joiner 0 finished
 
+If Bob didn't catch one of the words, he types `_` in its place:
+
+    $ examples/meet.py 127.0.0.1:9000 join walrus _ pretzel volcano zigzag < /dev/null > /tmp/received.md
+    joined 6f1c0d2e9ab34c57a8e0b1f2d3c4e5f6
+
 The client closes its output when the other side finishes, so a program that reads it can go on to answer. It exits with 0 only if it has written out all that the other side sent, and all of its own input has reached the other's computer. Otherwise, or if it can't find out, it says so in one line on standard error, and exits with 1 or dies of the signal that stopped it. If it's stopped while it waits, it gives up its code. There are two things that it can't see:
 
 - Whether the other side saved the bytes that reached its computer. The other client's status says that.
@@ -35,7 +40,7 @@ A caller has a minute to begin one line, and may pause for as long in the middle
 | Request | Reply |
 |-|-|
 | `open` | `code` and five words, and once somebody joins, `joined TICKET` |
-| `join` and five words, in five to ten pieces | `joined TICKET` |
+| `join` and five words, in five to ten pieces, of which one may be `_` | `joined TICKET` |
 | `counts TICKET` | `counts opener BYTES STATE joiner BYTES STATE` |
 | `resumable open`, or `resumable join` and the words | The same as without `resumable`, but with `joined TICKET KEY` |
 | `resume KEY N` | `resumed M` |
@@ -46,17 +51,18 @@ After the `joined` line, every byte is the other side's. You may send right behi
 - **To finish sending,** shut down your socket's sending side. The other side reads a clean end, and can go on sending. Read to the end before you close, or your own system may drop what it hasn't sent.
 - **If a transfer is cut short,** the receiver's connection is reset, and doesn't end cleanly.
 - **The counts** are the bytes that the relay has passed on from each side. A side is `finished` once it has finished sending and the other's computer has acknowledged every byte. Until then it's `sending`, or `broken` if the meeting ended first or the relay found the other's connection gone, in which case some of those bytes may not have arrived. The counts are kept for an hour after the meeting.
-- **A code** is four random words out of 251, and a check word. It lasts ten minutes. The words were chosen to be far apart in spelling, and haven't been tried by ear.
+- **A code** is four random words out of 251, and a check word. It lasts ten minutes, and differs in at least three words from every other live code. The words were chosen to be far apart in spelling, and haven't been tried by ear.
 - **A misspelling** may have up to two slips, each a letter that's added, dropped, changed, or swapped with the next.
 - **A word may be typed as two pieces,** as in `back pack`, and the space isn't a slip. The relay tries every way to group the pieces into five words, and the whole line is one guess. If a misheard word is typed as three or more pieces, and another word has a slip too, the line can be read as somebody else's code.
+- **A blank,** which is a piece that's just `_`, stands for one whole word in any place, and never for half of one. The line is still one guess, and two blanks get `bad-request`. A blank uses up the check word, so if another word is misheard as one on the list, you get `no-such-code`.
 - **A pair** may be silent for any time, but is cut off if one side accepts nothing for an hour while that holds up the other's bytes or its finish.
 
 A refusal is one line, `error REASON` and some advice, after which the relay hangs up.
 
 | Reason | Meaning |
 |-|-|
-| `unknown-word N` | The Nth word has no single closest word within two slips. With split words, it's the first such word of the grouping that gets furthest |
-| `misheard` | The words don't fit their check word, or could be grouped as four words of another code |
+| `unknown-word N` | The Nth word has no single closest word within two slips. With split words, it's the first such word of the grouping that gets furthest. A blank counts as a word |
+| `misheard` | The words don't fit their check word, or could be grouped as four words of another code, counting a blank |
 | `no-such-code` | The code is used, expired or was never given out |
 | `too-many-guesses SECONDS` | An address gets 10 wrong guesses, and then one a minute |
 | `too-many-codes SECONDS` | An address gets 500 codes, and then one a second |

@@ -7,7 +7,7 @@
 
 The relay's own lines go to standard error. It exits with 0 only if it has written out all that the
 other side sent, and all of its own input has reached the other's computer. With `resumable`, it
-picks the transfer up again if it loses the relay.
+picks the transfer up again if it loses the relay. One WORD may be _, if you didn't catch it.
 """
 import collections
 import contextlib

@@ -172,6 +172,20 @@ def each_link_is_reset_three_times(size, answer_size):
     assert counts(ticket) == f"counts opener {size} finished joiner {answer_size} finished"
 
 
+def receiver_leaves_a_blank_and_is_reset(size):
+    payload, sender = random.randbytes(size), Client("open", PIPE, [])
+    words = sender.expect_line("code ").split()
+    words[2] = "_"
+    receiver = Client(f"join {' '.join(words)}", DEVNULL, [size // 2])
+    assert receiver.expect_line("joined ") == sender.expect_line("joined ")
+    in_background(sender.finish, payload)
+    assert receiver.stdout.read() == payload
+    receiver.expect_loss()
+    receiver.expect_return()
+    receiver.expect_exit(0)
+    sender.expect_exit(0)
+
+
 def stopped_sender_quits(number):
     sender, receiver, ticket = pair_under_way()
     sender.send_signal(number)
@@ -266,6 +280,7 @@ if __name__ == "__main__":
     with running_relay(time_limit=120):
         each_link_is_reset_three_times(60_000_000, 0)
         each_link_is_reset_three_times(100_000_000, 30_000_000)  # That's more than a client keeps.
+        receiver_leaves_a_blank_and_is_reset(3_000_000)
         stopped_sender_quits(signal.SIGINT)
         stopped_sender_quits(signal.SIGTERM)
         failed_receiver_quits()
