@@ -47,17 +47,32 @@ pub fn Code.from_words(heard: [Word; code_length]) -> Code? {
   if code.words[4] == heard[4] { code } else { none }
 }
 
+spec fn Code.fits(self, heard: [Word; code_length], gap: Int) -> Bool {
+  every i in 0..code_length { i == gap or @words[i] == heard[i] }
+}
+
 // Returns the code that has these words everywhere but at the gap.
 pub fn Code.fill_in(heard: [Word; code_length], gap: Int) -> Code? {
   require 0 <= gap < code_length
-  claim every code: Code {
-    (result == code) == every i in 0..code_length { i == gap or code.words[i] == heard[i] }
-  }
+  claim every code: Code { (result == code) == code.fits(heard, gap) }
 
   var filled = copy heard
   for word in 0..word_count {
+    invariant every i in 0..code_length { i == gap or filled[i] == heard[i] }
+    invariant every code: Code {
+      if code.fits(heard, gap) { code.words[gap] >= word }
+    }
+
     filled[gap] = word
-    if Code.from_words(filled) is some(code) { return code }
+    if Code.from_words(filled) is some(code) {
+      prove every other: Code {
+        if other != code { not other.fits(heard, gap) }
+      } by {
+        codes_differ_in_two_words(code, other)
+      }
+
+      return code
+    }
   }
 
   none
@@ -83,29 +98,33 @@ pub spec fn is_near(a: Code, b: Code) -> Bool {
   }
 }
 
-// Three of a code's words. It's in bytes, since a full relay keeps millions of these.
-pub type Trio { choice: u8, first: u8, second: u8, third: u8 }
+// Three of a code's words, with a bit for each one's place. A full relay keeps millions of these.
+pub type Trio { places: u8, first: u8, second: u8, third: u8 }
 
-pub const trio_count = 10
+pub fn Code.trios(self) -> [Trio; 10] {
+  [
+    @trio(0, 1, 2),
+    @trio(0, 1, 3),
+    @trio(0, 1, 4),
+    @trio(0, 2, 3),
+    @trio(0, 2, 4),
+    @trio(0, 3, 4),
+    @trio(1, 2, 3),
+    @trio(1, 2, 4),
+    @trio(1, 3, 4),
+    @trio(2, 3, 4),
+  ]
+}
 
-const trio_places: [(Int, Int, Int); trio_count] = [
-  (0, 1, 2),
-  (0, 1, 3),
-  (0, 1, 4),
-  (0, 2, 3),
-  (0, 2, 4),
-  (0, 3, 4),
-  (1, 2, 3),
-  (1, 2, 4),
-  (1, 3, 4),
-  (2, 3, 4),
-]
+type Place = Int where 0 <= it < code_length
 
-pub fn Code.trio(self, choice: Int) -> Trio {
-  require 0 <= choice < trio_count
+fn Code.trio(self, i: Place, j: Place, k: Place) -> Trio {
+  places = u8((1 << i) + (1 << j) + (1 << k))
+  Trio { places, first: u8(@words[i]), second: u8(@words[j]), third: u8(@words[k]) }
+}
 
-  (i, j, k) = trio_places[choice]
-  Trio { choice: u8(choice), first: u8(@words[i]), second: u8(@words[j]), third: u8(@words[k]) }
+pub proof fn near_codes_share_a_trio(a: Code, b: Code) {
+  claim is_near(a, b) == any trio in a.trios() { b.trios().has(trio) }
 }
 
 expect Code.new(1, 0, 0, 1).spoken() == "alligator acrobat acrobat alligator apricot"

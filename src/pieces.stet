@@ -83,8 +83,11 @@ fn run_together(typed: [Text], cuts: Cuts, i: Int) -> Text {
 
 // What a cutting's ith word is taken for. Only a grouping has its slips forgiven, since a piece
 // of a rightly typed word may be close to another, as in "elec tric rec tangle".
-pub spec fn word_at(typed: [Text], cuts: Cuts, i: Int) -> Heard {
+pub spec fn word_at(typed: Pieces, cuts: Cuts, i: Int) -> Heard {
+  opaque
+
   require is_cutting(cuts, typed.size), 0 <= i < code_length
+  claim (result is :blank) == (cuts[i + 1] == cuts[i] + 1 and typed[cuts[i]] == blank)
 
   own = typed[cuts[i]..cuts[i + 1]]
   if own.has(blank) {
@@ -96,13 +99,23 @@ pub spec fn word_at(typed: [Text], cuts: Cuts, i: Int) -> Heard {
   if found is some(word) { :word(word) } else { :unknown }
 }
 
+pub proof fn at_most_one_word_is_blank(typed: Pieces, cuts: Cuts) {
+  require is_cutting(cuts, typed.size)
+
+  claim every i in 0..code_length {
+    every j in 0..i {
+      word_at(typed, cuts, i) is not :blank or word_at(typed, cuts, j) is not :blank
+    }
+  }
+}
+
 // Recognizing a word is slow, and the groupings of a line have many words in common.
 pub type Reader { known: Map<Text, Word?> = Map() }
   claim every run, word in @known { word == words.recognize(run) }
 
 pub fn Reader.new() -> Reader { Reader {} }
 
-pub fn Reader.read(edit self, typed: [Text], cuts: Cuts) -> Reading {
+pub fn Reader.read(edit self, typed: Pieces, cuts: Cuts) -> Reading {
   proved require is_cutting(cuts, typed.size)
   claim every i in 0..code_length { result[i] == word_at(typed, cuts, i) }
 
@@ -129,6 +142,8 @@ pub fn Reader.read(edit self, typed: [Text], cuts: Cuts) -> Reading {
 
 // Whether the reading has run the blank together with another piece, which it never is.
 pub fn swallows_blank(reading: Reading, typed: [Text]) -> Bool {
+  claim result == (typed.has(blank) and every i in 0..code_length { reading[i] is not :blank })
+
   typed.has(blank) and not reading.has(:blank)
 }
 

@@ -50,7 +50,7 @@ fn parse_offset(digits: Str, line: [u8]) -> Int {
 }
 
 // Whether every word but one is the code's own, or the blank.
-spec fn is_right_except(wrong: Int, typed: [Text], cuts: Cuts, meant: Code) -> Bool {
+spec fn is_right_except(wrong: Int, typed: Pieces, cuts: Cuts, meant: Code) -> Bool {
   is_cutting(cuts, typed.size) and keeps_blank_whole(typed, cuts) and every i in 0..code_length {
     i == wrong
       or word_at(typed, cuts, i) is :blank
@@ -58,14 +58,19 @@ spec fn is_right_except(wrong: Int, typed: [Text], cuts: Cuts, meant: Code) -> B
   }
 }
 
-spec fn keeps_blank_whole(typed: [Text], cuts: Cuts) -> Bool {
+spec fn keeps_blank_whole(typed: Pieces, cuts: Cuts) -> Bool {
   require is_cutting(cuts, typed.size)
 
   not typed.has(blank) or any i in 0..code_length { word_at(typed, cuts, i) is :blank }
 }
 
+spec fn has_no_blank_except(place: Int, typed: Pieces, cuts: Cuts) -> Bool {
+  is_cutting(cuts, typed.size)
+    and every i in 0..code_length { i == place or word_at(typed, cuts, i) is not :blank }
+}
+
 // Whether the cuts give at least four words, counting a blank, of which some aren't the code's.
-spec fn is_rival(typed: [Text], cuts: Cuts, heard: [Word; code_length]) -> Bool {
+spec fn is_rival(typed: Pieces, cuts: Cuts, heard: [Word; code_length]) -> Bool {
   is_cutting(cuts, typed.size)
     and keeps_blank_whole(typed, cuts)
     and every i in 0..code_length {
@@ -85,7 +90,7 @@ pub fn read_code(typed: Pieces) -> Code {
       every wrong in 0..code_length {
         if succeeds
             and is_right_except(wrong, typed, cuts, meant)
-            and (not typed.has(blank) or word_at(typed, cuts, wrong) is :blank) {
+            and has_no_blank_except(wrong, typed, cuts) {
           result == meant
         }
       }
@@ -128,13 +133,52 @@ pub fn read_code(typed: Pieces) -> Code {
   }
 
   var reader = Reader.new()
-  heard = code_of(read_five_words(typed, edit reader)) else fail Refusal.misheard
+  reading = read_five_words(typed, edit reader)
+
+  // The grouping that was found is itself a rival to any code that it doesn't spell.
+  prove every meant: Code {
+    spells(reading, meant) or any other: Cuts { is_rival(typed, other, meant.words) }
+  }
+
+  heard = code_of(reading) else fail Refusal.misheard
   if has_rival(typed, heard.words, edit reader) { fail Refusal.misheard }
+  prove every meant: Code {
+    every cuts: Cuts {
+      every wrong in 0..code_length {
+        if is_right_except(wrong, typed, cuts, meant) { is_near(heard, meant) }
+      }
+    }
+  } by {
+    is_near_without_rival(typed, cuts, wrong, heard, meant)
+  }
+
   heard
+}
+
+proof fn is_near_without_rival(typed: Pieces, cuts: Cuts, wrong: Int, heard: Code, meant: Code) {
+  require is_right_except(wrong, typed, cuts, meant), not is_rival(typed, cuts, heard.words)
+
+  claim is_near(heard, meant)
+
+  pieces.at_most_one_word_is_blank(typed, cuts)
+  prove every i in 0..code_length {
+    i == wrong or word_at(typed, cuts, i) is :blank or heard.words[i] == meant.words[i]
+  }
+}
+
+spec fn spells(reading: Reading, code: Code) -> Bool {
+  every i in 0..code_length { reading[i] is :blank or reading[i] == :word(code.words[i]) }
+}
+
+spec fn has_one_blank_at_most(reading: Reading) -> Bool {
+  every i in 0..code_length {
+    every j in 0..i { reading[i] is not :blank or reading[j] is not :blank }
+  }
 }
 
 // Returns the words of a grouping that has all five, or fails with how far the best one got.
 fn read_five_words(typed: Pieces, edit reader: Reader) -> Reading {
+  claim if succeeds { has_one_blank_at_most(result) }
   claim if succeeds {
     not result.has(:unknown) and any cuts: Cuts {
       is_grouping(cuts, typed.size)
@@ -152,6 +196,7 @@ fn read_five_words(typed: Pieces, edit reader: Reader) -> Reading {
   var best = (false, 0)
   for cuts in pieces.groupings(typed.size) {
     reading = reader.read(typed, cuts)
+    proof pieces.at_most_one_word_is_blank(typed, cuts)
     unknown = reading.find(:unknown) else return reading
     best = max(best, (not pieces.swallows_blank(reading, typed), unknown))
   }
@@ -161,6 +206,9 @@ fn read_five_words(typed: Pieces, edit reader: Reader) -> Reading {
 
 // Returns none if a word is unknown, or the words don't fit their check word.
 fn code_of(reading: Reading) -> Code? {
+  proved require has_one_blank_at_most(reading)
+  claim every code: Code { (result == code) == spells(reading, code) }
+
   var heard: [Word; code_length] = [0; code_length], gap: Int? = none
   for i in 0..code_length {
     match reading[i] {

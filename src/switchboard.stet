@@ -7,7 +7,7 @@ must not panic
 
 import net
 import tasks
-import ./code { Code, Trio, is_near, trio_count }
+import ./code { Code, Trio, is_near, near_codes_share_a_trio }
 
 const max_meetings = 250_000
 const remembered_for = 1h
@@ -77,6 +77,13 @@ pub type Switchboard {
   trios: Set<Trio> = Set(),  // those of the meetings' codes, to find a near one without a search
 }
   claim @meetings.size <= max_meetings
+  // Any two meetings' codes differ in at least three words.
+  claim every a, _ in @meetings {
+    every b, _ in @meetings { a == b or not is_near(a, b) }
+  }
+  claim every trio: Trio {
+    @trios.has(trio) == any code, _ in @meetings { code.trios().has(trio) }
+  }
   // A code that has been joined, or whose meeting is over, never waits for a joiner again.
   claim every method {
     every code: Code {
@@ -183,16 +190,20 @@ pub fn Switchboard.open(edit self, code: Code, ticket: Str) -> Opening {
   if @meetings.size >= max_meetings { return :full }
   @meetings[code] = Meeting {}
   @tickets[ticket] = code
-  for choice in 0..trio_count { @trios.add(code.trio(choice)) }
+  @trios.extend(code.trios())
   :opened
 }
 
 fn Switchboard.has_code_near(self, code: Code) -> Bool {
-  for choice in 0..trio_count {
-    if @trios.has(code.trio(choice)) { return true }
+  claim result == any other, _ in @meetings { is_near(code, other) }
+
+  prove every other: Code {
+    is_near(code, other) == any trio in code.trios() { other.trios().has(trio) }
+  } by {
+    near_codes_share_a_trio(code, other)
   }
 
-  false
+  code.trios().any(trio => @trios.has(trio))
 }
 
 // Returns false if nobody is waiting with this code.
@@ -259,13 +270,35 @@ pub fn Switchboard.forget_old(edit self, now: MonotonicTime) {
     }
   }
 
+  // No two meetings share a trio, so those that stay keep all of theirs.
+  prove every a, _ in @meetings {
+    every b, _ in @meetings {
+      a == b or every trio in a.trios() { not b.trios().has(trio) }
+    }
+  } by {
+    near_codes_share_a_trio(a, b)
+  }
+
   for code, meeting in @meetings {
-    if not meeting.is_old(now) { continue }
-    for choice in 0..trio_count { @trios.swap_remove(code.trio(choice)) }
+    invariant every trio: Trio {
+      @trios.has(trio) == any kept, its in @meetings {
+        kept.trios().has(trio) and (_rest.has(kept) or not its.is_old(now))
+      }
+    }
+
+    if meeting.is_old(now) { remove_each(edit @trios, code.trios()) }
   }
 
   @meetings.retain((_, meeting) => not meeting.is_old(now))
   @tickets.retain((_, code) => @meetings.has(code))
+}
+
+fn remove_each(edit trios: Set<Trio>, gone: [Trio]) {
+  claim every trio: Trio {
+    trios.has(trio) == ((old trios).has(trio) and not gone.has(trio))
+  }
+
+  for trio in gone { trios.swap_remove(trio) }
 }
 
 // Whatever other meetings there are, and whatever their codes and tickets, the answers about one
