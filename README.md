@@ -121,15 +121,17 @@ The limits are:
 The proofs are about the relay's own code. They trust the system's sockets and random numbers, and Stet's listener and rate limiter, to do as they say.
 
 **Codes and spelling.** Proved:
-- Any two different codes differ in at least two words.
+- Any two different codes differ in at least two words. Any two that are live, or whose meetings ended in the last hour, differ in at least three.
 - If four of the typed words are recognized rightly, then whatever piece or pieces are typed for the fifth, they're read as the code that was meant or refused. That holds however the words are split in two. If any word is in three or more pieces, it holds when those four are spelled without a slip.
-- A line is read as a code just when a grouping has all five of its words, and no other way to read the pieces has four words with one that differs. Five pieces that are recognized rightly are always read as their code.
+- If one word is a blank and three are recognized rightly, then whatever is typed for the other, the line isn't read as anybody else's waiting code. That has the same limit on three or more pieces, and holds until the meeting that was meant has been over for an hour.
+- If a line with no blank is read as a code, it's read as the same code with a blank for any word that was spelled rightly, in one piece.
+- A line is read as a code just when a grouping has all five of its words, and no other way to read the pieces has four words with one that differs. A blank counts as a word that never differs. Five pieces that are recognized rightly are always read as their code.
 - A typed word is taken for one on the list just when it's within two slips and strictly closer than every other. The slips are counted by the standard formula for the Damerau-Levenshtein distance.
 - Each of a code's four random words is a separate draw from all 251, and a ticket spells out 16 random bytes.
 - A join succeeds just when its code is waiting, and changes no other meeting. A code that has been joined doesn't wait again, and isn't given out again, until its meeting has been over for an hour.
 - Unless it panics or is killed, a connection ends no meeting but the one that it opened.
 
-That the formula gives the fewest slips is only tested, by making slips one after another. So are splitting a request into pieces, which refusal a line gets, spelling a code out, that the list's words are four slips apart, and that its compound words work as two pieces.
+That the formula gives the fewest slips is only tested, by making slips one after another. So are splitting a request into pieces, refusing two blanks, which refusal a line gets, spelling a code out, that the list's words are four slips apart, and that its compound words work as two pieces.
 
 **Carrying bytes.** Proved:
 - An opener's socket is only ever joined to that of the caller who brought its code, and each side's bytes go only to the other.
@@ -159,10 +161,10 @@ That those steps add up to every byte arriving once and in order is only tested,
 The wording of the counts line is only tested.
 
 **Secrets.** Proved:
-- A connection only asks about the meeting that it opened or joined, or whose ticket it brought, and the answers don't depend on any other meeting. Beyond that, it only finds out whether the code that it guessed was waiting, whether a new code or ticket is already in use, whether the relay is full, and what a `resume` or a `quit` says of the key that it brought.
-- In answer to its request, a caller is only sent its own code, its own ticket, the counts for the ticket that it brought, the lines for resuming and quitting above, or a refusal. A refusal never holds a code that was drawn and found in use.
+- A connection only asks about the meeting that it opened or joined, or whose ticket it brought, and the answers don't depend on any other meeting. Beyond that, it only finds out whether the code that it guessed was waiting, whether a new code is near one in use, whether a new ticket is in use, whether the relay is full, and what a `resume` or a `quit` says of the key that it brought.
+- In answer to its request, a caller is only sent its own code, its own ticket, the counts for the ticket that it brought, the lines for resuming and quitting above, or a refusal. A refusal never holds a code that was drawn and found in use, or near one that is.
 
-That near misses get the same reply as any other, and that no code, ticket or key is logged, are tested. How long a reply takes is neither proved nor tested.
+That near misses get the same reply as any other, that no reply tells a blank's word, and that no code, ticket or key is logged, are tested. How long a reply takes is neither proved nor tested.
 
 **Guesses and quotas.** Proved:
 - A connection gets at most one guess at the meetings, and only after its own address has been charged, against an allowance of 10 and then one a minute. It's refunded just when it joined.

@@ -1,5 +1,5 @@
 // A code is four random words and a check word. The check word is what keeps codes apart: no two
-// codes that can be made, live or not, differ in just one word.
+// codes that can be made, live or not, differ in just one word. So any four words tell a code.
 import clock
 import ./words { Word, word_count }
 

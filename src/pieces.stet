@@ -94,7 +94,7 @@ pub spec fn word_at(typed: Pieces, cuts: Cuts, i: Int) -> Heard {
     return if own.size == 1 { :blank } else { :unknown }
   }
 
-  run = run_together(typed, cuts, i)
+  run = if own.size == 1 { typed[cuts[i]] } else { run_together(typed, cuts, i) }
   found = if is_grouping(cuts, typed.size) { words.recognize(run) } else { words.find_exact(run) }
   if found is some(word) { :word(word) } else { :unknown }
 }
@@ -106,6 +106,37 @@ pub proof fn at_most_one_word_is_blank(typed: Pieces, cuts: Cuts) {
     every j in 0..i {
       word_at(typed, cuts, i) is not :blank or word_at(typed, cuts, j) is not :blank
     }
+  }
+}
+
+// Whether `blanked` is `whole` with a blank in place of one rightly spelled word.
+pub spec fn is_blanked_at(at: Int, whole: Pieces, blanked: Pieces) -> Bool {
+  0 <= at < whole.size == blanked.size
+    and not whole.has(blank)
+    and words.find_exact(whole[at]) is not none
+    and words.recognize(whole[at]) returns _
+    and words.recognize(whole[at]) is not none
+    and every n in 0..whole.size {
+      blanked[n] == if n == at { blank } else { whole[n] }
+    }
+}
+
+pub proof fn blank_changes_one_word(whole: Pieces, blanked: Pieces, at: Int, cuts: Cuts) {
+  require is_blanked_at(at, whole, blanked), is_cutting(cuts, whole.size)
+
+  claim every i in 0..code_length {
+    if not (cuts[i] <= at < cuts[i + 1]) {
+      word_at(blanked, cuts, i) == word_at(whole, cuts, i)
+    } else if cuts[i + 1] == cuts[i] + 1 {
+      word_at(blanked, cuts, i) is :blank and word_at(whole, cuts, i) is :word(_)
+    } else {
+      word_at(blanked, cuts, i) is :unknown
+    }
+  } by {
+    unfold word_at(blanked, cuts, i)
+    unfold word_at(whole, cuts, i)
+    prove cuts[i] <= at < cuts[i + 1]
+      or blanked[cuts[i]..cuts[i + 1]] == whole[cuts[i]..cuts[i + 1]]
   }
 }
 

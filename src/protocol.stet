@@ -1,7 +1,7 @@
 // The line that a caller begins with, and the lines that answer it.
 import ./code { Code, code_length, is_near }
 import ./pieces { Cuts, Pieces, Reader, Reading, blank, is_cutting, is_grouping, word_at }
-import ./switchboard { Counts, Flow, FlowState, ResumeKey, Ticket }
+import ./switchboard { Counts, Flow, FlowState, ResumeKey, Switchboard, Ticket }
 import ./words { Word }
 
 pub const max_line_size = 256
@@ -153,6 +153,46 @@ pub fn read_code(typed: Pieces) -> Code {
   }
 
   heard
+}
+
+// With a blank or without, and even if the meeting that was meant has ended.
+pub proof fn one_misheard_word_reaches_no_stranger(
+  board: Switchboard,
+  typed: Pieces,
+  cuts: Cuts,
+  wrong: Int,
+  meant: Code,
+) {
+  require board.remembers(meant)
+  require 0 <= wrong < code_length, is_right_except(wrong, typed, cuts, meant)
+
+  claim if read_code(typed) returns heard { heard == meant or not board.is_waiting(heard) }
+}
+
+// The two lines are the same, but that one has a blank for the word at the gap.
+pub proof fn blank_leads_where_its_word_would(
+  whole: Pieces,
+  blanked: Pieces,
+  cuts: Cuts,
+  gap: Int,
+  meant: Code,
+) {
+  require is_grouping(cuts, whole.size), is_right_except(-1, whole, cuts, meant)
+  require 0 <= gap < code_length, cuts[gap + 1] == cuts[gap] + 1
+  require pieces.is_blanked_at(cuts[gap], whole, blanked)
+
+  claim if read_code(whole) returns code { code == meant and read_code(blanked) == meant }
+
+  pieces.blank_changes_one_word(whole, blanked, cuts[gap], cuts)
+  prove word_at(blanked, cuts, gap) is :blank
+  prove is_right_except(-1, blanked, cuts, meant)
+
+  // The blank makes no new rivals.
+  prove every other: Cuts {
+    if is_rival(blanked, other, meant.words) { is_rival(whole, other, meant.words) }
+  } by {
+    pieces.blank_changes_one_word(whole, blanked, cuts[gap], other)
+  }
 }
 
 proof fn is_near_without_rival(typed: Pieces, cuts: Cuts, wrong: Int, heard: Code, meant: Code) {

@@ -123,6 +123,8 @@ pub fn Switchboard.new() -> Switchboard { Switchboard {} }
 // This is woken when the code's meeting is joined or ends, and when a place in it changes hands.
 pub fn changes_to(code: Code) -> tasks.Notify { changed.derive(code.number()) }
 
+pub spec fn Switchboard.remembers(self, code: Code) -> Bool { @meetings.has(code) }
+
 pub fn Switchboard.is_waiting(self, code: Code) -> Bool {
   @meetings.get(code) is some(meeting) and meeting.stage is :waiting
 }

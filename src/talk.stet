@@ -153,7 +153,7 @@ pub fn handle_connection(edit connection: listener.Connection) {
       or (last Refusal.line returned line and bytes == line.bytes)
   }
 
-  // A code that was drawn and found taken is somebody else's, so no later refusal holds a number.
+  // A code that was drawn and found taken is near somebody's, so no later refusal holds a number.
   claim before Refusal.line(refusal) {
     if Board.open called { refusal is :busy | :expired | :shutting_down }
   }
