@@ -177,4 +177,4 @@ That a place is given back at the right time, and that others can meet whatever 
 
 The example client is only tested. test/endings.py runs it at both ends, stops either end or the relay in many ways, and checks the clients' statuses and the counts. test/resuming.py cuts a resumable client's link, and slow/silence.py, which is run by hand, silences it and waits out the five minutes. Those use a proxy, so the client's keepalives aren't tested.
 
-slow/limits.py, which is run by hand, fills the relay with 250,000 meetings and 8,000 waiting callers, which takes about 150 MB. It also fills all 1,024 places for resuming, which takes about 3 GiB.
+slow/limits.py, which is run by hand, fills the relay with 250,000 meetings and 8,000 waiting callers, which takes about 215 MB. It also fills all 1,024 places for resuming, which takes about 3 GiB.

@@ -58,13 +58,13 @@ pub fn Code.fill_in(heard: [Word; code_length], gap: Int) -> Code? {
 
   var filled = copy heard
   for word in 0..word_count {
-    invariant every i in 0..code_length { i == gap or filled[i] == heard[i] }
     invariant every code: Code {
       if code.fits(heard, gap) { code.words[gap] >= word }
     }
 
     filled[gap] = word
     if Code.from_words(filled) is some(code) {
+      // The first code that fits is the only one, since another would differ in just one word.
       prove every other: Code {
         if other != code { not other.fits(heard, gap) }
       } by {

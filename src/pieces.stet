@@ -133,8 +133,6 @@ pub proof fn blank_changes_one_word(whole: Pieces, blanked: Pieces, at: Int, cut
       word_at(blanked, cuts, i) is :unknown
     }
   } by {
-    unfold word_at(blanked, cuts, i)
-    unfold word_at(whole, cuts, i)
     prove cuts[i] <= at < cuts[i + 1]
       or blanked[cuts[i]..cuts[i + 1]] == whole[cuts[i]..cuts[i + 1]]
   }

@@ -201,9 +201,6 @@ proof fn is_near_without_rival(typed: Pieces, cuts: Cuts, wrong: Int, heard: Cod
   claim is_near(heard, meant)
 
   pieces.at_most_one_word_is_blank(typed, cuts)
-  prove every i in 0..code_length {
-    i == wrong or word_at(typed, cuts, i) is :blank or heard.words[i] == meant.words[i]
-  }
 }
 
 spec fn spells(reading: Reading, code: Code) -> Bool {
