@@ -122,7 +122,7 @@ The proofs are about the relay's own code. They trust the system's sockets and r
 
 **Codes and spelling.** Proved:
 - Any two different codes differ in at least two words. Any two that are live, or whose meetings ended in the last hour, differ in at least three.
-- If four of the typed words are recognized rightly, then whatever piece or pieces are typed for the fifth, they're read as the code that was meant or refused. That holds however the words are split in two. If any word is in three or more pieces, it holds when those four are spelled without a slip.
+- If four of the typed words are recognized rightly, then whatever piece or pieces are typed for the fifth, they're read as the code that was meant or refused. That holds however the words are split in two. If any word is in three or more pieces, it holds when those four are spelled without a slip. The fifth may be a blank, but not a blank together with other pieces, since a blank is always a whole word.
 - If one word is a blank and three are recognized rightly, then whatever is typed for the other, the line isn't read as anybody else's waiting code. That has the same limit on three or more pieces, and holds until the meeting that was meant has been over for an hour.
 - If a line with no blank is read as a code, it's read as the same code with a blank for any word that was spelled rightly, in one piece.
 - A line is read as a code just when a grouping has all five of its words, and no other way to read the pieces has four words with one that differs. A blank counts as a word that never differs. Five pieces that are recognized rightly are always read as their code.
