@@ -118,39 +118,49 @@ The limits are:
 
 ## What's proved, and what's tested
 
-The proofs are about the relay's own code. They trust the system's sockets and random numbers, and Stet's listener and rate limiter, to do as they say.
+The proofs are about the relay's own code. They trust the system's sockets and random numbers, and Stet's listener and rate limiter, to do as they say. The rules below hold for the requests that the relay serves. That it serves every good request is only tested.
 
 **Codes and spelling.** Proved:
 - Any two different codes differ in at least two words. Any two that are live, or whose meetings ended in the last hour, differ in at least three.
-- If four of the typed words are recognized rightly, then whatever piece or pieces are typed for the fifth, they're read as the code that was meant or refused. That holds however the words are split in two. If any word is in three or more pieces, it holds when those four are spelled without a slip. The fifth may be a blank, but not a blank together with other pieces, since a blank is always a whole word.
-- If one word is a blank and three are recognized rightly, then whatever is typed for the other, the line isn't read as anybody else's waiting code. That has the same limit on three or more pieces, and holds until the meeting that was meant has been over for an hour.
+- If four words are recognized rightly, the line is read as the code that was meant or refused, whatever is typed for the fifth.
+- If three words are recognized rightly and one is a blank, the line isn't read as anybody else's waiting code, whatever is typed for the remaining word. That holds until the meeting that was meant has been over for an hour.
 - If a line with no blank is read as a code, it's read as the same code with a blank for any word that was spelled rightly, in one piece.
-- A line is read as a code just when a grouping has all five of its words, and no other way to read the pieces has four words with one that differs. A blank counts as a word that never differs. Five pieces that are recognized rightly are always read as their code.
+- Five pieces that are recognized rightly are always read as their code. More pieces are read as a code just when they can be grouped as its five words, and can't also be read as four words of another code. A blank counts as any word.
 - A typed word is taken for one on the list just when it's within two slips and strictly closer than every other. The slips are counted by the standard formula for the Damerau-Levenshtein distance.
-- Each of a code's four random words is a separate draw from all 251, and a ticket spells out 16 random bytes.
-- A join succeeds just when its code is waiting, and changes no other meeting. A code that has been joined doesn't wait again, and isn't given out again, until its meeting has been over for an hour.
-- Unless it panics or is killed, a connection ends no meeting but the one that it opened.
+- Each of a code's four random words is a separate draw from all 251, and a code that's too near one in use isn't given out. A ticket spells out 16 random bytes.
+- A guess joins a meeting just when its code is waiting, and changes no other meeting. A code that has been joined doesn't wait again, and isn't given out again, until its meeting has been over for an hour.
+- Only the connection that opened a meeting records it as over, unless a connection panics or is killed. Its partner can still bring that about, by breaking off or quitting.
+
+The two rules for a misheard word hold however the words are split in two. But if any word is typed as three or more pieces, they only hold when the right words have no slips. They don't cover a blank that's typed for just part of a word.
 
 That the formula gives the fewest slips is only tested, by making slips one after another. So are splitting a request into pieces, refusing two blanks, which refusal a line gets, spelling a code out, that the list's words are four slips apart, and that its compound words work as two pieces.
 
-**Carrying bytes.** Proved:
-- An opener's socket is only ever joined to that of the caller who brought its code, and each side's bytes go only to the other.
-- For a pair with no resumable side, the copying loop writes the `joined` line, the bytes that came behind the request, and then exactly what it reads, once and in order. It writes nothing after a write that failed, and only stops early if a socket or a wait fails, or times out.
+**Carrying bytes.** It's proved that an opener is only ever paired with the caller who brought its code. For a pair with no resumable side, these are proved too:
+- Each side's bytes go only to the other.
+- The copying loop writes the `joined` line, the bytes that came behind the request, and then exactly what it reads, once and in order. It writes nothing after a write that failed, and only stops early if a socket or a wait fails, or times out.
 - That loop passes on a clean end only after it has read the sender's, and every write has succeeded. It does that without closing the other direction.
-- Such a pair's sockets are set to reset on any other ending before the first byte is carried, and they're reset when a meeting ends before both sides have finished.
+- The pair's sockets are set to reset on any other ending before the first byte is carried, and they're reset when a meeting ends before both sides have finished.
 
 That the listener keeps what an opener sends while it waits is only tested. So is that a transfer gets under way and keeps moving, and that the listener's last message at a shutdown stays out of a pair's stream.
 
 **Resuming.** A pair with a resumable side has a loop of its own, whose steps are proved one at a time:
-- A side's stream only grows by its early bytes and what's read from its current connection, and not at all once its finish has been taken.
-- Each write is that stream from where the receiver has got to, which moves on by just what was sent. A `resume` sets that place to N, loses nothing of either stream, and is told how much of its own was taken.
-- A clean end is only passed on once the sender's has been taken, everything has been written, and the system reports nothing unacknowledged.
-- The count is the furthest that the writes have got, so no byte counts twice. A side is only `finished` once its finish has been taken and that count is all of its bytes.
-- A connection only resumes or quits with the key that it brought. A `resume` works just when the key is live and N is in the recorded range. That connection is then the place's only holder, and no other place changes. A refused one changes no place.
-- A new key spells out 16 random bytes, and a `joined` line has no key but its own side's.
-- There are at most 1,024 places, and an address has at most a quarter of the relay's limit. A stream keeps at most 1 MiB more than its receiver may go back, and drops nothing nearer than that to the acknowledgments that it was told of.
+- A side's stream only grows by its early bytes and what's read from its current connection, and not at all once the relay has noted its finish.
+- Each write is that stream from where the receiver has got to, which moves on by just what was sent. A `resume` sets that position to N, loses nothing of either stream, and is told how much of its own was taken.
+- A clean end is only passed on once the relay has noted the sender's finish, everything has been written, and the system reports nothing unacknowledged.
+- The count is the furthest that the writes have got, so no byte counts twice. A side is only `finished` once its finish has been noted and that count is all of its bytes.
+- A connection only resumes or quits with the key that it brought. A `resume` works just when the key is live and N is in the range that the relay has recorded. That connection alone then holds the side's place in the meeting, and no other place changes. A refused one changes no place.
+- A new key spells out 16 random bytes. A `joined` line has only the key that the loop holds for that side.
+- At most 1,024 keys are live, and an address has at most a quarter of the relay's limit.
+- A stream keeps as much as its receiver may go back behind its last known acknowledgment, and at most 1 MiB more.
 
-That those steps add up to every byte arriving once and in order is only tested, with breaks at random. So are the mebibyte itself, keeping the recorded range up to date, resetting a replaced connection, the five minutes, what `quit` does to the meeting, and when such a meeting ends.
+The last two don't bound the relay's memory, since a meeting can keep its streams after its keys have gone (REVIEWS.md, bug 1).
+
+These are only tested:
+- That the steps add up to every byte arriving once and in order, with breaks at random.
+- That the loop gives each side its own connection, key and count, and not its partner's.
+- That only a real finish is noted as one, and that a transfer that's cut short ends in a reset.
+- That a receiver may go back a mebibyte, and that the recorded range is kept up to date.
+- Resetting a replaced connection, the five minutes, what `quit` does to the meeting, and when such a meeting ends.
 
 **The counts.** Proved, the first three for a pair with no resumable side:
 - A side's count is the number of its bytes that the system took for the other side. Only its own copying loop changes it.
@@ -158,7 +168,7 @@ That those steps add up to every byte arriving once and in order is only tested,
 - When a side's copying loop ends, it leaves that side `finished` or `broken`.
 - A ticket shows its own meeting's counts for as long as that's remembered, and anything else shows none.
 
-The wording of the counts line is only tested.
+That the `counts` line shows each side's own number and state is only tested.
 
 **Secrets.** Proved:
 - A connection only asks about the meeting that it opened or joined, or whose ticket it brought, and the answers don't depend on any other meeting. Beyond that, it only finds out whether the code that it guessed was waiting, whether a new code is near one in use, whether a new ticket is in use, whether the relay is full, and what a `resume` or a `quit` says of the key that it brought.
@@ -169,9 +179,9 @@ That near misses get the same reply as any other, that no reply tells a blank's 
 **Guesses and quotas.** Proved:
 - A connection gets at most one guess at the meetings, and only after its own address has been charged, against an allowance of 10 and then one a minute. It's refunded just when it joined.
 - A connection gets at most one code, against its own address's 500 and then one a second.
-- A request is only read once its own address has been given a place in its share, and a place is refused just when that address has its whole share.
+- A request is only read once its connection has been counted toward its own address's share. That's refused just when the address already holds its whole share.
 
-That a place is given back at the right time, and that others can meet whatever one address holds, are only tested. That the limiter keeps those allowances, and keeps IPv4 addresses apart, is only tested. That an IPv6 /48 counts as one address is left to the listener, and isn't tested here.
+That a connection stops counting at the right time, and that others can meet whatever one address holds, are only tested. That the limiter keeps those allowances, and keeps IPv4 addresses apart, is only tested. That an IPv6 /48 counts as one address is left to the listener, and isn't tested here.
 
 **The rest.** The code that keeps the shared meetings is proved not to panic. The size of a request, the time limits and shutting down are only tested. The tests run the real program on a simulated network, with callers that race, stall and break, and test/sockets.py runs it on real sockets.
 
