@@ -1,0 +1,66 @@
+#!/usr/bin/env python3
+"""Resumes again and again, with the built relay and both callers on one core. A reset then often
+lands in the middle of one of the relay's writes, which a simulation can't show."""
+import contextlib
+import os
+import random
+import re
+import socket
+import sys
+
+sys.dont_write_bytecode = True
+from resuming import PORT, counts, in_background, reset_on_close, running_relay
+
+RESUMES = 20_000
+PAYLOAD = random.randbytes(3_000_000)
+
+
+def call(request, source):
+    caller = socket.create_connection(("127.0.0.1", PORT), 30, (source, 0))
+    reset_on_close(caller, True)
+    caller.sendall(f"{request}\n".encode())
+    return caller, caller.makefile("rb", 0).readline().decode().split()
+
+
+def finish(caller, payload=b""):
+    with contextlib.suppress(OSError):  # A meeting that goes wrong shows at the joiner.
+        caller.sendall(payload)
+        caller.shutdown(socket.SHUT_WR)
+
+
+def joiner_resets_after_every_read(source):
+    """Returns how many times it resumed before the meeting was over."""
+    opener, (_, *code) = call("open", source)
+    joiner, (_, ticket, key) = call(f"resumable join {' '.join(code)}", source)
+    in_background(finish, opener, PAYLOAD)
+    received = resumes = 0
+    while True:
+        with joiner:
+            finish(joiner)
+            chunk = joiner.recv(1 << 16)
+        assert chunk == PAYLOAD[received : received + len(chunk)], f"wrong bytes at {received}"
+        received += len(chunk)
+        assert chunk or received == len(PAYLOAD), f"it ended at {received}"
+
+        joiner, reply = call(f"resume {key} {received}", source)
+        if reply[:2] == ["error", "no-such-key"]:
+            assert counts(ticket) == "counts opener 3000000 finished joiner 0 finished"
+            joiner.close()
+            opener.close()
+            return resumes
+        assert reply == ["resumed", "0"], (received, reply, counts(ticket))
+        resumes += 1
+
+        # Asking every time changes the timing, so that no write is cut short.
+        if random.randrange(10) == 0:
+            line = counts(ticket)
+            assert received <= int(re.match(r"counts opener (\d+)", line)[1]) <= 3_000_000, line
+
+
+if hasattr(os, "sched_setaffinity"):
+    os.sched_setaffinity(0, {max(os.sched_getaffinity(0))})
+with running_relay(time_limit=300):
+    resumes = 0
+    while resumes < RESUMES:
+        # One address only gets 500 codes.
+        resumes += joiner_resets_after_every_read(f"127.0.2.{random.randint(1, 250)}")
