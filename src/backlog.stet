@@ -23,6 +23,12 @@ pub type Backlog {
   claim 0 <= @oldest <= @acknowledged <= @next <= @passed_on <= @all.size
   claim @all.size == @oldest + @kept.size and @kept == @all[@oldest..]
   claim @kept.size <= @lookback + 1_048_576
+  // An offset that's good stays good, for as long as it's kept.
+  claim every method {
+    every offset: Int {
+      if (old self).can_restart_at(offset) and offset >= @oldest { @can_restart_at(offset) }
+    }
+  }
 
 pub fn Backlog.new(lookback: Size) -> Backlog {
   var kept = List<u8>()
@@ -74,9 +80,11 @@ pub fn Backlog.acknowledge(edit self, unacknowledged: Int) {
   @acknowledged = max(@acknowledged, @next - unacknowledged)
 }
 
+pub fn Backlog.can_restart_at(self, offset: Int) -> Bool { @oldest <= offset <= @passed_on }
+
 // Starts again for a receiver that has just the bytes before `offset`.
 pub fn Backlog.restart_at(edit self, offset: Int) {
-  require @oldest <= offset <= @passed_on
+  require @can_restart_at(offset)
 
   @next = offset
   @acknowledged = offset

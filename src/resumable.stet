@@ -186,6 +186,15 @@ fn Side.give_up(edit self) {
 }
 
 fn update_place(side: Side, partner: Side) {
+  // A `resume` is judged by just the offsets from which its partner's bytes can start again.
+  claim before Places.record_range(key, first, final) {
+    side.key == some(key) and every offset: Int {
+      (first <= offset <= final) == partner.backlog.can_restart_at(offset)
+    }
+  }
+
+  claim side.key is none or Places.record_range called
+
   key = side.key else return
   Places.record_range(key, partner.backlog.oldest, partner.backlog.passed_on)
   if side.presence is :away(_) and not side.has_input and Net.is_open(side.socket) {
@@ -267,6 +276,14 @@ fn deliver(code: Code, edit sender: Side, edit receiver: Side) {
     sender.backlog.next == old sender.backlog.next + sent
   } else {
     sender.backlog.next == old sender.backlog.next
+  }
+
+  // The receiver can resume from whatever it may now hold. A write that fails may have sent any
+  // part of its bytes.
+  claim every held in old sender.backlog.next..=sender.backlog.all.size {
+    if held <= sender.backlog.next or Net.write_some returned :closed {
+      sender.backlog.can_restart_at(held)
+    }
   }
 
   // A byte that's sent again isn't counted again.
