@@ -17,6 +17,7 @@ None.
 11. Only my key takes my place, and only one connection holds it at a time.
 12. What's kept for resuming is bounded, and no single address can use it all up.
 13. If my other four words are right, a blank takes me to the same meeting that the missing word would have.
+14. If I resume in time from just what I've received, and that's still kept, my transfer goes on.
 
 ## Other rules
 - A `join` has five to ten pieces. A grouping takes them in order as five words, each of one piece or two. If no grouping has all five recognized, the reply is `unknown-word N` for the one that gets furthest. If one has, but another recognizes four and any of those differs, it's `misheard`. Neither the check word nor the live codes choose between groupings.
@@ -40,6 +41,7 @@ None.
 - A meeting with a resumable side ends well once that side has acknowledged its partner's finish, and has itself finished on its latest connection. Bytes that it sends after a finish that the relay has taken are dropped.
 - If a side quits or stays away after the relay has taken its finish, its bytes are still delivered, and the meeting ends once they've arrived. Its partner is then `broken`, unless it had finished already.
 - A resumable side whose connection is found broken before its `joined` line is sent has no key, so it's treated as a plain side.
+- In a meeting with a resumable side, a write that met a break is never counted if its receiver doesn't resume, so a `broken` side's count may be less than what arrived.
 - Bytes right behind a `resume` line are taken to follow the caller's first M.
 - N is only digits. `resume KEY -1` is `bad-request`, though a hyphen is a space elsewhere. Any word in the place of KEY that isn't a live key is `no-such-key`.
 - Room for resuming is checked before a code is drawn or looked at. It's charged to the address that asked, wherever that side resumes from.

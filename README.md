@@ -69,7 +69,7 @@ A refusal is one line, `error REASON` and some advice, after which the relay han
 | `expired` | Nobody joined in time |
 | `no-such-ticket` | The ticket is wrong, or its counts have been forgotten |
 | `no-such-key` | The key is wrong, its side has been given up, or its meeting is over |
-| `bad-offset` | N is older than what's kept, or beyond what was passed on |
+| `bad-offset` | N is older than what's kept, or beyond what the relay may have sent |
 | `busy` | The relay is full, your address holds too much of it, or there's no room for another resumable side |
 | `bad-request`, `shutting-down` | As they say |
 
@@ -110,6 +110,7 @@ A system reports a reset only once, so if a write meets it, don't take the end t
 The limits are:
 
 - **N may go back at least 1 MiB** behind what your computer had acknowledged, so keep your receive buffer under that. The relay keeps at most 2 MiB for you. Your partner may get 768 KiB ahead of your acknowledgments, which is also the most that you receive in a round trip.
+- **If a break comes during one of the relay's writes, N may be anything up to the end of that write,** since the relay can't tell how much of it went out. Your partner's count leaves that write out until you resume, and is then at least N.
 - **A tunnel or proxy that acknowledges bytes counts as your computer.** If it loses more than that mebibyte, or loses the end of a meeting that the relay then takes to be over, you can't resume.
 - **There's room for 1,024 resumable sides,** but no more than the relay has connections, or than one for each 12 MiB of its memory limit. Each takes up to 3 MiB, from its request until it's given up or its code or meeting ends.
 - **One address may have a quarter of that room,** rounded down. Beyond that, a `resumable` request gets `busy`, which costs no guess and leaves the code live.
@@ -145,9 +146,10 @@ That the listener keeps what an opener sends while it waits is only tested. So i
 
 **Resuming.** A pair with a resumable side has a loop of its own, whose steps are proved one at a time:
 - A side's stream only grows by its early bytes and what's read from its current connection, and not at all once the relay has noted its finish.
-- Each write is that stream from where the receiver has got to, which moves on by just what was sent. A `resume` sets that position to N, loses nothing of either stream, and is told how much of its own was taken.
+- Each write is that stream from where the receiver has got to, which moves on by just what the system reports as sent. A `resume` sets that position to N, loses nothing of either stream, and is told how much of its own was taken.
+- The range that's recorded for N covers all that's kept of what was written, including the whole of a write that failed, and goes no further.
 - A clean end is only passed on once the relay has noted the sender's finish, everything has been written, and the system reports nothing unacknowledged.
-- The count is the furthest that the writes have got, so no byte counts twice. A side is only `finished` once its finish has been noted and that count is all of its bytes.
+- The count is the furthest that the writes or a `resume` have got, so no byte counts twice, and it's at least N before `resumed` is sent. A side is only `finished` once its finish has been noted and that count is all of its bytes.
 - A connection only resumes or quits with the key that it brought. A `resume` works just when the key is live and N is in the range that the relay has recorded. That connection alone then holds the side's place in the meeting, and no other place changes. A refused one changes no place.
 - A new key spells out 16 random bytes. A `joined` line has only the key that the loop holds for that side.
 - At most 1,024 keys are live, and an address has at most a quarter of the relay's limit.
@@ -159,7 +161,7 @@ These are only tested:
 - That the steps add up to every byte arriving once and in order, with breaks at random.
 - That the loop gives each side its own connection, key and count, and not its partner's.
 - That only a real finish is noted as one, and that a transfer that's cut short ends in a reset.
-- That a receiver may go back a mebibyte, and that the recorded range is kept up to date.
+- That a receiver may go back a mebibyte, and that the range is recorded again after every write. test/breaks.py resets a real connection in the middle of the relay's writes.
 - Resetting a replaced connection, the five minutes, what `quit` does to the meeting, and when such a meeting ends.
 
 **The counts.** Proved, the first three for a pair with no resumable side:

@@ -18,9 +18,10 @@ pub type Backlog {
   pub readonly acknowledged: Int = 0,
   pub readonly next: Int = 0,  // the offset of the next byte for the receiver's connection
   pub readonly passed_on: Int = 0,  // the furthest that `next` has been
+  pub readonly offered: Int = 0,  // the furthest that a write may have got, even one that failed
   pub readonly all: ProofOnly<List<u8>> = proof_only([]),  // every byte that was ever added
 }
-  claim 0 <= @oldest <= @acknowledged <= @next <= @passed_on <= @all.size
+  claim 0 <= @oldest <= @acknowledged <= @next <= @passed_on <= @offered <= @all.size
   claim @all.size == @oldest + @kept.size and @kept == @all[@oldest..]
   claim @kept.size <= @lookback + 1_048_576
   // An offset that's good stays good, for as long as it's kept.
@@ -71,7 +72,11 @@ pub fn Backlog.mark_sent(edit self, count: Int) {
 
   @next += count
   @passed_on = max(@passed_on, @next)
+  @offered = max(@offered, @next)
 }
+
+// Notes that a write of the unsent bytes failed, which doesn't say how many of them went out.
+pub fn Backlog.mark_maybe_sent(edit self) { @offered = @taken() }
 
 // Notes that all but the last `unacknowledged` bytes that were sent have arrived.
 pub fn Backlog.acknowledge(edit self, unacknowledged: Int) {
@@ -80,7 +85,7 @@ pub fn Backlog.acknowledge(edit self, unacknowledged: Int) {
   @acknowledged = max(@acknowledged, @next - unacknowledged)
 }
 
-pub fn Backlog.can_restart_at(self, offset: Int) -> Bool { @oldest <= offset <= @passed_on }
+pub fn Backlog.can_restart_at(self, offset: Int) -> Bool { @oldest <= offset <= @offered }
 
 // Starts again for a receiver that has just the bytes before `offset`.
 pub fn Backlog.restart_at(edit self, offset: Int) {
@@ -88,4 +93,5 @@ pub fn Backlog.restart_at(edit self, offset: Int) {
 
   @next = offset
   @acknowledged = offset
+  @passed_on = max(@passed_on, offset)
 }

@@ -40,7 +40,7 @@ type Place {
 
   // The side may resume from these two offsets, and any between them.
   oldest: Int = 0,
-  passed_on: Int = 0,
+  offered: Int = 0,
 }
 
 pub type Register { limit: Int, share: Int, places: Map<ResumeKey, Place> = Map() }
@@ -105,7 +105,7 @@ pub fn Register.resume(edit self, key: Str, take arrival: Return) -> Resumption 
   // It works just when the key is live and the offset is in range. A refusal changes nothing.
   claim (result is :no_such_key) == not (old @places).has(key)
   claim if (old @places).get(key) is some(was) {
-    (result is :bad_offset) == not (was.oldest <= (old arrival).received <= was.passed_on)
+    (result is :bad_offset) == not (was.oldest <= (old arrival).received <= was.offered)
   }
 
   claim if result is :no_such_key | :bad_offset { identical(self, old self) }
@@ -124,7 +124,7 @@ pub fn Register.resume(edit self, key: Str, take arrival: Return) -> Resumption 
   claim is_same_except(key, old self, self)
 
   edit place = @places.get(key) else return :no_such_key
-  if not (place.oldest <= arrival.received <= place.passed_on) { return :bad_offset }
+  if not (place.oldest <= arrival.received <= place.offered) { return :bad_offset }
 
   replaced = replace(edit place.holder, arrival.socket)
   place.turn = place.turn +% 1  // Turns are only compared with recent ones.
@@ -149,10 +149,10 @@ pub fn Register.take_news(edit self, key: Str) -> News {
   :returned(place.arrival.take() else return :nothing)
 }
 
-pub fn Register.record_range(edit self, key: Str, oldest: Int, passed_on: Int) {
+pub fn Register.record_range(edit self, key: Str, oldest: Int, offered: Int) {
   edit place = @places.get(key) else return
   place.oldest = oldest
-  place.passed_on = passed_on
+  place.offered = offered
 }
 
 // Lets the holder go, and keeps the place.

@@ -58,6 +58,7 @@ pub fn both_ways(code: Code, opening: Party, joining: Party, ticket: Str) {
   claim never uses Net.shutdown except [deliver]
   claim never uses Backlog.add except [Side.read]
   claim never uses Backlog.mark_sent except [deliver]
+  claim never uses Backlog.mark_maybe_sent except [deliver]
   claim never uses Backlog.restart_at except [come_back]
   claim never uses come_back except [follow_place]
   claim never uses Board except [Side.record]
@@ -83,8 +84,8 @@ fn exchange(code: Code, edit opener: Side, edit joiner: Side) {
   var chunk = List<u8>(), pause = 1ms
   chunk.reserve(chunk_size)
   loop {
-    follow_place(edit opener, edit joiner)
-    follow_place(edit joiner, edit opener)
+    follow_place(code, edit opener, edit joiner)
+    follow_place(code, edit joiner, edit opener)
     one_way(code, edit opener, edit joiner, edit chunk)
     one_way(code, edit joiner, edit opener, edit chunk)
     if is_settled(opener, joiner) and is_settled(joiner, opener) { return }
@@ -131,9 +132,9 @@ fn Side.note_break(edit self) {
 }
 
 // Acts on a `resume` or a `quit`, or on the end of the side's five minutes.
-fn follow_place(edit side: Side, edit partner: Side) {
+fn follow_place(code: Code, edit side: Side, edit partner: Side) {
   // A side's connection is only replaced by one that brought its key.
-  claim before come_back(_, _, arrival) {
+  claim before come_back(_, _, _, arrival) {
     last Places.take_news(asked) returned :returned(brought)
       and old side.key is some(own)
       and asked == own
@@ -142,7 +143,7 @@ fn follow_place(edit side: Side, edit partner: Side) {
 
   key = side.key else return
   match Places.take_news(key) {
-    :returned(arrival) => come_back(edit side, edit partner, arrival)
+    :returned(arrival) => come_back(code, edit side, edit partner, arrival)
     :given_up => side.give_up()
     :nothing => if side.presence is :away(since) and Clock.monotonic() - since >= away_limit {
       _ = Places.remove(key)
@@ -151,7 +152,7 @@ fn follow_place(edit side: Side, edit partner: Side) {
   }
 }
 
-fn come_back(edit side: Side, edit partner: Side, arrival: Return) {
+fn come_back(code: Code, edit side: Side, edit partner: Side, arrival: Return) {
   // The caller is told how many of its bytes were taken, and goes on from its own offset.
   claim before Net.write_some(to, line) {
     identical(to.id(), arrival.socket)
@@ -165,10 +166,19 @@ fn come_back(edit side: Side, edit partner: Side, arrival: Return) {
   // Neither side's bytes, count or finish is lost.
   claim identical(side.backlog, old side.backlog) and side.finish == old side.finish
   claim partner.backlog.all == old partner.backlog.all
-    and partner.backlog.passed_on == old partner.backlog.passed_on
+    and partner.backlog.passed_on == max(old partner.backlog.passed_on, arrival.received)
     and partner.finish == if old partner.finish is :not_yet { :not_yet } else { :taken }
 
+  // By the time that it's told `resumed`, its partner's count is at least what it has received.
+  claim before Net.write_some(_, _) {
+    last Board.record_flow(meeting, role, flow) returned _
+      and meeting == code
+      and role == old partner.role
+      and flow.bytes >= arrival.received
+  }
+
   partner.backlog.restart_at(arrival.received)
+  partner.record(code)
   partner.held_up_since = none
   if partner.finish is not :not_yet { partner.finish = :taken }
 
@@ -196,7 +206,7 @@ fn update_place(side: Side, partner: Side) {
   claim side.key is none or Places.record_range called
 
   key = side.key else return
-  Places.record_range(key, partner.backlog.oldest, partner.backlog.passed_on)
+  Places.record_range(key, partner.backlog.oldest, partner.backlog.offered)
   if side.presence is :away(_) and not side.has_input and Net.is_open(side.socket) {
     Places.vacate(key)
   }
@@ -286,6 +296,10 @@ fn deliver(code: Code, edit sender: Side, edit receiver: Side) {
     }
   }
 
+  // But it can't resume from beyond all that a write may have sent.
+  claim Net.write_some returned :closed | :secured
+    or sender.backlog.offered == max(old sender.backlog.offered, sender.backlog.next)
+
   // A byte that's sent again isn't counted again.
   claim sender.backlog.passed_on == max(old sender.backlog.passed_on, sender.backlog.next)
 
@@ -300,6 +314,7 @@ fn deliver(code: Code, edit sender: Side, edit receiver: Side) {
 
   if not sender.backlog.unsent().is_empty() {
     :sent(count) = Net.write_some(receiver.socket, sender.backlog.unsent()) else {
+      sender.backlog.mark_maybe_sent()
       receiver.note_break()
       return
     }

@@ -113,6 +113,36 @@ test "a refused resume changes nothing, and a good one replaces a live connectio
   })
 }
 
+test "after a write that met a break, a side may resume from any part of it, and no further" {
+  with_relay(() => {
+    Meeting { a, b, ticket, a_key, .. } = meet(true, false)
+    b.send("abc")
+    expect a.hear() == ("abc", :open)
+    Net.write_some.answer_next(:closed)
+    b.send("def")
+    wait(1s)
+    b.send("gh")
+    wait(1s)
+    expect ask("resume {a_key} 7").starts_with("error bad-offset ")
+    expect ask("counts {ticket}") == "counts opener 0 sending joiner 3 sending"
+
+    received = each(0..=6)
+    expect resume(a_key, received, 0).hear() == ("abcdefgh"[received..], :open)
+    expect ask("counts {ticket}") == "counts opener 0 sending joiner 8 sending"
+  })
+}
+
+test "a resume shows how much of a write that met a break was passed on" {
+  with_relay(() => {
+    Meeting { b, ticket, a_key, a: _a, .. } = meet(true, false)
+    Net.write_some.answer_next(:closed)
+    b.send("abc")
+    wait(1s)
+    expect resume(a_key, 3, 0).hear() == ("", :open)
+    expect ask("counts {ticket}") == "counts opener 0 sending joiner 3 sending"
+  })
+}
+
 test "each break gets five minutes afresh" {
   with_relay(() => {
     Meeting { a, b, ticket, a_key, .. } = meet(true, false)
