@@ -210,6 +210,46 @@ test "what a side sent before it finished still arrives once it has gone" {
   })
 }
 
+test "whichever the relay sees first, a quit keeps a finish that came before it, and makes none" {
+  with_relay(() => {
+    Meeting { a, b, ticket, a_key, .. } = meet(true, each(false, true))
+    (sent, is_finished) = (noise(1, each(0, 5, 200_000)), each(false, true))
+    quitter = call("quit {a_key}")
+    wait(1s)
+    simulate(only: [], () => {
+      a.send(sent)
+      if is_finished { a.finish() }
+      quitter.send("\n")
+      expect quitter.line() == "ok"
+    })
+
+    (received, ending) = b.bytes()
+    counts = ask("counts {ticket}")
+    if is_finished {
+      expect received == sent and counts == "counts opener {sent.size} finished joiner 0 broken"
+    } else {
+      expect ending == :reset and counts.ends_with(" broken joiner 0 broken")
+    }
+
+    expect a.hear() == ("", :reset)
+  })
+}
+
+test "a quit that races a resume never looks like a finish" {
+  with_relay(() => {
+    Meeting { b, ticket, a_key, a: _a, .. } = meet(true, false)
+    callers = ["resume {a_key} 0", "quit {a_key}"].map(request => call(request))
+    wait(1s)
+    simulate(only: [], () => {
+      for caller in callers { caller.send("\n") }
+      wait(1s)
+    })
+
+    expect b.hear() == ("", :reset) and callers[1].line() == "ok"
+    expect ask("counts {ticket}") == "counts opener 0 broken joiner 0 broken"
+  })
+}
+
 test "a plain side's break ends the meeting, though its partner is resumable" {
   with_relay(() => {
     Meeting { a, b, ticket, b_key, .. } = meet(false, true)

@@ -412,6 +412,20 @@ def resumable_side_that_broke_is_only_away():
         assert receiving.result() == (bytes(taken) + b"end", True)
 
 
+def quit_right_behind_a_finish_loses_nothing():
+    first, last = random.randbytes(1_100_000), random.randbytes(700_000)
+    for _ in range(200):
+        opener = call("resumable open", source="127.0.0.5")
+        joiner = call("join " + expect_line(opener, "code"), 1 << 16)
+        key = expect_line(opener, "joined").split()[1]
+        expect_line(joiner, "joined")
+        pass_on(opener, joiner, first)
+        finish(opener, last)
+        assert read_line(call("quit " + key)) == "ok"
+        received, is_clean = read_all(joiner)
+        assert received == last and is_clean, (len(received), is_clean)
+
+
 def one_address_does_not_use_up_the_room_for_resuming():
     payload = random.randbytes(2_000_000)
     for open_files, memory, share in [(None, "3072M", 64), (256, "3072M", 40), (None, "128M", 2)]:
@@ -455,6 +469,7 @@ with running_relay() as relay:
     run(resumed_side_goes_back_a_mebibyte)
     run(finish_survives_a_reset)
     run(resumable_side_that_broke_is_only_away)
+    run(quit_right_behind_a_finish_loses_nothing)
     run(many_pairs_at_once)
     run(one_guesser_does_not_lock_out_another_address)
 
