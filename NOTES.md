@@ -39,7 +39,7 @@ None.
 - The example client confirms its input by asking for the counts, on new connections, at intervals that grow to a second. It can't find out if the relay is gone, or is silent or busy for ten seconds. A client with no input doesn't ask. A resumable one keeps asking while it may still resume, and asks even with no input, since its finish may have to be sent again.
 - A side that's `finished` stays so, even if its partner then resumes from further back. While its partner is away, a side that wasn't yet `finished` is `sending`.
 - A meeting with a resumable side ends well once that side has acknowledged its partner's finish, and has itself finished on its latest connection. Bytes that it sends after a finish that the relay has taken are dropped.
-- If a side quits or stays away after the relay has taken its finish, its bytes are still delivered, and the meeting ends once they've arrived. Its partner is then `broken`, unless it had finished already.
+- At a `quit`, the relay first takes what has already reached it from that side, as far as that side may get ahead of its partner. If a side quits or stays away and the relay has taken its finish, its bytes are still delivered, and the meeting ends once they've arrived. Its partner is then `broken`, unless it had finished already. A plain partner reads a clean end, and is only reset if it sends more.
 - A resumable side whose connection is found broken before its `joined` line is sent has no key, so it's treated as a plain side.
 - In a meeting with a resumable side, a write that met a break is never counted if its receiver doesn't resume, so a `broken` side's count may be less than what arrived.
 - Bytes right behind a `resume` line are taken to follow the caller's first M.

@@ -103,7 +103,7 @@ To resume in your own client, do all of the above, and this too:
 3. When the connection breaks, stop reading it, and send `resume KEY N` on a new one. That costs no guess. If the old one still looks alive to the relay, it's reset. Try again after `busy` or no answer, but not after `no-such-key` or `bad-offset`. A refusal changes nothing.
 4. Wait for `resumed M`, and send what follows your first M bytes. You receive what follows your partner's first N, and then its finish if it has finished.
 5. If you had finished, finish again, even if M is everything. The meeting lasts until you do. Don't leave until the counts say that your side is no longer `sending`.
-6. To give up, send `quit KEY` on a new connection, since a reset now only makes you away.
+6. To give up, send `quit KEY` on a new connection, since a reset now only makes you away. If your finish has reached the relay, your bytes are still delivered.
 
 A system reports a reset only once, so if a write meets it, don't take the end that a read then returns for a finish. The relay sends no heartbeats. To notice a silent link, the example client uses TCP keepalives, and compares the counts with its own every 15 seconds while nothing arrives. If its own bytes stand still, it resumes to find out why, which does no harm.
 

@@ -20,6 +20,7 @@ pub shared port Places = Register {
   take_news,
   record_range,
   vacate,
+  revoke,
   remove,
   end,
   is_held_by,
@@ -35,6 +36,7 @@ type Place {
   code: Code,
   address: u64,  // who asked for it
   holder: net.ConnId?,
+  is_revoked: Bool = false,  // Its side has quit or stayed away, so its key no longer works.
   turn: Turn = 0,
   arrival: Return? = none,  // This is only here until the meeting's task takes it.
 
@@ -57,6 +59,10 @@ pub type Register { limit: Int, share: Int, places: Map<ResumeKey, Place> = Map(
       }
     }
   }
+  // A key that has been revoked never works again.
+  claim every method {
+    every key, was in old @places { not was.is_revoked or not @is_live(key) }
+  }
   claim every method except [add] {
     every key, place in @places { (old @places).get(key)?.code == place.code }
   }
@@ -74,6 +80,10 @@ pub fn Register.new(connections: Size, memory: Int) -> Register {
 
   limit = min(max_places, min(connections, memory / 4 / memory_per_place))
   Register { limit, share: limit / 4 }
+}
+
+fn Register.is_live(self, key: Str) -> Bool {
+  @places.get(key) is some(place) and not place.is_revoked
 }
 
 fn Register.held(self, address: u64) -> Int {
@@ -103,8 +113,8 @@ pub type Resumption =
 
 pub fn Register.resume(edit self, key: Str, take arrival: Return) -> Resumption {
   // It works just when the key is live and the offset is in range. A refusal changes nothing.
-  claim (result is :no_such_key) == not (old @places).has(key)
-  claim if (old @places).get(key) is some(was) {
+  claim (result is :no_such_key) == not (old self).is_live(key)
+  claim if (old @places).get(key) is some(was) and not was.is_revoked {
     (result is :bad_offset) == not (was.oldest <= (old arrival).received <= was.offered)
   }
 
@@ -124,6 +134,7 @@ pub fn Register.resume(edit self, key: Str, take arrival: Return) -> Resumption 
   claim is_same_except(key, old self, self)
 
   edit place = @places.get(key) else return :no_such_key
+  if place.is_revoked { return :no_such_key }
   if not (place.oldest <= arrival.received <= place.offered) { return :bad_offset }
 
   replaced = replace(edit place.holder, arrival.socket)
@@ -137,8 +148,8 @@ pub type News = nothing | returned(Return) | given_up
 
 pub fn Register.take_news(edit self, key: Str) -> News {
   claim match result {
-    :given_up => not (old @places).has(key)
-    :nothing => (old @places).get(key) is some(was) and was.arrival is none
+    :given_up => not (old self).is_live(key)
+    :nothing => (old self).is_live(key) and (old @places)[key].arrival is none
     :returned(arrival) => identical((old @places).get(key)?.arrival, some(arrival))
   }
 
@@ -146,7 +157,9 @@ pub fn Register.take_news(edit self, key: Str) -> News {
   claim is_same_except(key, old self, self)
 
   edit place = @places.get(key) else return :given_up
-  :returned(place.arrival.take() else return :nothing)
+  arrival = place.arrival.take()
+  if place.is_revoked { return :given_up }
+  :returned(arrival else return :nothing)
 }
 
 pub fn Register.record_range(edit self, key: Str, oldest: Int, offered: Int) {
@@ -162,16 +175,19 @@ pub fn Register.vacate(edit self, key: Str) {
   changes_to(place.code).wake_all()
 }
 
-// The caller has to reset the `holder`.
-pub type Removal = removed(holder: net.ConnId?) | no_such_key
-
-pub fn Register.remove(edit self, key: Str) -> Removal {
-  claim not @places.has(key) and (result is :no_such_key) == not (old @places).has(key)
+// Returns false if the key wasn't live. The holder stays until the meeting's task lets it go.
+pub fn Register.revoke(edit self, key: Str) -> Bool {
+  claim not @is_live(key) and result == (old self).is_live(key)
   claim is_same_except(key, old self, self)
 
-  place = @places.swap_remove(key) else return :no_such_key
+  edit place = @places.get(key) else return false
   changes_to(place.code).wake_all()
-  :removed(place.holder)
+  not replace(edit place.is_revoked, true)
+}
+
+pub fn Register.remove(edit self, key: Str) {
+  place = @places.swap_remove(key) else return
+  changes_to(place.code).wake_all()
 }
 
 pub fn Register.end(edit self, code: Code) {

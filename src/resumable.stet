@@ -49,8 +49,8 @@ fn Side.new(role: Role, party: Party, partner: Party) -> Side {
   }
 }
 
-// Greets each party, and sends it what the other sends until the meeting is over. It closes a
-// resumable side's connection if all went well, and leaves it to be reset otherwise.
+// Greets each party, and sends it what the other sends until the meeting is over. A connection
+// that it doesn't close is left to be reset.
 pub fn both_ways(code: Code, opening: Party, joining: Party, ticket: Str) {
   // Each of these has its own claims.
   claim never uses Net.write except [Side.welcome, come_back, deliver]
@@ -68,10 +68,8 @@ pub fn both_ways(code: Code, opening: Party, joining: Party, ticket: Str) {
   joiner.welcome(ticket)
   {
     exchange(code, edit opener, edit joiner)
-    if opener.state is :finished and joiner.state is :finished {
-      opener.close()
-      joiner.close()
-    }
+    if joiner.state is :finished { opener.close() }
+    if opener.state is :finished { joiner.close() }
   } catch Broken(_) {}
 
   opener.cut_short(code)
@@ -84,8 +82,8 @@ fn exchange(code: Code, edit opener: Side, edit joiner: Side) {
   var chunk = List<u8>(), pause = 1ms
   chunk.reserve(chunk_size)
   loop {
-    follow_place(code, edit opener, edit joiner)
-    follow_place(code, edit joiner, edit opener)
+    follow_place(code, edit opener, edit joiner, edit chunk)
+    follow_place(code, edit joiner, edit opener, edit chunk)
     one_way(code, edit opener, edit joiner, edit chunk)
     one_way(code, edit joiner, edit opener, edit chunk)
     if is_settled(opener, joiner) and is_settled(joiner, opener) { return }
@@ -132,7 +130,7 @@ fn Side.note_break(edit self) {
 }
 
 // Acts on a `resume` or a `quit`, or on the end of the side's five minutes.
-fn follow_place(code: Code, edit side: Side, edit partner: Side) {
+fn follow_place(code: Code, edit side: Side, edit partner: Side, edit chunk: List<u8>) {
   // A side's connection is only replaced by one that brought its key.
   claim before come_back(_, _, _, arrival) {
     last Places.take_news(asked) returned :returned(brought)
@@ -144,9 +142,12 @@ fn follow_place(code: Code, edit side: Side, edit partner: Side) {
   key = side.key else return
   match Places.take_news(key) {
     :returned(arrival) => come_back(code, edit side, edit partner, arrival)
-    :given_up => side.give_up()
+    :given_up => {
+      take_last_bytes(code, edit side, edit partner, edit chunk)
+      side.give_up()
+    }
     :nothing => if side.presence is :away(since) and Clock.monotonic() - since >= away_limit {
-      _ = Places.remove(key)
+      _ = Places.revoke(key)
       side.give_up()
     }
   }
@@ -189,7 +190,21 @@ fn come_back(code: Code, edit side: Side, edit partner: Side, arrival: Return) {
   side.greet("resumed {side.backlog.taken()}\n")
 }
 
+// A `quit` comes on a connection of its own, so it can overtake a finish that has already arrived.
+fn take_last_bytes(code: Code, edit side: Side, edit partner: Side, edit chunk: List<u8>) {
+  // A connection that a `resume` has just replaced is closed, which could be read as a finish.
+  if not Net.is_open(side.socket) { return }
+
+  if partner.presence is :here { deliver(code, edit side, edit partner) }  // This may make room.
+  while side.is_worth_reading() {
+    before = side.backlog.taken()
+    side.read(edit chunk)
+    if side.backlog.taken() == before { return }
+  }
+}
+
 fn Side.give_up(edit self) {
+  if @key is some(key) { Places.remove(key) }
   @key = none
   @presence = :gone
   @has_input = false
@@ -410,8 +425,10 @@ fn is_settled(sender: Side, receiver: Side) -> Bool {
   }
 }
 
+// Ends a side's connection once its partner has finished. A reset could discard that partner's last
+// bytes or their end, so a plain side that's broken only finds that out when it next sends.
 fn Side.close(self) {
-  if @key is not none { Net.close(@socket) }
+  if @key is none or @state is :finished { Net.close(@socket) }
 }
 
 // Returns false if nothing happened before the pause was over.

@@ -1,3 +1,4 @@
+import fake_net { Network, no_faults }
 import net
 import random
 import tasks
@@ -204,7 +205,7 @@ test "what a side sent before it finished still arrives once it has gone" {
     }
 
     expect ask("resume {a_key} 0").starts_with("error no-such-key ")
-    expect b.bytes().0 == sent
+    expect b.bytes() == (sent, :finished)
     counts = ask("counts {ticket}")
     expect counts.starts_with("counts opener 200000 finished ") and counts.ends_with(" broken")
   })
@@ -212,7 +213,9 @@ test "what a side sent before it finished still arrives once it has gone" {
 
 test "whichever the relay sees first, a quit keeps a finish that came before it, and makes none" {
   with_relay(() => {
-    Meeting { a, b, ticket, a_key, .. } = meet(true, each(false, true))
+    // The bytes have to reach the relay no later than the quit does.
+    Network.set_faults(no_faults)
+    Meeting { a, b, ticket, a_key, .. } = meet(true, false)
     (sent, is_finished) = (noise(1, each(0, 5, 200_000)), each(false, true))
     quitter = call("quit {a_key}")
     wait(1s)
@@ -226,7 +229,8 @@ test "whichever the relay sees first, a quit keeps a finish that came before it,
     (received, ending) = b.bytes()
     counts = ask("counts {ticket}")
     if is_finished {
-      expect received == sent and counts == "counts opener {sent.size} finished joiner 0 broken"
+      expect (received, ending) == (sent, :finished)
+      expect counts == "counts opener {sent.size} finished joiner 0 broken"
     } else {
       expect ending == :reset and counts.ends_with(" broken joiner 0 broken")
     }

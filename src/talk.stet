@@ -149,7 +149,7 @@ pub fn handle_connection(edit connection: listener.Connection) {
   claim before listener.Connection.send(_, bytes) {
     (last Board.open(own, _) returned :opened and bytes == "code {own.spoken()}\n".bytes)
       or (last Board.counts returned some(counts) and bytes == protocol.counts_line(counts).bytes)
-      or (last Places.remove returned :removed(_) and bytes == "ok\n".bytes)
+      or (last Places.revoke returned true and bytes == "ok\n".bytes)
       or (last Refusal.line returned line and bytes == line.bytes)
   }
 
@@ -348,8 +348,7 @@ fn resume(edit connection: listener.Connection, key: Str, received: Int) {
 }
 
 fn quit(edit connection: listener.Connection, key: Str) {
-  :removed(holder) = Places.remove(key) else fail Refusal.no_such_key
-  if holder is some(socket) { net.reset(socket) }
+  if not Places.revoke(key) { fail Refusal.no_such_key }
   connection.send("ok\n")
 }
 
