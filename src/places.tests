@@ -1,7 +1,7 @@
 import tasks
 import server/scenarios { checkpoint, host, wait }
 import ./backlog
-import ./callers { Meeting, ask, call, meet, open, resume, with_relay, with_small_relay }
+import ./callers { Meeting, ask, call, meet, noise, open, resume, with_relay, with_small_relay }
 
 with scenarios
 
@@ -115,6 +115,32 @@ test "a place is given back however its meeting ends" {
 
       wait(1s)
     }
+  })
+}
+
+test "a side that has gone keeps its room for as long as its bytes are kept" {
+  with_small_relay(32, () => {
+    (quits, sent) = (each(false, true), noise(1, 200_000))
+    meetings = List.filled_by(8, _ => {
+      meeting = meet(true, false)
+      meeting.a.send(sent)
+      meeting.a.finish()
+      wait(1s)
+      if quits { expect ask("quit {meeting.a_key}") == "ok" } else { meeting.a.reset() }
+      meeting.b.send("x")
+      meeting
+    })
+
+    wait(6m)
+    expect ask("resume {meetings[0].a_key} 0").starts_with("error no-such-key ")
+    expect ask("resumable open") == busy
+    host("ann").run_function(() => _ = meet(true, true))
+
+    expect meetings[0].b.bytes() == (sent, :finished)
+    wait(1s)
+    waiting = call("resumable open\n")
+    expect waiting.line().starts_with("code ")
+    expect ask("resumable open") == busy
   })
 }
 

@@ -447,6 +447,33 @@ def one_address_does_not_use_up_the_room_for_resuming():
             pass_on(joiner, resume(key, 0, "127.0.0.3")[0], payload)
 
 
+def megabytes_in(relay):
+    return int(re.search(r"VmRSS:\s+(\d+)", open(f"/proc/{relay.pid}/status").read())[1]) >> 10
+
+
+def sides_that_finished_and_quit_stay_within_their_share():
+    there, back, last = [random.randbytes(size) for size in [1_100_000, 2_100_000, 700_000]]
+    with running_relay() as relay:
+        at_first, openers, joiners = megabytes_in(relay), [], []
+        while len(joiners) < 480 and (code := hog_calls("resumable open", openers)):
+            joiners.append(joiner := call("join " + code, 1 << 16, HOG))
+            expect_line(joiner, "joined")
+            with openers.pop() as opener:
+                key = expect_line(opener, "joined").split()[1]
+                pass_on(joiner, opener, back)
+                pass_on(opener, joiner, there)
+                finish(opener, last)
+                assert read_line(call("quit " + key, source=HOG)) == "ok"
+        growth = megabytes_in(relay) - at_first
+        assert growth <= 800 and len(joiners) <= 256, (growth, len(joiners))
+
+        opener, _, joiner, _, _ = resumable_pair(("127.0.0.3", "127.0.0.4"))
+        pass_on(opener, joiner, last)
+        for joiner in joiners:
+            assert read_all(joiner) == (last, True)
+        expect_line(call("resumable open", source=HOG), "code")
+
+
 def run(check):
     began = time.monotonic()
     check()
@@ -457,6 +484,7 @@ run(each_start_draws_different_secrets)
 run(one_address_does_not_shut_out_the_others)
 run(address_that_closed_its_connections_is_served_again)
 run(one_address_does_not_use_up_the_room_for_resuming)
+run(sides_that_finished_and_quit_stay_within_their_share)
 with running_relay() as relay:
     run(large_transfer_both_ways)
     run(opener_sends_before_anyone_joins)
