@@ -91,4 +91,5 @@ claim never uses carry.both_ways except [talk.open]
 claim never uses resumable.both_ways except [talk.open]
 claim never uses carry.one_way except [carry.both_ways]
 claim never uses Board.record_flow except [carry.one_way, resumable.both_ways]
+claim never uses Places.end except [resumable.both_ways, talk.end_meeting]
 claim never uses Board.forget_old except [forget_old_meetings]

@@ -49,6 +49,10 @@ pub type Register { limit: Int, share: Int, places: Map<ResumeKey, Place> = Map(
   // There are only so many places, and no address has more than a quarter of that number.
   claim @places.size <= @limit <= 1024 and 0 <= 4 * @share <= @limit
   claim every address: u64 { @held(address) <= @share }
+  // A meeting keeps its backlogs until it ends, so nothing else gives an address any room back.
+  claim every method except [end] {
+    every key, was in old @places { @places.get(key)?.address == was.address }
+  }
   // Only a `resume` gives a place to another connection.
   claim every method except [resume] {
     every key, was in old @places {

@@ -63,6 +63,10 @@ pub fn both_ways(code: Code, opening: Party, joining: Party, ticket: Str) {
   claim never uses come_back except [follow_place]
   claim never uses Board except [Side.record]
 
+  // The backlogs are made here, and their room is only given back once they've done their work.
+  claim Backlog.new.calls.size <= 2
+  claim before Places.end(ended) { ended == code and (exchange returned _ or exchange failed _) }
+
   var opener = Side.new(:opener, opening, joining), joiner = Side.new(:joiner, joining, opening)
   opener.welcome(ticket)
   joiner.welcome(ticket)
