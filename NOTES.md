@@ -15,7 +15,7 @@ None.
 9. No single address can keep callers at other addresses from meeting. Nobody's waiting code or transfer is ended to make room.
 10. However often either of us resumes, every byte arrives once, unchanged and in order, or the transfer doesn't look finished.
 11. Only my key takes my place, and only one connection holds it at a time.
-12. What's kept for resuming is bounded, and no single address can use it all up.
+12. What's kept for resuming stays within the limits in README.md, for each address and for the whole relay, however a side ends. No single address can use it all up.
 13. If my other four words are right, a blank takes me to the same meeting that the missing word would have.
 14. If I resume in time from just what I've received, and that's still kept, my transfer goes on.
 

@@ -112,7 +112,7 @@ The limits are:
 - **N may go back at least 1 MiB** behind what your computer had acknowledged, so keep your receive buffer under that. The relay keeps at most 2 MiB for you. Your partner may get 768 KiB ahead of your acknowledgments, which is also the most that you receive in a round trip.
 - **If a break comes during one of the relay's writes, N may be anything up to the end of that write,** since the relay can't tell how much of it went out. Your partner's count leaves that write out until you resume, and is then at least N.
 - **A tunnel or proxy that acknowledges bytes counts as your computer.** If it loses more than that mebibyte, or loses the end of a meeting that the relay then takes to be over, you can't resume.
-- **There's room for 1,024 resumable sides,** but no more than the relay has connections, or than one for each 12 MiB of its memory limit. Each takes up to 3 MiB, from its request until it's given up or its code or meeting ends.
+- **There's room for 1,024 resumable sides,** but no more than the relay has connections, or than one for each 12 MiB of its memory limit. Each takes up to 3 MiB, from its request until its code or meeting ends. A side that has quit or stayed away still counts while its bytes wait for its partner.
 - **One address may have a quarter of that room,** rounded down. Beyond that, a `resumable` request gets `busy`, which costs no guess and leaves the code live.
 - A connection that has been replaced no longer counts toward its address's half. But an opener's first one counts toward the three quarters until its meeting ends.
 - A restart loses every key, and all that was kept.
@@ -152,16 +152,15 @@ That the listener keeps what an opener sends while it waits is only tested. So i
 - The count is the furthest that the writes or a `resume` have got, so no byte counts twice, and it's at least N before `resumed` is sent. A side is only `finished` once its finish has been noted and that count is all of its bytes.
 - A connection only resumes or quits with the key that it brought. A `resume` works just when the key is live and N is in the range that the relay has recorded. That connection alone then holds the side's place in the meeting, and no other place changes. A refused one changes no place.
 - A new key spells out 16 random bytes. A `joined` line has only the key that the loop holds for that side.
-- At most 1,024 keys are live, and an address has at most a quarter of the relay's limit.
+- There are at most 1,024 places, and an address has at most a quarter of the relay's limit. Only the end of a meeting gives its places back, and the loop doesn't bring that about until it has stopped carrying bytes.
 - A stream keeps as much as its receiver may go back behind its last known acknowledgment, and at most 1 MiB more.
-
-The last two don't bound the relay's memory, since a meeting can keep its streams after its keys have gone (REVIEWS.md, bug 1).
 
 These are only tested:
 - That the steps add up to every byte arriving once and in order, with breaks at random.
 - That the loop gives each side its own connection, key and count, and not its partner's.
 - That only a real finish is noted as one, and that a transfer that's cut short ends in a reset.
 - That a receiver may go back a mebibyte, and that the range is recorded again after every write. test/breaks.py resets a real connection in the middle of the relay's writes.
+- That every meeting that keeps streams has a place, and that the relay's memory then stays within the limits.
 - Resetting a replaced connection, the five minutes, what `quit` does to the meeting, and when such a meeting ends.
 
 **The counts.** Proved, the first three for a pair with no resumable side:

@@ -1,5 +1,6 @@
 // The places that resumable sides have in their meetings, and which connection holds each. A place
-// also stands for the memory that's kept for its side, so there are only so many.
+// also stands for the memory that's kept for its side, so there are only so many, and each lasts
+// until its meeting ends, even if its key has been revoked.
 //
 // This is edited in place, so a panic here would end the server.
 must not panic
@@ -21,7 +22,6 @@ pub shared port Places = Register {
   record_range,
   vacate,
   revoke,
-  remove,
   end,
   is_held_by,
 }
@@ -187,11 +187,6 @@ pub fn Register.revoke(edit self, key: Str) -> Bool {
   edit place = @places.get(key) else return false
   changes_to(place.code).wake_all()
   not replace(edit place.is_revoked, true)
-}
-
-pub fn Register.remove(edit self, key: Str) {
-  place = @places.swap_remove(key) else return
-  changes_to(place.code).wake_all()
 }
 
 pub fn Register.end(edit self, code: Code) {

@@ -126,8 +126,13 @@ test "a side that has gone keeps its room for as long as its bytes are kept" {
       meeting.a.send(sent)
       meeting.a.finish()
       wait(1s)
-      if quits { expect ask("quit {meeting.a_key}") == "ok" } else { meeting.a.reset() }
-      meeting.b.send("x")
+      if quits {
+        expect ask("quit {meeting.a_key}") == "ok"
+      } else {
+        meeting.a.reset()
+        meeting.b.send("x")  // Here only a write shows a reset that follows a finish.
+      }
+
       meeting
     })
 

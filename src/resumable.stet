@@ -208,7 +208,7 @@ fn take_last_bytes(code: Code, edit side: Side, edit partner: Side, edit chunk: 
 }
 
 fn Side.give_up(edit self) {
-  if @key is some(key) { Places.remove(key) }
+  if @key is some(key) { Places.vacate(key) }
   @key = none
   @presence = :gone
   @has_input = false
