@@ -18,6 +18,7 @@ None.
 12. What's kept for resuming stays within the limits in README.md, for each address and for the whole relay, however a side ends. No single address can use it all up.
 13. If my other four words are right, a blank takes me to the same meeting that the missing word would have.
 14. If I resume in time from just what I've received, and that's still kept, my transfer goes on.
+15. With the example client, my partner receives my input and nothing else.
 
 ## Other rules
 - A `join` has five to ten pieces. A grouping takes them in order as five words, each of one piece or two. If no grouping has all five recognized, the reply is `unknown-word N` for the one that gets furthest. If one has, but another recognizes four and any of those differs, it's `misheard`. Neither the check word nor the live codes choose between groupings.

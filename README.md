@@ -24,6 +24,8 @@ If Bob didn't catch one of the words, he types `_` in its place:
     $ examples/meet.py 127.0.0.1:9000 join walrus _ pretzel volcano zigzag < /dev/null > /tmp/received.md
     joined 6f1c0d2e9ab34c57a8e0b1f2d3c4e5f6
 
+A line break in the client's arguments counts as a space, so a script may pass the code just as it read it.
+
 The client closes its output when the other side finishes, so a program that reads it can go on to answer. It exits with 0 only if it has written out all that the other side sent, and all of its own input has reached the other's computer. Otherwise, or if it can't find out, it says so in one line on standard error, and exits with 1 or dies of the signal that stopped it. If it's stopped while it waits, it gives up its code. There are two things that it can't see:
 
 - Whether the other side saved the bytes that reached its computer. The other client's status says that.

@@ -185,7 +185,9 @@ def wait_for_delivery(ask, role, sent):
 def call(address, request, timeout=None):
     relay = socket.create_connection(address, timeout)
     reset_on_close(relay, True)
-    relay.sendall(f"{request}\n".encode())
+
+    # Whatever followed a line break would go to the other side, as if it were input.
+    relay.sendall(os.fsencode(" ".join(request.splitlines())) + b"\n")
     return relay
 
 
@@ -501,9 +503,17 @@ def begin(relay, address, role, ticket, key=None):
     transfer(relay, relay.makefile("rb"), confirm)
 
 
-def meet(host_and_port, request):
+def parse_address(host_and_port):
     host, _, port = host_and_port.rpartition(":")
-    address = (host.strip("[]"), int(port))
+    with contextlib.suppress(ValueError):
+        host = host.strip("[]").encode("idna").decode()
+        if host and 0 < int(port) < 65536:
+            return host, int(port)
+    give_up(f"expected HOST:PORT, but got {host_and_port!r}")
+
+
+def meet(host_and_port, request):
+    address = parse_address(host_and_port)
     relay = call(address, " ".join(request))
 
     role = "joiner"
