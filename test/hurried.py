@@ -1,0 +1,38 @@
+"""Runs the example client with its long waits made SPEED times shorter, so that minutes can be
+tested in seconds. slow/real_time.sh sets that to 1."""
+import os
+import runpy
+import subprocess
+import sys
+import time
+from concurrent.futures import ThreadPoolExecutor
+from subprocess import PIPE
+
+sys.dont_write_bytecode = True
+import resuming
+
+SPEED = int(os.environ.get("SPEED", 10))
+
+
+class Client(resuming.Client):
+    def __init__(self, request, port=resuming.PORT):
+        command = [sys.executable, __file__, f"127.0.0.1:{port}", request]
+        subprocess.Popen.__init__(self, command, stdin=PIPE, stdout=PIPE, stderr=PIPE)
+        resuming.children.append(self)
+
+
+def wait(seconds):
+    time.sleep(seconds / SPEED)
+
+
+def run_together(checks, time_limit):
+    with ThreadPoolExecutor(len(checks)) as threads, resuming.running_relay(time_limit):
+        for check, job in [(check, threads.submit(*check)) for check in checks]:
+            job.result()
+            print(f"{check[0].__name__}{check[1:]} passed", flush=True)
+
+
+if __name__ == "__main__":
+    sleep = time.sleep
+    time.sleep = lambda seconds: sleep(seconds / SPEED)
+    runpy.run_path(resuming.MEET)
