@@ -7,8 +7,8 @@ import time
 from concurrent.futures import ThreadPoolExecutor
 
 sys.dont_write_bytecode = True
-from hurried import Client, run_together, wait
-from resuming import PORT, in_background
+from hurried import SPEED, Client, run_together, wait
+from resuming import PORT, Link, in_background
 
 MB = 1_000_000
 BLOCK = random.randbytes(MB)
@@ -28,7 +28,7 @@ def peak_megabytes(client):
     """That's 0 once it has exited."""
     with open(f"/proc/{client.pid}/status") as status:
         peak = re.search(r"VmHWM:\s+(\d+)", status.read())
-    return int(peak[1]) >> 10 if peak else 0
+    return int(peak[1]) / 1024 if peak else 0
 
 
 def expect_output(client, megabytes):
@@ -71,5 +71,62 @@ def transfer_is_done_soon_after_a_pause(megabytes):
     assert seconds < 10, seconds
 
 
-if __name__ == "__main__":
-    run_together([(transfer_is_done_soon_after_a_pause, 200)], time_limit=120)
+def breaks_during_a_pause_take_no_more_memory():
+    link = Link()
+    transfer, peaks = Transfer(100, link.port), []
+    wait(10)
+    for _ in range(60):
+        link.end_transfer("reset")
+        transfer.opener.expect_loss()
+        transfer.opener.expect_return()
+        time.sleep(0.1)
+        peaks.append(peak_megabytes(transfer.opener))
+    assert peaks[-1] - peaks[10] < 5, peaks
+    transfer.finish()
+
+
+def dead_link_is_noticed_during_a_pause(earlier_resumes):
+    """While the other side holds its bytes up, the client can only find out by resuming."""
+
+    def wait_for_resumes(count):
+        began = time.monotonic()
+        while sum(line.startswith("resume ") for line, _ in link.requests) < count:
+            assert (time.monotonic() - began) * SPEED < 90
+            wait(1)
+
+    link = Link()
+    transfer = Transfer(100, link.port)
+    for count in range(earlier_resumes):
+        wait_for_resumes(count + 1)
+    wait(10)
+    link.end_transfer("silent")
+    wait_for_resumes(earlier_resumes + 1)
+    transfer.finish()
+
+
+def pause_behind_a_large_tunnel_does_no_harm():
+    """The tunnel holds more than the relay keeps, so a needless resume would be refused."""
+    link = Link(buffer_size=2 << 20)
+    transfer = Transfer(100, link.port)
+    wait(120)
+    transfer.finish()
+
+
+def input_in_small_pieces_takes_no_more_memory():
+    opener = Client("resumable open")
+    joiner = Client("join " + opener.expect_line("code "))
+    peaks = []
+    for pieces in 1000, 30_000:
+        for _ in range(pieces):
+            opener.give(b"ab")
+            assert joiner.stdout.read(2) == b"ab"
+        peaks.append(peak_megabytes(opener))
+    assert peaks[1] - peaks[0] < 0.6, peaks
+
+
+run_together([(transfer_is_done_soon_after_a_pause, size) for size in [200, 1000]], time_limit=120)
+checks = [(dead_link_is_noticed_during_a_pause, resumes) for resumes in [0, 3]]
+checks += [(breaks_during_a_pause_take_no_more_memory,)]
+checks += [(pause_behind_a_large_tunnel_does_no_harm,)]
+checks += [(input_in_small_pieces_takes_no_more_memory,)]
+run_together(checks, time_limit=400)

@@ -29,7 +29,8 @@ def reset_on_close(connection, is_on):
 class Link:
     """A proxy for one client. It resets the transfer as its total of bytes passes each of `cuts`."""
 
-    def __init__(self, cuts=()):
+    def __init__(self, cuts=(), buffer_size=1 << 16):
+        self.buffer_size = buffer_size
         self.server = socket.create_server(("127.0.0.1", 0))
         self.port = self.server.getsockname()[1]
         self.cuts, self.total = list(cuts), 0
@@ -57,8 +58,8 @@ class Link:
                 return
 
             # To the relay this is the caller's computer, so it mustn't acknowledge too much.
-            relay.setsockopt(socket.SOL_SOCKET, socket.SO_RCVBUF, 1 << 16)
-            client.setsockopt(socket.SOL_SOCKET, socket.SO_SNDBUF, 1 << 16)
+            relay.setsockopt(socket.SOL_SOCKET, socket.SO_RCVBUF, self.buffer_size)
+            client.setsockopt(socket.SOL_SOCKET, socket.SO_SNDBUF, self.buffer_size)
             relay.connect(("127.0.0.1", PORT))
             if is_transfer := request.startswith(b"resum"):
                 self.latest = client
