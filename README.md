@@ -31,7 +31,7 @@ The client closes its output when the other side finishes, so a program that rea
 - Whether the other side saved the bytes that reached its computer. The other client's status says that.
 - Whether a program that feeds it through a pipe has failed, since that looks like the end of its input.
 
-To survive a dropped link or a change of network, either of them puts `resumable` before `open` or `join`. That client notices a dead link within 90 seconds, and tries to resume at least every five seconds for five minutes, unless it gets `no-such-key` or `bad-offset`. It prints one line when it loses the relay and one when it's back, and keeps up to 64 MiB of its input in memory. If it fails or is stopped, it spends up to two seconds telling the relay. After SIGKILL it can't, so its partner waits out the five minutes.
+To survive a dropped link or a change of network, either of them puts `resumable` before `open` or `join`. That client notices a dead link within 90 seconds, and tries to resume at least every five seconds for five minutes, unless it gets `no-such-key` or `bad-offset`. It prints one line when it loses the relay and one when it's back, and keeps up to 64 MiB of its input in memory. However long its output pauses, it holds about 2 MiB of the other side's bytes at most. If it fails or is stopped, it spends up to two seconds telling the relay. After SIGKILL it can't, so its partner waits out the five minutes.
 
 Nothing is encrypted, so encrypt whatever the relay or the network mustn't read. The relay saves nothing. At SIGTERM, pairs get about three seconds to finish, but the counts can't be asked for any more, so a client that's sending then can't find out whether its input arrived.
 
@@ -107,7 +107,7 @@ To resume in your own client, do all of the above, and this too:
 5. If you had finished, finish again, even if M is everything. The meeting lasts until you do. Don't leave until the counts say that your side is no longer `sending`.
 6. To give up, send `quit KEY` on a new connection, since a reset now only makes you away. If your finish has reached the relay, your bytes are still delivered.
 
-A system reports a reset only once, so if a write meets it, don't take the end that a read then returns for a finish. The relay sends no heartbeats. To notice a silent link, the example client uses TCP keepalives, and compares the counts with its own every 15 seconds while nothing arrives. If its own bytes stand still, it resumes to find out why, which does no harm.
+A system reports a reset only once, so if a write meets it, don't take the end that a read then returns for a finish. The relay sends no heartbeats. To notice a silent link, the example client uses TCP keepalives, and compares the counts with its own every 15 seconds while nothing arrives. If its own bytes stand still, it resumes to find out why. It doesn't while its output is paused and a tunnel holds more for it than the relay keeps, since that would lose the transfer. A silent link can then go unnoticed until the output is read.
 
 The limits are:
 

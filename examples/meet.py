@@ -32,6 +32,8 @@ RETRY_WITHIN = 4.5  # how many seconds one try at resuming may take
 QUIT_WITHIN = 1.8  # seconds
 CHECK_EVERY = 15  # how many seconds a link may be quiet before it's compared with the counts
 MAX_KEPT = 64 << 20  # This has to be more than the buffers between here and the relay can hold.
+MAX_UNWRITTEN = 1 << 20  # While the output is this far behind, nothing more is taken for it.
+RELAY_KEEPS = 2 << 20  # the most of the other side's bytes that the relay can send again
 
 
 def write_all(descriptor, data):
@@ -270,9 +272,17 @@ class Link:
             raise self.failure
         return line
 
+    def is_held_up(self):
+        return len(self.unwritten) >= MAX_UNWRITTEN
+
+    def size_buffer(self, relay):
+        # What's acknowledged but unread has to stay under the mebibyte that the relay keeps. While
+        # the output is held up, a resume goes back over all of that, so it's far less.
+        size = 64 << 10 if self.is_held_up() else 384 << 10
+        relay.setsockopt(socket.SOL_SOCKET, socket.SO_RCVBUF, size)
+
     def adopt(self, relay):
-        # What's acknowledged but unread has to stay under the mebibyte that the relay keeps.
-        relay.setsockopt(socket.SOL_SOCKET, socket.SO_RCVBUF, 384 << 10)
+        self.size_buffer(relay)
         relay.setsockopt(socket.SOL_SOCKET, socket.SO_KEEPALIVE, 1)
         idle = getattr(socket, "TCP_KEEPIDLE", None) or socket.TCP_KEEPALIVE
         for option, value in (idle, 30), (socket.TCP_KEEPINTVL, 10), (socket.TCP_KEEPCNT, 3):
@@ -290,9 +300,13 @@ class Link:
                     loss = None
                 except OSError as error:
                     loss = error
-                self.drop_connection()
+                unread = self.drop_connection()
+                if not self.is_held_up():
+                    self.take_output(unread)
+                    unread = b""
                 self.come_back(loss)
         except CannotResume as reason:
+            self.take_output(unread)  # The meeting may be over, and then this is the only copy.
             self.fail(ConnectionError(reason))
 
     def carry(self):
@@ -319,9 +333,10 @@ class Link:
             if self.inner in readable:
                 self.take_input()
             if self.inner in writable:
-                self.unwritten = self.unwritten[self.inner.send(self.unwritten) :]
+                self.write_output()
             if self.relay in readable:
-                self.has_read_finish = not self.receive()
+                self.take_output(chunk := self.relay.recv(1 << 16))
+                self.has_read_finish = not chunk
             if self.relay in writable:
                 self.send()
             if number := self.relay.getsockopt(socket.SOL_SOCKET, socket.SO_ERROR):
@@ -335,18 +350,25 @@ class Link:
         else:
             self.has_input_ended = True
 
-    def receive(self):
-        chunk = self.relay.recv(1 << 16)
+    def take_output(self, chunk):
         self.unwritten += chunk
         self.received += len(chunk)
-        return len(chunk)
+
+    def write_output(self):
+        was_held_up = self.is_held_up()
+        self.unwritten = self.unwritten[self.inner.send(self.unwritten) :]
+        if was_held_up:
+            self.size_buffer(self.relay)
 
     def send(self):
         count = self.relay.send(self.unsent[0])
         chunk = self.unsent.popleft()
         if count < len(chunk):
             self.unsent.appendleft(chunk[count:])
-        self.kept.append(chunk[:count])
+        if self.kept and len(self.kept[-1]) < 4096:  # Tiny pieces would be mostly overhead.
+            self.kept[-1] += chunk[:count]
+        else:
+            self.kept.append(chunk[:count])
         self.sent += count
         while self.sent - self.oldest > MAX_KEPT:
             self.oldest += len(self.kept.popleft())
@@ -363,10 +385,10 @@ class Link:
             self.sent -= len(chunk)
 
     def drop_connection(self):
-        """Keeps what had arrived, in case the meeting is over. An end here may only be a reset."""
+        """Returns what had arrived unread. It peeks, since on a live link a read brings more."""
         with self.relay, contextlib.suppress(OSError):
-            while self.receive():
-                pass
+            return self.relay.recv(RELAY_KEEPS, socket.MSG_PEEK)
+        return b""
 
     def come_back(self, loss):
         """Resumes. Without a `loss`, it says nothing unless the link turns out to have been dead."""
@@ -464,6 +486,8 @@ class Link:
         if is_listening and theirs != (self.received, "sending"):
             return "silent"
         has_stood_still, self.counted = own == (self.counted, "sending"), own[0]
+        if theirs[0] - self.received > RELAY_KEEPS:
+            return None  # A tunnel is holding those bytes, and a resume would lose them for good.
         if has_stood_still and (self.counted < self.sent or self.has_sent_finish):
             return "stuck"
         return None
