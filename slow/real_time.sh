@@ -5,3 +5,4 @@
 set -e
 export SPEED=1
 "$(dirname "$0")/../test/pauses.py"
+"$(dirname "$0")/../test/waiting.py"

@@ -2,6 +2,7 @@
 tested in seconds. slow/real_time.sh sets that to 1."""
 import os
 import runpy
+import socket
 import subprocess
 import sys
 import time
@@ -32,7 +33,15 @@ def run_together(checks, time_limit):
             print(f"{check[0].__name__}{check[1:]} passed", flush=True)
 
 
+class HurriedSocket(socket.socket):
+    def setsockopt(self, level, option, value):
+        if level == socket.IPPROTO_TCP and option in [socket.TCP_KEEPIDLE, socket.TCP_KEEPINTVL]:
+            value = max(value // SPEED, 1)
+        super().setsockopt(level, option, value)
+
+
 if __name__ == "__main__":
+    socket.socket = HurriedSocket
     sleep = time.sleep
     time.sleep = lambda seconds: sleep(seconds / SPEED)
     runpy.run_path(resuming.MEET)

@@ -1,0 +1,62 @@
+#!/usr/bin/env python3
+"""Silences an example client's link before it has been joined."""
+import contextlib
+import ctypes
+import socket
+import struct
+import sys
+
+sys.dont_write_bytecode = True
+from hurried import SPEED, Client, run_together, wait
+from resuming import PORT
+
+DROP = ctypes.create_string_buffer(struct.pack("HBBI", 6, 0, 0, 0))  # a filter that returns 0
+SO_ATTACH_FILTER = 26
+
+
+def drop_every_packet(connection):
+    program = struct.pack("HP", 1, ctypes.addressof(DROP))
+    connection.setsockopt(socket.SOL_SOCKET, SO_ATTACH_FILTER, program)
+
+
+@contextlib.contextmanager
+def through_a_proxy(request):
+    """Gives a client, the proxy's connection to it, and the relay's reply, which isn't passed on."""
+    with socket.create_server(("127.0.0.1", 0)) as server:
+        client = Client(request, server.getsockname()[1])
+        with server.accept()[0] as link, socket.create_connection(("127.0.0.1", PORT)) as relay:
+            relay.sendall(link.makefile("rb").readline())
+            yield client, link, relay.makefile("rb").readline()
+
+
+def expect_loss_within(seconds, client):
+    client.wait(seconds / SPEED)
+    client.expect_exit(1, "lost the relay")
+
+
+def opener_notices_a_dead_link(request, after):
+    with through_a_proxy(request) as (opener, link, reply):
+        link.sendall(reply)
+        opener.expect_line("code ")
+        wait(after)
+        drop_every_packet(link)
+        expect_loss_within(90, opener)
+
+
+def opener_waits_on_a_healthy_link(request, seconds):
+    opener = Client(request)
+    code = opener.expect_line("code ")
+    opener.finish(b"there")
+    wait(seconds)
+    joiner = Client("join " + code)
+    joiner.finish(b"back")
+    assert opener.expect_line("joined ") == joiner.expect_line("joined ")
+    assert joiner.stdout.read() == b"there" and opener.stdout.read() == b"back"
+    opener.expect_exit(0)
+    joiner.expect_exit(0)
+
+
+OPENS = ["open", "resumable open"]
+checks = [(opener_notices_a_dead_link, request, 0) for request in OPENS]
+checks += [(opener_waits_on_a_healthy_link, request, 180) for request in OPENS]
+run_together(checks, time_limit=100 + 800 // SPEED)
