@@ -39,6 +39,10 @@ class HurriedSocket(socket.socket):
             value = max(value // SPEED, 1)
         super().setsockopt(level, option, value)
 
+    def settimeout(self, seconds):
+        # A slow machine needs the short ones as they are.
+        super().settimeout(seconds / SPEED if seconds and seconds >= 60 else seconds)
+
 
 if __name__ == "__main__":
     socket.socket = HurriedSocket

@@ -11,7 +11,7 @@ from hurried import SPEED, Client, run_together, wait
 from resuming import PORT
 
 DROP = ctypes.create_string_buffer(struct.pack("HBBI", 6, 0, 0, 0))  # a filter that returns 0
-SO_ATTACH_FILTER = 26
+SO_ATTACH_FILTER, SO_DETACH_FILTER = 26, 27
 
 
 def drop_every_packet(connection):
@@ -43,6 +43,32 @@ def opener_notices_a_dead_link(request, after):
         expect_loss_within(90, opener)
 
 
+def caller_notices_that_no_reply_comes(request):
+    """The proxy still answers keepalives, so this also covers a request that's never acknowledged,
+    for which none are sent."""
+    with through_a_proxy(request) as (caller, _, _):
+        expect_loss_within(90, caller)
+
+
+def opener_behind_a_stuck_tunnel_stops_once_its_code_has_expired():
+    with through_a_proxy("open") as (opener, link, reply):
+        link.sendall(reply)
+        opener.expect_line("code ")
+        expect_loss_within(690, opener)
+
+
+def plain_pair_sits_out_a_silence():
+    with through_a_proxy("open") as (opener, link, reply):
+        link.sendall(reply + b"joined 123\n")
+        opener.expect_line("code ")
+        opener.expect_line("joined ")
+        drop_every_packet(link)
+        wait(100)
+        link.setsockopt(socket.SOL_SOCKET, SO_DETACH_FILTER, 0)
+        link.sendall(b"late")
+        assert opener.stdout.read(4) == b"late"
+
+
 def opener_waits_on_a_healthy_link(request, seconds):
     opener = Client(request)
     code = opener.expect_line("code ")
@@ -57,6 +83,11 @@ def opener_waits_on_a_healthy_link(request, seconds):
 
 
 OPENS = ["open", "resumable open"]
-checks = [(opener_notices_a_dead_link, request, 0) for request in OPENS]
+checks = [(opener_notices_a_dead_link, request, after) for request in OPENS for after in [0, 29, 95]]
+checks += [(caller_notices_that_no_reply_comes, request) for request in [*OPENS, "counts 123"]]
+checks += [(caller_notices_that_no_reply_comes, "join a b c d e"), (plain_pair_sits_out_a_silence,)]
 checks += [(opener_waits_on_a_healthy_link, request, 180) for request in OPENS]
+if SPEED == 1:  # Even in a hurry, these would take a minute.
+    checks += [(opener_waits_on_a_healthy_link, request, 595) for request in OPENS]
+    checks += [(opener_behind_a_stuck_tunnel_stops_once_its_code_has_expired,)]
 run_together(checks, time_limit=100 + 800 // SPEED)
