@@ -26,7 +26,7 @@ If Bob didn't catch one of the words, he types `_` in its place:
 
 A line break in the client's arguments counts as a space, so a script may pass the code just as it read it.
 
-The client closes its output when the other side finishes, so a program that reads it can go on to answer. It exits with 0 only if it has written out all that the other side sent, and all of its own input has reached the other's computer. Otherwise, or if it can't find out, it says so in one line on standard error, and exits with 1 or dies of the signal that stopped it. If it's stopped while it waits, it gives up its code. There are two things that it can't see:
+The client closes its output when the other side finishes, so a program that reads it can go on to answer. It exits with 0 only if it has written out all that the other side sent, and all of its own input has reached the other's computer. Otherwise, or if it can't find out, it says so in one line on standard error, and exits with 1 or dies of the signal that stopped it. If it's stopped while it waits, it gives up its code. If its link dies before it's joined, it says within 90 seconds that it has lost the relay, and exits with 1. Behind a tunnel that goes on answering TCP keepalives, an opener only finds that out a minute after its code has expired. There are two things that it can't see:
 
 - Whether the other side saved the bytes that reached its computer. The other client's status says that.
 - Whether a program that feeds it through a pipe has failed, since that looks like the end of its input.

@@ -23,6 +23,8 @@ import time
 
 STOP_SIGNALS = [signal.SIGINT, signal.SIGTERM, signal.SIGHUP]
 COUNTS_PATIENCE = 10  # how many seconds the relay may be silent or busy when it's asked for counts
+REPLY_WITHIN = 60  # how many seconds the relay may take to answer a request
+JOINED_WITHIN = 660  # By then, the relay would have said that the code has expired.
 INPUT_IS_TERMINAL = os.isatty(0)
 last_word = threading.RLock()  # This is never released, so only one thread reports a failure.
 place = None  # the relay's address and this side's key, once it has one
@@ -118,6 +120,14 @@ def handle_signals():
 def reset_on_close(relay, is_on):
     """While this is on, even SIGKILL resets the connection, and can't pass for a finish."""
     relay.setsockopt(socket.SOL_SOCKET, socket.SO_LINGER, struct.pack("ii", is_on, 0))
+
+
+def keep_alive(relay, is_on):
+    """While this is on, an idle connection fails within a minute of its link's death."""
+    relay.setsockopt(socket.SOL_SOCKET, socket.SO_KEEPALIVE, is_on)
+    idle = getattr(socket, "TCP_KEEPIDLE", None) or socket.TCP_KEEPALIVE
+    for option, value in (idle, 30), (socket.TCP_KEEPINTVL, 10), (socket.TCP_KEEPCNT, 3):
+        relay.setsockopt(socket.IPPROTO_TCP, option, value)
 
 
 def read_input():
@@ -283,10 +293,7 @@ class Link:
 
     def adopt(self, relay):
         self.size_buffer(relay)
-        relay.setsockopt(socket.SOL_SOCKET, socket.SO_KEEPALIVE, 1)
-        idle = getattr(socket, "TCP_KEEPIDLE", None) or socket.TCP_KEEPALIVE
-        for option, value in (idle, 30), (socket.TCP_KEEPINTVL, 10), (socket.TCP_KEEPCNT, 3):
-            relay.setsockopt(socket.IPPROTO_TCP, option, value)
+        keep_alive(relay, True)
         relay.setblocking(False)
         self.has_sent_finish = self.has_read_finish = False
         self.doubt = self.counted = None
@@ -524,6 +531,9 @@ def begin(relay, address, role, ticket, key=None):
     def confirm(sent):
         return sent == 0 or wait_for_delivery(lambda: ask_counts(address, ticket), role, sent)
 
+    # This one can't resume, so it gives a silent link every chance to come back.
+    keep_alive(relay, False)
+    relay.settimeout(None)
     transfer(relay, relay.makefile("rb"), confirm)
 
 
@@ -538,17 +548,20 @@ def parse_address(host_and_port):
 
 def meet(host_and_port, request):
     address = parse_address(host_and_port)
-    relay = call(address, " ".join(request))
+    relay = call(address, " ".join(request), REPLY_WITHIN)
+    keep_alive(relay, True)
 
     role = "joiner"
     while True:
-        line = read_line(relay).strip() or "error the relay hung up"
+        with exit_on_error("lost the relay"):
+            line = read_line(relay).strip() or "error the relay hung up"
         kind, _, rest = line.partition(" ")
         if kind == "joined":
             return begin(relay, address, role, *rest.split(" ", 1))
         say(line)
         if kind == "code":
             role = "opener"
+            relay.settimeout(JOINED_WITHIN)
         else:
             sys.exit(0 if kind == "counts" else 1)
 
