@@ -179,14 +179,18 @@ pub fn Register.vacate(edit self, key: Str) {
   changes_to(place.code).wake_all()
 }
 
-// Returns false if the key wasn't live. The holder stays until the meeting's task lets it go.
-pub fn Register.revoke(edit self, key: Str) -> Bool {
-  claim not @is_live(key) and result == (old self).is_live(key)
+// The connection that has this turn stays until the meeting's task lets it go.
+pub type Revocation = revoked(code: Code, turn: Turn) | no_such_key
+
+pub fn Register.revoke(edit self, key: Str) -> Revocation {
+  claim not @is_live(key) and (result is :no_such_key) == not (old self).is_live(key)
   claim is_same_except(key, old self, self)
 
-  edit place = @places.get(key) else return false
+  edit place = @places.get(key) else return :no_such_key
+  if place.is_revoked { return :no_such_key }
+  place.is_revoked = true
   changes_to(place.code).wake_all()
-  not replace(edit place.is_revoked, true)
+  :revoked(place.code, place.turn)
 }
 
 pub fn Register.end(edit self, code: Code) {

@@ -49,7 +49,7 @@ test "a place goes to its latest good resume" {
     expect register.is_held_by("key", 3) and not register.is_held_by("key", 2)
     expect register.take_news("key") is :returned(arrival) and arrival.received == 5
     expect register.take_news("key") is :nothing
-    expect register.revoke("key") and not register.revoke("key")
+    expect register.revoke("key") is :revoked(_, 3) and register.revoke("key") is :no_such_key
     expect register.take_news("key") is :given_up
   })
 }

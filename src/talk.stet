@@ -149,7 +149,7 @@ pub fn handle_connection(edit connection: listener.Connection) {
   claim before listener.Connection.send(_, bytes) {
     (last Board.open(own, _) returned :opened and bytes == "code {own.spoken()}\n".bytes)
       or (last Board.counts returned some(counts) and bytes == protocol.counts_line(counts).bytes)
-      or (last Places.revoke returned true and bytes == "ok\n".bytes)
+      or (last Places.revoke returned :revoked(_, _) and bytes == "ok\n".bytes)
       or (last Refusal.line returned line and bytes == line.bytes)
   }
 
@@ -348,7 +348,10 @@ fn resume(edit connection: listener.Connection, key: Str, received: Int) {
 }
 
 fn quit(edit connection: listener.Connection, key: Str) {
-  if not Places.revoke(key) { fail Refusal.no_such_key }
+  :revoked(code, turn) = Places.revoke(key) else fail Refusal.no_such_key
+
+  // Once it has its `ok`, the caller may close its old connection, and that mustn't be read.
+  wait_while_held(code, key, turn)
   connection.send("ok\n")
 }
 
@@ -357,8 +360,12 @@ fn quit(edit connection: listener.Connection, key: Str) {
 fn hold_place(socket: net.Conn, code: Code, key: Str, turn: Turn) {
   claim net.reset(socket) called
 
-  _ = switchboard.changes_to(code).wait_until(forever, () => not Places.is_held_by(key, turn))
+  wait_while_held(code, key, turn)
   net.reset(socket)
+}
+
+fn wait_while_held(code: Code, key: Str, turn: Turn) {
+  _ = switchboard.changes_to(code).wait_until(forever, () => not Places.is_held_by(key, turn))
 }
 
 // Every guess is charged before it's looked at, and only one that joins a meeting is refunded. So

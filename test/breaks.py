@@ -1,6 +1,6 @@
 #!/usr/bin/env python3
-"""Resumes again and again, with the built relay and both callers on one core. A reset then often
-lands in the middle of one of the relay's writes, which a simulation can't show."""
+"""Breaks connections again and again, with the built relay and its callers on one core. A caller
+then often acts in the middle of one of the relay's steps, which a simulation can't show."""
 import contextlib
 import os
 import random
@@ -57,10 +57,32 @@ def joiner_resets_after_every_read(source):
             assert received <= int(re.match(r"counts opener (\d+)", line)[1]) <= 3_000_000, line
 
 
+def close_after_a_quit_is_not_a_finish(source):
+    opener, (_, *code) = call("resumable open", source)
+    joiner, (_, ticket) = call(f"join {' '.join(code)}", source)
+    key = opener.makefile("rb", 0).readline().decode().split()[2]
+    with joiner, opener:
+        reset_on_close(opener, False)
+        opener.sendall(b"half")
+        assert joiner.recv(4) == b"half"
+        with socket.create_connection(("127.0.0.1", PORT)) as quitter:
+            quitter.sendall(f"quit {key}\n".encode())
+            assert quitter.recv(3) == b"ok\n"
+            opener.close()
+        assert (line := counts(ticket)) == "counts opener 4 broken joiner 0 broken", line
+
+
+def any_address():
+    """One address only gets 500 codes."""
+    return f"127.0.2.{random.randint(1, 250)}"
+
+
 if hasattr(os, "sched_setaffinity"):
     os.sched_setaffinity(0, {max(os.sched_getaffinity(0))})
 with running_relay(time_limit=300):
+    for _ in range(2000):
+        close_after_a_quit_is_not_a_finish(any_address())
+
     resumes = 0
     while resumes < RESUMES:
-        # One address only gets 500 codes.
-        resumes += joiner_resets_after_every_read(f"127.0.2.{random.randint(1, 250)}")
+        resumes += joiner_resets_after_every_read(any_address())
