@@ -7,12 +7,12 @@ None.
 1. One misheard word never puts me through to somebody else, however the words are split in two, and even if I leave a blank for another: any two live codes differ in at least three words. If the misheard word is typed as three or more pieces, that holds only when the others are spelled exactly.
 2. My code joins only one pair.
 3. My misspelling is corrected only when it has a single closest word.
-4. Everything that I send before I finish arrives, unchanged and in order, and I can still listen afterward.
+4. Everything that I send before I finish arrives, unchanged and in order, and I can still listen afterward. If either client gives up first, bytes that are still on their way may be lost.
 5. With the example client, a transfer that was cut short never looks finished, at either end or in the counts. With another client, that holds if it does what README.md asks.
 6. Nobody can keep guessing at my code. A `join` line is at most one guess, with a blank or without.
 7. The byte counts are right, and only the two of us can ask for them.
-8. The example client exits with 0 only if it has written out all that the other side sent, and all of its own input has reached the other's computer. After a whole transfer, both clients do, so long as the relay can still be asked.
-9. No single address can keep callers at other addresses from meeting. Nobody's waiting code or transfer is ended to make room.
+8. The example client exits with 0 only if it has written out all that the other side sent, and all of its own input has reached the other's computer. After a whole transfer, both clients do, so long as the relay can still be asked, and the counts aren't `busy` for ten seconds.
+9. No single address can keep callers at other addresses from meeting, unless it uses up the system's own memory for sockets, which no limit counts. Nobody's waiting code or transfer is ended to make room.
 10. However often either of us resumes, every byte arrives once, unchanged and in order, or the transfer doesn't look finished.
 11. Only my key takes my place, and only one connection holds it at a time.
 12. What's kept for resuming stays within the limits in README.md, for each address and for the whole relay, however a side ends. No single address can use it all up.
@@ -37,12 +37,13 @@ None.
 - The relay keeps separate allowances for 100,000 addresses at once. While that many have some of theirs spent, further addresses share allowances.
 - Every well-formed `join` line that doesn't connect counts as a wrong guess, even for an unknown word. An address is one IPv4 address or one IPv6 /48, and local ones are limited too, so callers behind one proxy share their limits.
 - If the example client's connection breaks, it writes out what it has received before it exits. If its own input fails, it exits at once.
-- The example client confirms its input by asking for the counts, on new connections, at intervals that grow to a second. It can't find out if the relay is gone, or is silent or busy for ten seconds. A client with no input doesn't ask. A resumable one keeps asking while it may still resume, and asks even with no input, since its finish may have to be sent again.
+- The example client confirms its input by asking for the counts, on new connections, at intervals that grow to a second. It can't find out if the relay is gone, or is silent or busy for ten seconds. A client with no input doesn't ask. A resumable one keeps asking a relay that's gone or silent while it may still resume, but not one that's busy. It asks even with no input, since its finish may have to be sent again.
 - A side that's `finished` stays so, even if its partner then resumes from further back. While its partner is away, a side that wasn't yet `finished` is `sending`.
 - A meeting with a resumable side ends well once that side has acknowledged its partner's finish, and has itself finished on its latest connection. Bytes that it sends after a finish that the relay has taken are dropped.
 - At a `quit`, the relay first takes what has already reached it from that side, as far as that side may get ahead of its partner. If a side quits or stays away and the relay has taken its finish, its bytes are still delivered, and the meeting ends once they've arrived. Its partner is then `broken`, unless it had finished already. A plain partner reads a clean end, and is only reset if it sends more.
 - A resumable side whose connection is found broken before its `joined` line is sent has no key, so it's treated as a plain side.
 - In a meeting with a resumable side, a write that met a break is never counted if its receiver doesn't resume, so a `broken` side's count may be less than what arrived.
+- The example client waits a minute to connect, a minute for the reply to its request, and eleven minutes for a joiner. A plain one stops watching its link once it's joined.
 - Bytes right behind a `resume` line are taken to follow the caller's first M.
 - N is only digits. `resume KEY -1` is `bad-request`, though a hyphen is a space elsewhere. Any word in the place of KEY that isn't a live key is `no-such-key`.
 - Room for resuming is checked before a code is drawn or looked at. It's charged to the address that asked, wherever that side resumes from.

@@ -26,12 +26,14 @@ If Bob didn't catch one of the words, he types `_` in its place:
 
 A line break in the client's arguments counts as a space, so a script may pass the code just as it read it.
 
-The client closes its output when the other side finishes, so a program that reads it can go on to answer. It exits with 0 only if it has written out all that the other side sent, and all of its own input has reached the other's computer. Otherwise, or if it can't find out, it says so in one line on standard error, and exits with 1 or dies of the signal that stopped it. If it's stopped while it waits, it gives up its code. If its link dies before it's joined, it says within 90 seconds that it has lost the relay, and exits with 1. Behind a tunnel that goes on answering TCP keepalives, an opener only finds that out a minute after its code has expired. There are two things that it can't see:
+The client closes its output when the other side finishes, so a program that reads it can go on to answer. But **the output doesn't end if it's the same socket as the input,** as under inetd. The client exits with 0 only if it has written out all that the other side sent, and all of its own input has reached the other's computer. Otherwise, or if it can't find out, it says so in one line on standard error, and exits with 1 or dies of the signal that stopped it. If it's stopped while it waits, it gives up its code. If its link dies before it's joined, it says within 90 seconds that it has lost the relay, and exits with 1. Behind a tunnel that goes on answering TCP keepalives, an opener only finds that out a minute after its code has expired. There are two things that it can't see:
 
 - Whether the other side saved the bytes that reached its computer. The other client's status says that.
 - Whether a program that feeds it through a pipe has failed, since that looks like the end of its input.
 
-To survive a dropped link or a change of network, either of them puts `resumable` before `open` or `join`. That client notices a dead link within 90 seconds, and tries to resume at least every five seconds for five minutes, unless it gets `no-such-key` or `bad-offset`. It prints one line when it loses the relay and one when it's back, and keeps up to 64 MiB of its input in memory. However long its output pauses, it holds about 2 MiB of the other side's bytes at most. If it fails or is stopped, it spends up to two seconds telling the relay. After SIGKILL it can't, so its partner waits out the five minutes.
+It learns that its input has arrived by asking for the counts. **If they're `busy` for ten seconds, it gives up,** even if it's resumable, and bytes that are still on their way may be lost.
+
+To survive a dropped link or a change of network, either of them puts `resumable` before `open` or `join`. That client notices a dead link within 90 seconds, and tries to resume at least every five seconds for five minutes, unless it gets `no-such-key` or `bad-offset`. It prints one line when it loses the relay and one when it's back, and keeps up to 64 MiB of its input in memory. However long its output pauses, it holds about 2 MiB of the other side's bytes at most. If it fails or is stopped, it spends up to two seconds telling the relay. After SIGKILL it can't, so its partner waits out the five minutes. Those begin when the relay sees the break, so **after a silent one, a partner may wait about twenty.**
 
 Nothing is encrypted, so encrypt whatever the relay or the network mustn't read. The relay saves nothing. At SIGTERM, pairs get about three seconds to finish, but the counts can't be asked for any more, so a client that's sending then can't find out whether its input arrived.
 
@@ -82,6 +84,7 @@ A refusal is one line, `error REASON` and some advice, after which the relay han
 - How many connections there are depends on the relay's limits on open files and memory. With 256 open files it has 160, so one address may hold 80.
 - The relay can't tell a caller that closed without a reset from one that only finished sending, so it keeps that connection until the code expires or the meeting ends. An opener that finishes while it waits is left out of its address's half, so that the address can call again.
 - Once three quarters of the connections are in use, those openers count after all. The last eighth is kept for addresses that hold fewer than eight.
+- **No limit counts the system's own memory for sockets.** A pair that sends both ways and doesn't read holds about 1.8 MB of it, so one address may be able to use it up, and others might then be unable to meet.
 
 ### If you write a client
 
@@ -96,7 +99,7 @@ A tunnel or proxy on the way has to pass a reset on as a reset.
 
 ### Resuming
 
-When a resumable side's connection breaks, it's away. Its partner, which needn't be resumable, sees only a pause, and the counts call nobody `broken`. Five minutes after the relay saw the break, the meeting ends as if a plain side had been reset. Each break gets five minutes afresh.
+When a resumable side's connection breaks, it's away. Its partner, which needn't be resumable, sees only a pause, and the counts call nobody `broken`. Five minutes after the relay saw the break, the meeting ends as if a plain side had been reset. Each break gets five minutes afresh. The relay may take a quarter of an hour to see a silent one.
 
 To resume in your own client, do all of the above, and this too:
 
@@ -105,7 +108,7 @@ To resume in your own client, do all of the above, and this too:
 3. When the connection breaks, stop reading it, and send `resume KEY N` on a new one. That costs no guess. If the old one still looks alive to the relay, it's reset. Try again after `busy` or no answer, but not after `no-such-key` or `bad-offset`. A refusal changes nothing.
 4. Wait for `resumed M`, and send what follows your first M bytes. You receive what follows your partner's first N, and then its finish if it has finished.
 5. If you had finished, finish again, even if M is everything. The meeting lasts until you do. Don't leave until the counts say that your side is no longer `sending`.
-6. To give up, send `quit KEY` on a new connection, since a reset now only makes you away. If your finish has reached the relay, your bytes are still delivered.
+6. To give up, send `quit KEY` on a new connection, since a reset now only makes you away. Your bytes are still delivered if your finish has reached the relay, and is less than 768 KiB ahead of your partner's acknowledgments.
 
 A system reports a reset only once, so if a write meets it, don't take the end that a read then returns for a finish. The relay sends no heartbeats. To notice a silent link, the example client uses TCP keepalives, and compares the counts with its own every 15 seconds while nothing arrives. If its own bytes stand still, it resumes to find out why. It doesn't while its output is paused and a tunnel holds more for it than the relay keeps, since that would lose the transfer. A silent link can then go unnoticed until the output is read.
 
@@ -149,7 +152,7 @@ That the listener keeps what an opener sends while it waits is only tested. So i
 **Resuming.** A pair with a resumable side has a loop of its own, whose steps are proved one at a time:
 - A side's stream only grows by its early bytes and what's read from its current connection, and not at all once the relay has noted its finish.
 - Each write is that stream from where the receiver has got to, which moves on by just what the system reports as sent. A `resume` sets that position to N, loses nothing of either stream, and is told how much of its own was taken.
-- The range that's recorded for N covers all that's kept of what was written, including the whole of a write that failed, and goes no further.
+- The range that's recorded for N covers all that's kept of what was written, including the whole of a write that failed. A write that succeeds only extends it to what was sent, and it never goes beyond what the relay has taken from the sender.
 - A clean end is only passed on once the relay has noted the sender's finish, everything has been written, and the system reports nothing unacknowledged.
 - The count is the furthest that the writes or a `resume` have got, so no byte counts twice, and it's at least N before `resumed` is sent. A side is only `finished` once its finish has been noted and that count is all of its bytes.
 - A connection only resumes or quits with the key that it brought. A `resume` works just when the key is live and N is in the range that the relay has recorded. That connection alone then holds the side's place in the meeting, and no other place changes. A refused one changes no place.
@@ -163,7 +166,7 @@ These are only tested:
 - That only a real finish is noted as one, and that a transfer that's cut short ends in a reset.
 - That a receiver may go back a mebibyte, and that the range is recorded again after every write. test/breaks.py resets a real connection in the middle of the relay's writes.
 - That every meeting that keeps streams has a place, and that the relay's memory then stays within the limits.
-- Resetting a replaced connection, the five minutes, what `quit` does to the meeting, and when such a meeting ends.
+- Resetting a replaced connection, the five minutes, what `quit` does to the meeting and to a finish just ahead of it, and when such a meeting ends.
 
 **The counts.** Proved, the first three for a pair with no resumable side:
 - A side's count is the number of its bytes that the system took for the other side. Only its own copying loop changes it.
@@ -188,6 +191,6 @@ That a connection stops counting at the right time, and that others can meet wha
 
 **The rest.** The code that keeps the shared meetings is proved not to panic. The size of a request, the time limits and shutting down are only tested. The tests run the real program on a simulated network, with callers that race, stall and break, and test/sockets.py runs it on real sockets.
 
-The example client is only tested. test/endings.py runs it at both ends, stops either end or the relay in many ways, and checks the clients' statuses and the counts. test/resuming.py cuts a resumable client's link, and slow/silence.py, which is run by hand, silences it and waits out the five minutes. Those use a proxy, so the client's keepalives aren't tested.
+The example client is only tested. test/endings.py runs it at both ends, stops either end or the relay in many ways, and checks the clients' statuses and the counts. test/resuming.py cuts a resumable client's link, and slow/silence.py, which is run by hand, silences it and waits out the five minutes. Those use a proxy, so the client's keepalives aren't tested once it's joined. test/arguments.py gives it odd arguments, test/pauses.py holds up its output and measures its memory, and test/waiting.py drops its packets while it waits. The last two run its clock ten times as fast. slow/real_time.sh, which is run by hand and takes a quarter of an hour, runs them at the real speed, and waits out a code's ten minutes.
 
 slow/limits.py, which is run by hand, fills the relay with 250,000 meetings and 8,000 waiting callers, which takes about 215 MB. It also fills all 1,024 places for resuming, which takes about 3 GiB.

@@ -1,5 +1,7 @@
 # Reviews
 
+Bugs 1, 3, 4, 5 and 6 below have been fixed. The owner has left bugs 2 and 7, and the gaps, as limits that README.md gives. The one exception is a plain client's wait, which was fixed with bug 6.
+
 ## 2027-01-07, at cd35fb9
 
 Everything was tried on the built relay over real sockets, or with examples/meet.py.
