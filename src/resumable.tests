@@ -2,7 +2,7 @@ import fake_net { Network, no_faults }
 import net
 import random
 import tasks
-import server/scenarios { host, kill, send_sigterm, wait }
+import server/scenarios { checkpoint, host, kill, send_sigterm, wait }
 import ./callers { Caller, Meeting, ask, call, meet, noise, resume, with_relay }
 
 with scenarios
@@ -407,5 +407,74 @@ test "bytes that are being sent again never end cleanly when the relay stops" {
 
     if each(false, true) { send_sigterm() } else { kill() }
     expect back.bytes().1 == :reset
+  })
+}
+
+test "resumable requests may have any case, hyphens and tabs, and bytes right behind them" {
+  with_relay(() => {
+    a = call("Resumable-Open\r\nabc")
+    code = a.line().trim_prefix("code ")
+    a.finish()
+    b = call("{"resumable join {code}".replace(" ", "\t")}\nz")
+    (ticket, _) = a.joined()
+    expect b.joined().0 == ticket
+    expect b.hear() == ("abc", :finished) and a.hear() == ("z", :open)
+    expect ask("COUNTS {ticket.upper_ascii()}") == "counts opener 3 finished joiner 1 sending"
+  })
+}
+
+test "a resume may have zeros before its offset, and bytes right behind it" {
+  with_relay(() => {
+    Meeting { a, b, ticket, a_key, .. } = meet(true, false)
+    b.send("abcdef")
+    expect a.hear() == ("abcdef", :open)
+    a.reset()
+
+    back = call("resume {a_key} 0004\nxy")
+    expect back.hear() == ("resumed 0\nef", :open) and b.hear() == ("xy", :open)
+    expect ask("counts {ticket}") == "counts opener 2 sending joiner 6 sending"
+  })
+}
+
+test "a side that was away still gets the bytes of a partner that has finished and quit" {
+  with_relay(() => {
+    Meeting { a, b, ticket, a_key, b_key } = meet(true, true)
+    b.reset()
+    a.send("hello")
+    a.finish()
+    wait(1s)
+    expect ask("quit {a_key}") == "ok"
+    expect ask("counts {ticket}") == "counts opener 0 sending joiner 0 broken"
+
+    back = resume(b_key, 0, 0)
+    expect back.hear() == ("hello", :finished)
+    wait(1s)
+    expect ask("counts {ticket}") == "counts opener 5 finished joiner 0 broken"
+    expect ask("resume {b_key} 5").starts_with("error no-such-key ")
+  })
+}
+
+test "of two callers who quit with one key together, only one is told ok" {
+  with_relay(() => {
+    Meeting { b, ticket, a_key, a: _a, .. } = meet(true, false)
+    replies = simulate(only: [], () => tasks.map_index(2, _ => call("quit {a_key}\n").line()))
+    expect replies.sorted() == ["error no-such-key it's wrong, or its meeting is over", "ok"]
+    expect b.hear() == ("", :reset)
+    expect ask("counts {ticket}") == "counts opener 0 broken joiner 0 broken"
+  })
+}
+
+test "a shutdown tells a resumable opener that's waiting, and resets a side whose partner is away" {
+  with_relay(() => {
+    waiting = call("resumable open\n")
+    expect waiting.line().starts_with("code ")
+    Meeting { a, b, .. } = meet(true, true)
+    a.reset()
+
+    since = checkpoint()
+    send_sigterm()
+    expect waiting.hear() == ("error shutting-down try again later\n", :finished)
+    expect b.hear() == ("", :reset)
+    expect since.exit_codes() == [0]
   })
 }
