@@ -26,8 +26,6 @@ COUNTS_PATIENCE = 10  # how many seconds the relay may be silent or busy when it
 REPLY_WITHIN = 60  # how many seconds the relay may take to answer a request
 JOINED_WITHIN = 660  # By then, the relay would have said that the code has expired.
 INPUT_IS_TERMINAL = os.isatty(0)
-last_word = threading.RLock()  # This is never released, so only one thread reports a failure.
-place = None  # the relay's address and this side's key, once it has one
 
 RETRY_FOR = 300  # seconds
 RETRY_WITHIN = 4.5  # how many seconds one try at resuming may take
@@ -36,6 +34,9 @@ CHECK_EVERY = 15  # how many seconds a link may be quiet before it's compared wi
 MAX_KEPT = 64 << 20  # This has to be more than the buffers between here and the relay can hold.
 MAX_UNWRITTEN = 1 << 20  # While the output is this far behind, nothing more is taken for it.
 RELAY_KEEPS = 2 << 20  # the most of the other side's bytes that the relay can send again
+
+last_word = threading.RLock()  # A thread that ends the program keeps this, so only one says why.
+on_failure = []  # what to call before the program fails or is stopped
 
 
 def write_all(descriptor, data):
@@ -47,37 +48,31 @@ def say(line):
     write_all(2, f"{line}\n".encode())
 
 
-def start_thread(work):
+def start_thread(work, *arguments):
+    """Every thread begins here, so that only the main one takes signals. `transfer` says why."""
+
     def run():
         signal.pthread_sigmask(signal.SIG_BLOCK, STOP_SIGNALS)
-        work()
+        work(*arguments)
 
     thread = threading.Thread(target=run, daemon=True)
     thread.start()
     return thread
 
 
-def quit_place():
-    """Spares the other side a wait of five minutes, if the relay can be told in time."""
-
-    def tell_relay():
-        address, key = place
-        with contextlib.suppress(OSError), socket.create_connection(address) as relay:
-            relay.sendall(f"quit {key}\n".encode())
-            relay.recv(256)
-
-    if place:
-        start_thread(tell_relay).join(QUIT_WITHIN)
-
-
-def give_up(reason):
-    """Ends the program, whatever the other thread is waiting for."""
+def say_last(reason, end_program):
     try:
         last_word.acquire()
         say(f"meet.py: {reason}")
     finally:
-        quit_place()
-        os._exit(1)
+        for work in on_failure:
+            work()
+        end_program()
+
+
+def give_up(reason):
+    """Ends the program, whatever the other thread is waiting for."""
+    say_last(reason, lambda: os._exit(1))
 
 
 @contextlib.contextmanager
@@ -91,17 +86,11 @@ def exit_on_error(meaning, but_first=lambda: None):
 
 def stop(number, _frame):
     signal.signal(number, signal.SIG_DFL)
-    try:
-        last_word.acquire()
-        say(f"meet.py: cut short by {signal.Signals(number).name}")
-    finally:
-        quit_place()
-        signal.raise_signal(number)
+    say_last(f"cut short by {signal.Signals(number).name}", lambda: signal.raise_signal(number))
 
 
 def repeat_signal(wakeups):
     """Python puts off a signal that comes just before a blocking call, so this sends it again."""
-    signal.pthread_sigmask(signal.SIG_BLOCK, STOP_SIGNALS)
     number = os.read(wakeups, 1)[0]
     time.sleep(1)
     os.kill(os.getpid(), number)
@@ -111,7 +100,7 @@ def handle_signals():
     wakeups, waker = os.pipe()
     os.set_blocking(waker, False)
     signal.set_wakeup_fd(waker)
-    threading.Thread(target=repeat_signal, args=(wakeups,), daemon=True).start()
+    start_thread(repeat_signal, wakeups)
     for number in STOP_SIGNALS:
         if signal.getsignal(number) != signal.SIG_IGN:
             signal.signal(number, stop)
@@ -130,48 +119,18 @@ def keep_alive(relay, is_on):
         relay.setsockopt(socket.IPPROTO_TCP, option, value)
 
 
-def read_input():
-    with exit_on_error("the transfer was cut short while sending"):
-        chunk = os.read(0, 1 << 16)
-        if not chunk and INPUT_IS_TERMINAL and not os.isatty(0):
-            raise OSError("the terminal hung up")  # That reads just like Ctrl-D.
-        return chunk
+def call(address, request, timeout=None):
+    relay = socket.create_connection(address, timeout)
+    reset_on_close(relay, True)
+
+    # Whatever followed a line break would go to the other side, as if it were input.
+    relay.sendall(os.fsencode(" ".join(request.splitlines())) + b"\n")
+    return relay
 
 
-def send_input(relay, may_receive):
-    """Returns how many bytes there were. An empty input is finished before anything is received."""
-    sent = 0
-    try:
-        if not select.select([0], [], [], 0)[0]:
-            may_receive.set()
-        while chunk := read_input():
-            may_receive.set()
-            relay.sendall(chunk)
-            sent += len(chunk)
-        relay.shutdown(socket.SHUT_WR)
-    finally:
-        may_receive.set()
-    return sent
-
-
-def receive_output(incoming, may_receive):
-    signal.pthread_sigmask(signal.SIG_BLOCK, STOP_SIGNALS)
-    may_receive.wait()
-    with exit_on_error("the transfer was cut short while receiving"):
-        while chunk := incoming.read1(1 << 16):
-            write_all(1, chunk)
-        os.close(1)  # Whatever reads the output may be waiting for its end before it answers.
-
-
-def ask_counts(address, ticket):
-    deadline = time.monotonic() + COUNTS_PATIENCE
-    while True:
-        with socket.create_connection(address, COUNTS_PATIENCE) as relay:
-            relay.sendall(f"counts {ticket}\n".encode())
-            line = relay.makefile("rb").readline().decode(errors="replace")
-        if not line.startswith("error busy") or time.monotonic() >= deadline:
-            return line
-        time.sleep(1)
+def read_line(relay):
+    """Reads one line, and none of what follows it."""
+    return relay.makefile("rb", buffering=0).readline(256).decode(errors="replace")
 
 
 def flow_in(line, role):
@@ -194,22 +153,79 @@ def wait_for_delivery(ask, role, sent):
         pause = min(pause * 2, 1)
 
 
-def call(address, request, timeout=None):
-    relay = socket.create_connection(address, timeout)
-    reset_on_close(relay, True)
-
-    # Whatever followed a line break would go to the other side, as if it were input.
-    relay.sendall(os.fsencode(" ".join(request.splitlines())) + b"\n")
-    return relay
-
-
-def read_line(relay):
-    """Reads one line, and none of what follows it."""
-    return relay.makefile("rb", buffering=0).readline(256).decode(errors="replace")
-
-
 class CannotResume(Exception):
     pass
+
+
+class Meeting:
+    """Makes this side's requests about its meeting, each on a new connection."""
+
+    def __init__(self, address, role, ticket, key=None):
+        self.address, self.role, self.ticket, self.key = address, role, ticket, key
+        self.partner = "joiner" if role == "opener" else "opener"
+
+    def ask_counts(self):
+        deadline = time.monotonic() + COUNTS_PATIENCE
+        while True:
+            with socket.create_connection(self.address, COUNTS_PATIENCE) as relay:
+                relay.sendall(f"counts {self.ticket}\n".encode())
+                line = relay.makefile("rb").readline().decode(errors="replace")
+            if not line.startswith("error busy") or time.monotonic() >= deadline:
+                return line
+            time.sleep(1)
+
+    def resume(self, received, deadline):
+        """Returns a new connection, and how many of this side's bytes the relay has taken."""
+        relay = call(self.address, f"resume {self.key} {received}", RETRY_WITHIN / 2)
+        relay.settimeout(max(deadline - time.monotonic(), 0.1))
+        line = read_line(relay)
+        if taken := re.fullmatch(r"resumed (\d+)\n", line):
+            return relay, int(taken[1])
+        relay.close()
+
+        # The rest isn't shown, since on a strange network it could be an echo of the key.
+        refusal = re.match(r"error ([a-z-]+)(?=\s)", line)
+        if refusal and refusal[1] in ["no-such-key", "bad-offset"]:
+            raise CannotResume(refusal[0])
+        raise ConnectionError(refusal[0] if refusal else "the relay didn't answer")
+
+    def quit(self):
+        """Spares the other side a wait of five minutes, if the relay can be told in time."""
+
+        def tell_relay():
+            with contextlib.suppress(OSError), socket.create_connection(self.address) as relay:
+                relay.sendall(f"quit {self.key}\n".encode())
+                relay.recv(256)
+
+        start_thread(tell_relay).join(QUIT_WITHIN)
+
+
+class PlainChannel:
+    """Carries a transfer on one connection. `Link` has the same methods."""
+
+    def __init__(self, relay, meeting):
+        self.relay, self.meeting = relay, meeting
+
+        # This one can't resume, so it gives a silent link every chance to come back.
+        keep_alive(relay, False)
+        relay.settimeout(None)
+
+    def send(self, chunk):
+        self.relay.sendall(chunk)
+
+    def finish(self):
+        self.relay.shutdown(socket.SHUT_WR)
+
+    def receive(self):
+        """Returns some of the other side's bytes, or none once it has finished."""
+        return self.relay.recv(1 << 16)
+
+    def confirm(self, sent):
+        """Returns whether all of the input reached the other's computer."""
+        return sent == 0 or wait_for_delivery(self.meeting.ask_counts, self.meeting.role, sent)
+
+    def allow_clean_close(self):
+        reset_on_close(self.relay, False)
 
 
 class Link:
@@ -218,9 +234,8 @@ class Link:
     One thread does all the reading and writing of the real one, since a system only reports a reset
     once, and a read in another thread could then take it for a finish."""
 
-    def __init__(self, relay, address, ticket, key, role):
-        self.address, self.ticket, self.key, self.role = address, ticket, key, role
-        self.partner = "joiner" if role == "opener" else "opener"
+    def __init__(self, relay, meeting):
+        self.meeting = meeting
         self.outer, self.inner = socket.socketpair()
         self.inner.setblocking(False)
 
@@ -237,23 +252,21 @@ class Link:
         start_thread(self.run)
         start_thread(self.watch)
 
-    # These four are what `transfer` uses of a socket.
-
-    def sendall(self, chunk):
+    def send(self, chunk):
         try:
             self.outer.sendall(chunk)
         except OSError as error:
             raise self.failure or error
 
-    def shutdown(self, how):
-        self.outer.shutdown(how)
+    def finish(self):
+        self.outer.shutdown(socket.SHUT_WR)
 
-    def setsockopt(self, *option):
+    def allow_clean_close(self):
         with contextlib.suppress(OSError):  # It may be between connections.
-            self.relay.setsockopt(*option)
+            reset_on_close(self.relay, False)
 
-    def read1(self, size):
-        chunk = self.outer.recv(size)
+    def receive(self):
+        chunk = self.outer.recv(1 << 16)
         if not chunk:
             if not self.has_output_ended:
                 raise self.failure
@@ -262,23 +275,23 @@ class Link:
 
     def confirm(self, sent):
         if sent > 0:
-            return wait_for_delivery(self.ask_counts, self.role, sent)
+            return wait_for_delivery(self.ask_counts, self.meeting.role, sent)
 
         # There's nothing to confirm, but the finish may yet have to be sent again.
         with contextlib.suppress(OSError):
-            wait_for_delivery(self.ask_counts, self.role, sent)
+            wait_for_delivery(self.ask_counts, self.meeting.role, sent)
         return True
 
     def ask_counts(self):
         """Keeps trying for as long as the transfer may still be resumed."""
         while not self.failure:
             with contextlib.suppress(OSError):
-                line = ask_counts(self.address, self.ticket)
+                line = self.meeting.ask_counts()
                 if re.fullmatch(r"(counts|error) .*\n", line):
                     return line
             time.sleep(1)
-        line = ask_counts(self.address, self.ticket)
-        if (flow := flow_in(line, self.role)) and flow[1] == "sending":
+        line = self.meeting.ask_counts()
+        if (flow := flow_in(line, self.meeting.role)) and flow[1] == "sending":
             raise self.failure
         return line
 
@@ -345,7 +358,7 @@ class Link:
                 self.take_output(chunk := self.relay.recv(1 << 16))
                 self.has_read_finish = not chunk
             if self.relay in writable:
-                self.send()
+                self.send_input()
             if number := self.relay.getsockopt(socket.SOL_SOCKET, socket.SO_ERROR):
                 raise OSError(number, os.strerror(number))
         if self.doubt == "silent":
@@ -367,7 +380,7 @@ class Link:
         if was_held_up:
             self.size_buffer(self.relay)
 
-    def send(self):
+    def send_input(self):
         count = self.relay.send(self.unsent[0])
         chunk = self.unsent.popleft()
         if count < len(chunk):
@@ -405,7 +418,7 @@ class Link:
         while True:
             began = time.monotonic()
             try:
-                relay, taken = self.resume(began + RETRY_WITHIN)
+                relay, taken = self.meeting.resume(self.received, began + RETRY_WITHIN)
                 break
             except (OSError, CannotResume) as error:
                 if not loss:
@@ -425,20 +438,6 @@ class Link:
         if loss:
             self.report("back with the relay")
 
-    def resume(self, deadline):
-        relay = call(self.address, f"resume {self.key} {self.received}", RETRY_WITHIN / 2)
-        relay.settimeout(max(deadline - time.monotonic(), 0.1))
-        line = read_line(relay)
-        if taken := re.fullmatch(r"resumed (\d+)\n", line):
-            return relay, int(taken[1])
-        relay.close()
-
-        # The rest isn't shown, since on a strange network it could be an echo of the key.
-        refusal = re.match(r"error ([a-z-]+)(?=\s)", line)
-        if refusal and refusal[1] in ["no-such-key", "bad-offset"]:
-            raise CannotResume(refusal[0])
-        raise ConnectionError(refusal[0] if refusal else "the relay didn't answer")
-
     def report(self, news):
         with last_word:  # If the program is ending, this stops the thread instead.
             with contextlib.suppress(OSError):
@@ -448,7 +447,7 @@ class Link:
         # The other side's bytes may all be here, with only their finish lost in the break.
         with contextlib.suppress(OSError):
             if not self.has_output_ended:
-                flow = flow_in(ask_counts(self.address, self.ticket), self.partner)
+                flow = flow_in(self.meeting.ask_counts(), self.meeting.partner)
                 self.has_output_ended = flow == (self.received, "finished")
 
         self.failure = failure
@@ -480,12 +479,12 @@ class Link:
     def check_counts(self):
         """Returns "silent" if the link looks dead, or "stuck" if the other side may just be slow."""
         try:
-            line = ask_counts(self.address, self.ticket)
+            line = self.meeting.ask_counts()
         except ConnectionResetError:
             return None  # A crowded relay does that.
         except OSError:
             return "silent"
-        own, theirs = flow_in(line, self.role), flow_in(line, self.partner)
+        own, theirs = flow_in(line, self.meeting.role), flow_in(line, self.meeting.partner)
         if not own or not theirs:
             return None
 
@@ -500,41 +499,62 @@ class Link:
         return None
 
 
-def transfer(relay, incoming, confirm):
+def read_input():
+    with exit_on_error("the transfer was cut short while sending"):
+        chunk = os.read(0, 1 << 16)
+        if not chunk and INPUT_IS_TERMINAL and not os.isatty(0):
+            raise OSError("the terminal hung up")  # That reads just like Ctrl-D.
+        return chunk
+
+
+def send_input(channel, may_receive):
+    """Returns how many bytes there were. An empty input is finished before anything is received."""
+    sent = 0
+    try:
+        if not select.select([0], [], [], 0)[0]:
+            may_receive.set()
+        while chunk := read_input():
+            may_receive.set()
+            channel.send(chunk)
+            sent += len(chunk)
+        channel.finish()
+    finally:
+        may_receive.set()
+    return sent
+
+
+def receive_output(channel, may_receive):
+    may_receive.wait()
+    with exit_on_error("the transfer was cut short while receiving"):
+        while chunk := channel.receive():
+            write_all(1, chunk)
+        os.close(1)  # Whatever reads the output may be waiting for its end before it answers.
+
+
+def transfer(channel):
     # Ctrl-C also ends a program that feeds this one, which looks like the end of the input. So the
     # thread that sends is the one that takes signals, and it's stopped before it can finish.
     may_receive = threading.Event()
-    receiver = threading.Thread(target=receive_output, args=(incoming, may_receive), daemon=True)
-    receiver.start()
+    receiver = start_thread(receive_output, channel, may_receive)
 
     # Whatever the relay does with this side's bytes, the other side's are written out first.
     with exit_on_error("the transfer was cut short while sending", but_first=receiver.join):
-        sent = send_input(relay, may_receive)
+        sent = send_input(channel, may_receive)
 
     # This asks at once, since the counts could be forgotten before a slow output has been written.
     with exit_on_error("couldn't find out whether the input arrived", but_first=receiver.join):
-        has_arrived = confirm(sent)
+        has_arrived = channel.confirm(sent)
     receiver.join()
     if not has_arrived:
         give_up("the transfer was cut short: some of the input may not have arrived")
-    reset_on_close(relay, False)
+    channel.allow_clean_close()
 
 
-def begin(relay, address, role, ticket, key=None):
-    global place
-    place = key and (address, key)
-    say(f"joined {ticket}")
-    if key:
-        link = Link(relay, address, ticket, key, role)
-        return transfer(link, link, link.confirm)
-
-    def confirm(sent):
-        return sent == 0 or wait_for_delivery(lambda: ask_counts(address, ticket), role, sent)
-
-    # This one can't resume, so it gives a silent link every chance to come back.
-    keep_alive(relay, False)
-    relay.settimeout(None)
-    transfer(relay, relay.makefile("rb"), confirm)
+def begin(relay, meeting):
+    if meeting.key:
+        on_failure.append(meeting.quit)
+    say(f"joined {meeting.ticket}")
+    transfer(Link(relay, meeting) if meeting.key else PlainChannel(relay, meeting))
 
 
 def parse_address(host_and_port):
@@ -557,7 +577,7 @@ def meet(host_and_port, request):
             line = read_line(relay).strip() or "error the relay hung up"
         kind, _, rest = line.partition(" ")
         if kind == "joined":
-            return begin(relay, address, role, *rest.split(" ", 1))
+            return begin(relay, Meeting(address, role, *rest.split(" ", 1)))
         say(line)
         if kind == "code":
             role = "opener"
