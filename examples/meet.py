@@ -11,6 +11,7 @@ picks the transfer up again if it loses the relay. One WORD may be _, if you did
 """
 import collections
 import contextlib
+import enum
 import os
 import re
 import select
@@ -68,6 +69,12 @@ def say_last(reason, end_program):
         for work in on_failure:
             work()
         end_program()
+
+
+def report(news):
+    with last_word:  # If the program is ending, this stops the thread instead.
+        with contextlib.suppress(OSError):
+            say(f"meet.py: {news}")
 
 
 def give_up(reason):
@@ -201,7 +208,7 @@ class Meeting:
 
 
 class PlainChannel:
-    """Carries a transfer on one connection. `Link` has the same methods."""
+    """Carries a transfer on one connection. `ResumableChannel` has the same methods."""
 
     def __init__(self, relay, meeting):
         self.relay, self.meeting = relay, meeting
@@ -228,63 +235,46 @@ class PlainChannel:
         reset_on_close(self.relay, False)
 
 
-class Link:
-    """Stands in for the connection to the relay, and replaces the real one whenever that breaks.
-
-    One thread does all the reading and writing of the real one, since a system only reports a reset
-    once, and a read in another thread could then take it for a finish."""
+class ResumableChannel:
+    """Carries a transfer on as many connections as it takes. It passes the bytes through a socket
+    pair to a `Carrier`, which has a thread of its own, and a `Watchdog` has another."""
 
     def __init__(self, relay, meeting):
         self.meeting = meeting
-        self.outer, self.inner = socket.socketpair()
-        self.inner.setblocking(False)
-
-        self.kept, self.unsent = collections.deque(), collections.deque()
-        self.oldest = self.sent = 0  # `kept` has the input between these two offsets.
-        self.has_input_ended = False
-
-        self.unwritten, self.received = b"", 0
-        self.has_output_ended = False
-        self.is_written_out = threading.Event()
-
-        self.failure, self.is_partner_slow = None, False
-        self.adopt(relay)
-        start_thread(self.run)
-        start_thread(self.watch)
+        self.to_carrier, to_channel = socket.socketpair()
+        self.carrier = Carrier(relay, meeting, to_channel)
+        start_thread(self.carrier.run)
+        start_thread(Watchdog(self.carrier, meeting).run)
 
     def send(self, chunk):
         try:
-            self.outer.sendall(chunk)
+            self.to_carrier.sendall(chunk)
         except OSError as error:
-            raise self.failure or error
+            raise self.carrier.failure or error
 
     def finish(self):
-        self.outer.shutdown(socket.SHUT_WR)
-
-    def allow_clean_close(self):
-        with contextlib.suppress(OSError):  # It may be between connections.
-            reset_on_close(self.relay, False)
+        self.to_carrier.shutdown(socket.SHUT_WR)
 
     def receive(self):
-        chunk = self.outer.recv(1 << 16)
+        chunk = self.to_carrier.recv(1 << 16)
         if not chunk:
-            if not self.has_output_ended:
-                raise self.failure
-            self.is_written_out.set()
+            if not self.carrier.incoming.is_whole:
+                raise self.carrier.failure
+            self.carrier.incoming.is_written_out.set()
         return chunk
 
     def confirm(self, sent):
         if sent > 0:
-            return wait_for_delivery(self.ask_counts, self.meeting.role, sent)
+            return wait_for_delivery(self.keep_asking_counts, self.meeting.role, sent)
 
         # There's nothing to confirm, but the finish may yet have to be sent again.
         with contextlib.suppress(OSError):
-            wait_for_delivery(self.ask_counts, self.meeting.role, sent)
+            wait_for_delivery(self.keep_asking_counts, self.meeting.role, sent)
         return True
 
-    def ask_counts(self):
+    def keep_asking_counts(self):
         """Keeps trying for as long as the transfer may still be resumed."""
-        while not self.failure:
+        while not self.carrier.failure:
             with contextlib.suppress(OSError):
                 line = self.meeting.ask_counts()
                 if re.fullmatch(r"(counts|error) .*\n", line):
@@ -292,96 +282,30 @@ class Link:
             time.sleep(1)
         line = self.meeting.ask_counts()
         if (flow := flow_in(line, self.meeting.role)) and flow[1] == "sending":
-            raise self.failure
+            raise self.carrier.failure
         return line
 
-    def is_held_up(self):
-        return len(self.unwritten) >= MAX_UNWRITTEN
+    def allow_clean_close(self):
+        with contextlib.suppress(OSError):  # It may be between connections.
+            reset_on_close(self.carrier.connection.relay, False)
 
-    def size_buffer(self, relay):
-        # What's acknowledged but unread has to stay under the mebibyte that the relay keeps. While
-        # the output is held up, a resume goes back over all of that, so it's far less.
-        size = 64 << 10 if self.is_held_up() else 384 << 10
-        relay.setsockopt(socket.SOL_SOCKET, socket.SO_RCVBUF, size)
 
-    def adopt(self, relay):
-        self.size_buffer(relay)
-        keep_alive(relay, True)
-        relay.setblocking(False)
-        self.has_sent_finish = self.has_read_finish = False
-        self.doubt = self.counted = None
-        self.relay = relay
+class Outgoing:
+    """This side's bytes. The latest that were sent are kept, in case the relay didn't take them."""
 
-    def run(self):
-        try:
-            while True:
-                try:
-                    self.carry()
-                    loss = None
-                except OSError as error:
-                    loss = error
-                unread = self.drop_connection()
-                if not self.is_held_up():
-                    self.take_output(unread)
-                    unread = b""
-                self.come_back(loss)
-        except CannotResume as reason:
-            self.take_output(unread)  # The meeting may be over, and then this is the only copy.
-            self.fail(ConnectionError(reason))
+    def __init__(self):
+        self.kept, self.unsent = collections.deque(), collections.deque()
+        self.oldest = self.sent = 0  # `kept` has the input between these two offsets.
+        self.has_ended = False
 
-    def carry(self):
-        """Carries bytes until the connection breaks, or returns if this side's seem to be stuck."""
-        while not self.doubt:
-            if self.has_input_ended and not self.unsent and not self.has_sent_finish:
-                self.relay.shutdown(socket.SHUT_WR)
-                self.has_sent_finish = True
-            if self.has_read_finish and not self.has_output_ended:
-                self.has_output_ended = True
-                self.inner.shutdown(socket.SHUT_WR)
-
-            to_read, to_write = [], []
-            if self.unwritten:
-                to_write.append(self.inner)
-            elif not self.has_read_finish:
-                to_read.append(self.relay)
-            if self.unsent:
-                to_write.append(self.relay)
-            elif not self.has_input_ended:
-                to_read.append(self.inner)
-            readable, writable, _ = select.select(to_read, to_write, [], 0.25)
-
-            if self.inner in readable:
-                self.take_input()
-            if self.inner in writable:
-                self.write_output()
-            if self.relay in readable:
-                self.take_output(chunk := self.relay.recv(1 << 16))
-                self.has_read_finish = not chunk
-            if self.relay in writable:
-                self.send_input()
-            if number := self.relay.getsockopt(socket.SOL_SOCKET, socket.SO_ERROR):
-                raise OSError(number, os.strerror(number))
-        if self.doubt == "silent":
-            raise TimeoutError("the link has gone silent")
-
-    def take_input(self):
-        if chunk := self.inner.recv(1 << 16):
+    def take_from(self, channel):
+        if chunk := channel.recv(1 << 16):
             self.unsent.append(chunk)
         else:
-            self.has_input_ended = True
+            self.has_ended = True
 
-    def take_output(self, chunk):
-        self.unwritten += chunk
-        self.received += len(chunk)
-
-    def write_output(self):
-        was_held_up = self.is_held_up()
-        self.unwritten = self.unwritten[self.inner.send(self.unwritten) :]
-        if was_held_up:
-            self.size_buffer(self.relay)
-
-    def send_input(self):
-        count = self.relay.send(self.unsent[0])
+    def send_to(self, relay):
+        count = relay.send(self.unsent[0])
         chunk = self.unsent.popleft()
         if count < len(chunk):
             self.unsent.appendleft(chunk[count:])
@@ -404,98 +328,249 @@ class Link:
             self.unsent.appendleft(chunk)
             self.sent -= len(chunk)
 
-    def drop_connection(self):
+
+class Incoming:
+    """The other side's bytes, on their way to the output."""
+
+    def __init__(self):
+        self.unwritten = b""
+        self.received = 0  # over all connections
+        self.is_whole = False
+        self.is_written_out = threading.Event()
+
+    def add(self, chunk):
+        self.unwritten += chunk
+        self.received += len(chunk)
+
+    def write_to(self, channel):
+        self.unwritten = self.unwritten[channel.send(self.unwritten) :]
+
+    def is_held_up(self):
+        return len(self.unwritten) >= MAX_UNWRITTEN
+
+
+class Doubt(enum.Enum):
+    SILENT = enum.auto()  # The link looks dead.
+    STUCK = enum.auto()  # This side's bytes stand still, but the other side may just be slow.
+
+
+class Connection:
+    """One of a resumable transfer's connections, and all that starts afresh with the next."""
+
+    def __init__(self, relay, incoming, is_partner_slow=False):
+        self.relay = relay
+        self.is_partner_slow = is_partner_slow  # The last one was stuck, and not dead.
+        self.has_sent_finish = self.has_read_finish = False
+
+        # The watchdog sets these.
+        self.doubt = None
+        self.counted = None  # this side's bytes in the latest counts
+
+        self.size_buffer(incoming)
+        keep_alive(relay, True)
+        relay.setblocking(False)
+
+    def size_buffer(self, incoming):
+        # What's acknowledged but unread has to stay under the mebibyte that the relay keeps. While
+        # the output is held up, a resume goes back over all of that, so it's far less.
+        size = 64 << 10 if incoming.is_held_up() else 384 << 10
+        self.relay.setsockopt(socket.SOL_SOCKET, socket.SO_RCVBUF, size)
+
+    def drop(self):
         """Returns what had arrived unread. It peeks, since on a live link a read brings more."""
         with self.relay, contextlib.suppress(OSError):
             return self.relay.recv(RELAY_KEEPS, socket.MSG_PEEK)
         return b""
 
-    def come_back(self, loss):
-        """Resumes. Without a `loss`, it says nothing unless the link turns out to have been dead."""
-        if loss:
-            self.report(f"lost the relay: {loss}")
+
+class Outage:
+    """Tells the user once that the relay has been lost, and once that it's back. A resume that
+    only finds the other side slow says neither."""
+
+    def __init__(self):
+        self.has_begun = False
+
+    def begin(self, cause):
+        if not self.has_begun:
+            self.has_begun = True
+            report(f"lost the relay: {cause}")
+
+    def end(self):
+        if self.has_begun:
+            report("back with the relay")
+
+
+class Carrier:
+    """Moves bytes between a channel and the relay, and replaces the connection whenever it breaks.
+
+    One thread does all the reading and writing of a connection, since a system only reports a reset
+    once, and a read in another thread could then take it for a finish. Other threads only look at
+    its state, apart from a connection's `doubt` and `counted`, and `is_written_out`."""
+
+    def __init__(self, relay, meeting, channel):
+        self.meeting, self.channel = meeting, channel
+        channel.setblocking(False)
+        self.outgoing, self.incoming = Outgoing(), Incoming()
+        self.connection = Connection(relay, self.incoming)
+        self.failure = None  # why it has given up
+
+    def run(self):
+        try:
+            while True:
+                try:
+                    self.carry()
+                    error = None
+                except OSError as raised:
+                    error = raised
+                unread = self.connection.drop()
+                if not self.incoming.is_held_up():
+                    self.incoming.add(unread)
+                    unread = b""
+                self.come_back(error)
+        except CannotResume as reason:
+            self.incoming.add(unread)  # The meeting may be over, and then this is the only copy.
+            self.fail(ConnectionError(reason))
+
+    def carry(self):
+        """Carries bytes until the connection breaks, or returns if this side's seem to be stuck."""
+        connection, outgoing, incoming = self.connection, self.outgoing, self.incoming
+        relay, channel = connection.relay, self.channel
+        while not connection.doubt:
+            if outgoing.has_ended and not outgoing.unsent and not connection.has_sent_finish:
+                relay.shutdown(socket.SHUT_WR)
+                connection.has_sent_finish = True
+            if connection.has_read_finish and not incoming.is_whole:
+                incoming.is_whole = True
+                channel.shutdown(socket.SHUT_WR)
+
+            to_read, to_write = [], []
+            if incoming.unwritten:
+                to_write.append(channel)
+            elif not connection.has_read_finish:
+                to_read.append(relay)
+            if outgoing.unsent:
+                to_write.append(relay)
+            elif not outgoing.has_ended:
+                to_read.append(channel)
+            readable, writable, _ = select.select(to_read, to_write, [], 0.25)
+
+            if channel in readable:
+                outgoing.take_from(channel)
+            if channel in writable:
+                was_held_up = incoming.is_held_up()
+                incoming.write_to(channel)
+                if was_held_up:
+                    connection.size_buffer(incoming)
+            if relay in readable:
+                incoming.add(chunk := relay.recv(1 << 16))
+                connection.has_read_finish = not chunk
+            if relay in writable:
+                outgoing.send_to(relay)
+            if number := relay.getsockopt(socket.SOL_SOCKET, socket.SO_ERROR):
+                raise OSError(number, os.strerror(number))
+        if connection.doubt is Doubt.SILENT:
+            raise TimeoutError("the link has gone silent")
+
+    def come_back(self, error):
+        """Replaces the connection, which broke with this error, or was only stuck if it's None."""
+        outage = Outage()
+        if error:
+            outage.begin(error)
+        relay, taken = self.keep_resuming(outage)
+
+        # If the other side were the one holding things up, the relay would have had bytes in hand.
+        if taken == self.connection.counted and taken < self.outgoing.sent:
+            outage.begin("the link has gone silent")
+        self.outgoing.go_back_to(taken)
+        self.connection = Connection(relay, self.incoming, is_partner_slow=not outage.has_begun)
+        outage.end()
+
+    def keep_resuming(self, outage):
         deadline = time.monotonic() + RETRY_FOR
         while True:
             began = time.monotonic()
             try:
-                relay, taken = self.meeting.resume(self.received, began + RETRY_WITHIN)
-                break
-            except (OSError, CannotResume) as error:
-                if not loss:
-                    self.report(f"lost the relay: {(loss := error)}")
-                if isinstance(error, CannotResume):
-                    raise
+                return self.meeting.resume(self.incoming.received, began + RETRY_WITHIN)
+            except CannotResume as refusal:
+                outage.begin(refusal)
+                raise
+            except OSError as error:
+                outage.begin(error)
                 if began >= deadline:
                     raise CannotResume(f"couldn't resume for five minutes: {error}")
             time.sleep(max(0, began + 1 - time.monotonic()))
 
-        # If the other side were the one holding things up, the relay would have had bytes in hand.
-        if not loss and taken == self.counted and taken < self.sent:
-            self.report(loss := "lost the relay: the link has gone silent")
-        self.is_partner_slow = not loss
-        self.go_back_to(taken)
-        self.adopt(relay)
-        if loss:
-            self.report("back with the relay")
-
-    def report(self, news):
-        with last_word:  # If the program is ending, this stops the thread instead.
-            with contextlib.suppress(OSError):
-                say(f"meet.py: {news}")
-
     def fail(self, failure):
+        incoming = self.incoming
+
         # The other side's bytes may all be here, with only their finish lost in the break.
         with contextlib.suppress(OSError):
-            if not self.has_output_ended:
+            if not incoming.is_whole:
                 flow = flow_in(self.meeting.ask_counts(), self.meeting.partner)
-                self.has_output_ended = flow == (self.received, "finished")
+                incoming.is_whole = flow == (incoming.received, "finished")
 
         self.failure = failure
-        self.inner.setblocking(True)
-        if self.unwritten:
-            self.inner.sendall(self.unwritten)
-        self.inner.shutdown(socket.SHUT_RDWR)
-        if not self.has_input_ended:
-            self.is_written_out.wait()
+        self.channel.setblocking(True)
+        if incoming.unwritten:
+            self.channel.sendall(incoming.unwritten)
+        self.channel.shutdown(socket.SHUT_RDWR)
+        if not self.outgoing.has_ended:
+            incoming.is_written_out.wait()
             give_up(f"the transfer was cut short while sending: {failure}")
 
-    def watch(self):
-        """Keepalives only notice a dead link while it's idle, so this goes by the counts too."""
+
+class Watchdog:
+    """Keepalives only notice a dead link while it's idle, so this goes by the counts too. If they
+    leave it in doubt twice running, it has the carrier replace the connection."""
+
+    def __init__(self, carrier, meeting):
+        self.carrier, self.meeting = carrier, meeting
+
+    def run(self):
         earlier = None
-        while not self.failure:
-            before = self.relay, self.received
-            for _ in range(CHECK_EVERY):
-                time.sleep(1)
-                # After both finishes no reset can come, though a tunnel may still lose the bytes.
-                if self.has_sent_finish and self.has_read_finish and not self.is_partner_slow:
-                    break
-            doubt = self.check_counts() if (self.relay, self.received) == before else None
-            if (self.relay, self.received) != before:
+        while not self.carrier.failure:
+            connection, before = self.carrier.connection, self.progress()
+            self.wait_for_next_check()
+            doubt = self.check_counts(connection) if self.progress() == before else None
+            if self.progress() != before:
                 doubt = None
             if doubt and earlier:
-                self.doubt = doubt
+                connection.doubt = doubt
             earlier = doubt
 
-    def check_counts(self):
-        """Returns "silent" if the link looks dead, or "stuck" if the other side may just be slow."""
+    def progress(self):
+        return self.carrier.connection, self.carrier.incoming.received
+
+    def wait_for_next_check(self):
+        for _ in range(CHECK_EVERY):
+            time.sleep(1)
+
+            # After both finishes no reset can come, though a tunnel may still lose the bytes.
+            latest = self.carrier.connection
+            if latest.has_sent_finish and latest.has_read_finish and not latest.is_partner_slow:
+                return
+
+    def check_counts(self, connection):
+        """Returns a `Doubt`, or None if the counts give no cause for one."""
         try:
             line = self.meeting.ask_counts()
         except ConnectionResetError:
             return None  # A crowded relay does that.
         except OSError:
-            return "silent"
+            return Doubt.SILENT
         own, theirs = flow_in(line, self.meeting.role), flow_in(line, self.meeting.partner)
         if not own or not theirs:
             return None
 
-        is_listening = not self.unwritten and not self.has_read_finish
-        if is_listening and theirs != (self.received, "sending"):
-            return "silent"
-        has_stood_still, self.counted = own == (self.counted, "sending"), own[0]
-        if theirs[0] - self.received > RELAY_KEEPS:
+        outgoing, incoming = self.carrier.outgoing, self.carrier.incoming
+        is_listening = not incoming.unwritten and not connection.has_read_finish
+        if is_listening and theirs != (incoming.received, "sending"):
+            return Doubt.SILENT
+        has_stood_still, connection.counted = own == (connection.counted, "sending"), own[0]
+        if theirs[0] - incoming.received > RELAY_KEEPS:
             return None  # A tunnel is holding those bytes, and a resume would lose them for good.
-        if has_stood_still and (self.counted < self.sent or self.has_sent_finish):
-            return "stuck"
+        if has_stood_still and (connection.counted < outgoing.sent or connection.has_sent_finish):
+            return Doubt.STUCK
         return None
 
 
@@ -554,7 +629,7 @@ def begin(relay, meeting):
     if meeting.key:
         on_failure.append(meeting.quit)
     say(f"joined {meeting.ticket}")
-    transfer(Link(relay, meeting) if meeting.key else PlainChannel(relay, meeting))
+    transfer(ResumableChannel(relay, meeting) if meeting.key else PlainChannel(relay, meeting))
 
 
 def parse_address(host_and_port):
