@@ -3,68 +3,46 @@
 
     PROGRAM=tmp/main PORT=9000 slow/limits.py
 """
-import contextlib
 import os
 import random
 import resource
-import socket
-import struct
-import subprocess
-import threading
+import sys
 import time
 
-PORT = int(os.environ["PORT"])
+sys.path.insert(0, os.path.join(os.path.dirname(__file__), "..", "test"))
+from helpers.callers import call, expect_line, finish, in_background, pass_on, read_all, reset
+from helpers.relay import megabytes_in, running_relay
+
 MAX_MEETINGS = 250_000
 MAX_PLACES = 1024
 WAITING = 8_000
 PAUSE = 300  # This is longer than the kernel waits for keepalives, or keeps a closed socket.
 
 
-def call(request, number):
-    """Sends a request, from a different address for every 400 numbers."""
+def call_as(number, request):
+    """Calls from a different address for every 400 numbers."""
     source = f"127.1.{number // 400 // 250}.{number // 400 % 250 + 1}"
-    caller = socket.socket()
-    caller.settimeout(2 * PAUSE)
-    caller.setsockopt(socket.IPPROTO_IP, 24, 1)  # IP_BIND_ADDRESS_NO_PORT
-    caller.bind((source, 0))
-    caller.connect(("127.0.0.1", PORT))
-    caller.sendall(request + b"\n")
-    return caller
+    return call(request, source=source, timeout=2 * PAUSE)
 
 
-def reply(caller):
-    line = caller.recv(256, socket.MSG_PEEK)
-    return caller.recv(line.index(b"\n") + 1).strip()
-
-
-def join(opener_reply, number):
-    joiner = call(opener_reply.replace(b"code", b"join", 1), number)
-    assert reply(joiner).startswith(b"joined ")
+def join_as(number, code):
+    joiner = call_as(number, "join " + code)
+    expect_line(joiner, "joined")
     return joiner
 
 
-def read_all(caller):
-    return caller.makefile("rb").read()
-
-
-def finish(caller, payload):
-    caller.sendall(payload)
-    caller.shutdown(socket.SHUT_WR)
-
-
 def report(what):
-    status = open(f"/proc/{relay.pid}/status").read()
-    peak = status.split("VmHWM:")[1].split()[0]
+    peak = megabytes_in(relay, "VmHWM")
     ticks = sum(map(int, open(f"/proc/{relay.pid}/stat").read().split()[13:15]))
     elapsed = time.monotonic() - began
-    print(f"{what}: at {elapsed:.0f} s, {ticks / 100} s of CPU, peak {int(peak) >> 10} MB", flush=True)
+    print(f"{what}: at {elapsed:.0f} s, {ticks / 100} s of CPU, peak {peak:.0f} MB", flush=True)
 
 
 def start_paused_transfer(size):
-    payload, opener = random.randbytes(size), call(b"open", 0)
-    joiner = join(reply(opener), 0)
+    payload, opener = random.randbytes(size), call_as(0, "open")
+    joiner = join_as(0, expect_line(opener, "code"))
     finish(joiner, b"")
-    threading.Thread(target=finish, args=(opener, payload), daemon=True).start()
+    in_background(finish, opener, payload)
     return payload, opener, joiner
 
 
@@ -73,36 +51,23 @@ def fill_places():
     payload, held = random.randbytes(3_000_000), []
     for place in range(MAX_PLACES):
         number = 3 * MAX_MEETINGS + place // (MAX_PLACES // 4) * 400
-        opener = call(b"resumable open", number)
-        joiner = join(reply(opener), number)
-        key = reply(opener).split()[2]
-        for sender, receiver in (opener, joiner), (joiner, opener):
-            threading.Thread(target=sender.sendall, args=(payload,), daemon=True).start()
-            assert receiver.makefile("rb").read(len(payload)) == payload
+        opener = call_as(number, "resumable open")
+        joiner = join_as(number, expect_line(opener, "code"))
+        key = expect_line(opener, "joined").split()[1]
+        pass_on(opener, joiner, payload)
+        pass_on(joiner, opener, payload)
         held.append((key, opener, joiner))
-    assert reply(call(b"resumable open", 4 * MAX_MEETINGS)).startswith(b"error busy ")
+    assert expect_line(call_as(4 * MAX_MEETINGS, "resumable open"), "error").startswith("busy ")
     report(f"{MAX_PLACES} places")
     time.sleep(10)
     report("still held")
 
     for key, opener, joiner in held:
-        with opener, joiner, call(b"resume %s %d" % (key, len(payload) - (1 << 20)), 0) as back:
-            assert reply(back) == b"resumed %d" % len(payload)
+        with opener, joiner, call_as(0, f"resume {key} {len(payload) - (1 << 20)}") as back:
+            assert expect_line(back, "resumed") == str(len(payload))
             finish(joiner, b"")
-            assert read_all(back) == payload[-(1 << 20) :]
+            assert read_all(back) == (payload[-(1 << 20) :], True)
     report("all resumed")
-
-
-@contextlib.contextmanager
-def running_relay():
-    command = [os.environ["PROGRAM"], "--listen", f"127.0.0.1:{PORT}"]
-    relay = subprocess.Popen(command, stdout=subprocess.PIPE)
-    try:
-        assert relay.stdout.readline().startswith(b"listening on ")
-        yield relay
-    finally:
-        relay.kill()
-        relay.wait()
 
 
 _, most_files = resource.getrlimit(resource.RLIMIT_NOFILE)
@@ -115,27 +80,26 @@ with running_relay() as relay:
     began = time.monotonic()
     paused = [start_paused_transfer(size) for size in [500_000, 50_000_000]]
 
-    openers = [call(b"open", number) for number in range(WAITING)]
-    codes = [reply(opener) for opener in openers]
+    openers = [call_as(number, "open") for number in range(WAITING)]
+    codes = [expect_line(opener, "code") for opener in openers]
     report(f"{WAITING} waiting")
     time.sleep(10)
     report("still waiting")
 
     for number in range(WAITING, WAITING + MAX_MEETINGS - len(paused) - len(openers)):
-        with call(b"open", number) as opener:
-            assert reply(opener).startswith(b"code ")
-            opener.setsockopt(socket.SOL_SOCKET, socket.SO_LINGER, struct.pack("ii", 1, 0))
-    assert reply(call(b"open", 2 * MAX_MEETINGS)).startswith(b"error busy ")
+        expect_line(opener := call_as(number, "open"), "code")
+        reset(opener)
+    assert expect_line(call_as(2 * MAX_MEETINGS, "open"), "error").startswith("busy ")
     report(f"{MAX_MEETINGS} meetings")
 
     # A full relay still serves those who have a code.
     for number, (opener, code) in enumerate(zip(openers, codes)):
-        with opener, join(code, number) as joiner:
-            finish(opener, code)
-            assert read_all(joiner) == code
+        with opener, join_as(number, code) as joiner:
+            finish(opener, code.encode())
+            assert read_all(joiner) == (code.encode(), True)
     report("all joined")
 
     time.sleep(max(0, began + PAUSE - time.monotonic()))
     for payload, _, joiner in paused:
-        assert read_all(joiner) == payload
+        assert read_all(joiner) == (payload, True)
     report("paused receivers got everything")

@@ -1,68 +1,19 @@
 #!/usr/bin/env python3
 """Runs the built relay on real sockets, for what a simulation can't show: the kernel's buffers
 and resets, large transfers and many callers."""
-import contextlib
 import hashlib
 import itertools
-import os
 import random
 import re
-import resource
 import socket
-import struct
-import subprocess
 import time
 from concurrent.futures import ThreadPoolExecutor
 
-PORT = int(os.environ["PORT"])
+from helpers.callers import call, counts, expect_line, finish, pass_on, read_all, read_line, reset
+from helpers.relay import megabytes_in, running_relay
+
 MB = 1 << 20
 threads = ThreadPoolExecutor(4)
-
-
-@contextlib.contextmanager
-def running_relay(open_files=None, memory=None):
-    def limit_files():
-        resource.setrlimit(resource.RLIMIT_NOFILE, (open_files, open_files))
-
-    relay = subprocess.Popen(
-        [os.environ["PROGRAM"], "--listen", f"127.0.0.1:{PORT}"],
-        stdout=subprocess.PIPE,
-        preexec_fn=limit_files if open_files else None,
-        env={**os.environ, "STET_MEMORY": memory} if memory else None,
-    )
-    try:
-        assert relay.stdout.readline().startswith(b"listening on ")
-        yield relay
-    finally:
-        relay.kill()
-        relay.wait()
-
-
-def call(request, receive_buffer=None, source=None, ending=b"\n"):
-    caller = socket.socket()
-    if source:
-        caller.bind((source, 0))
-    caller.settimeout(60)
-    if receive_buffer:
-        caller.setsockopt(socket.SOL_SOCKET, socket.SO_RCVBUF, receive_buffer)
-    caller.connect(("127.0.0.1", PORT))
-    caller.sendall(request.encode() + ending)
-    return caller
-
-
-def read_line(caller):
-    line = b""
-    while not line.endswith(b"\n"):
-        byte = caller.recv(1)
-        assert byte, f"the line ended early: {line}"
-        line += byte
-    return line.decode().strip()
-
-
-def expect_line(caller, word):
-    first, _, rest = read_line(caller).partition(" ")
-    assert first == word, f"expected {word}, but got {first} {rest}"
-    return rest
 
 
 def pair(joiner_buffer=None):
@@ -71,31 +22,6 @@ def pair(joiner_buffer=None):
     ticket = expect_line(opener, "joined")
     assert expect_line(joiner, "joined") == ticket
     return opener, joiner, ticket
-
-
-def counts(ticket):
-    return expect_line(call("counts " + ticket), "counts")
-
-
-def read_all(caller):
-    """Returns what arrived, and whether it ended cleanly."""
-    received = bytearray()
-    try:
-        while chunk := caller.recv(MB):
-            received += chunk
-    except ConnectionResetError:
-        return received, False
-    return received, True
-
-
-def finish(caller, payload):
-    caller.sendall(payload)
-    caller.shutdown(socket.SHUT_WR)
-
-
-def reset(caller):
-    caller.setsockopt(socket.SOL_SOCKET, socket.SO_LINGER, struct.pack("ii", 1, 0))
-    caller.close()
 
 
 def send_until_refused(caller):
@@ -240,7 +166,7 @@ def many_pairs_at_once():
     openers = [call("open") for _ in range(300)]
     codes = [expect_line(opener, "code") for opener in openers]
     for a, b in itertools.combinations(codes, 2):
-        assert sum(x != y for x, y in zip(a.split(), b.split())) >= 2
+        assert sum(x != y for x, y in zip(a.split(), b.split())) >= 3
 
     joiners = [call("join " + code) for code in codes]
     for number, (opener, joiner) in enumerate(zip(openers, joiners)):
@@ -356,12 +282,6 @@ def resume(key, received, source=None):
     return caller, int(expect_line(caller, "resumed"))
 
 
-def pass_on(sender, receiver, payload):
-    sending = threads.submit(sender.sendall, payload)
-    assert receiver.makefile("rb").read(len(payload)) == payload
-    sending.result()
-
-
 def resumed_side_goes_back_a_mebibyte():
     payload = random.randbytes(5_000_000)
     opener, key, joiner, _, ticket = resumable_pair()
@@ -429,7 +349,7 @@ def quit_right_behind_a_finish_loses_nothing():
 def one_address_does_not_use_up_the_room_for_resuming():
     payload = random.randbytes(2_000_000)
     for open_files, memory, share in [(None, "3072M", 64), (256, "3072M", 40), (None, "128M", 2)]:
-        with running_relay(open_files, memory):
+        with running_relay(open_files=open_files, memory=memory):
             held = []
             while code := hog_calls("resumable open", held):
                 if not hog_calls("resumable join " + code, held):
@@ -445,10 +365,6 @@ def one_address_does_not_use_up_the_room_for_resuming():
             opener, key, joiner, _, _ = resumable_pair(("127.0.0.3", "127.0.0.4"))
             reset(opener)
             pass_on(joiner, resume(key, 0, "127.0.0.3")[0], payload)
-
-
-def megabytes_in(relay):
-    return int(re.search(r"VmRSS:\s+(\d+)", open(f"/proc/{relay.pid}/status").read())[1]) >> 10
 
 
 def sides_that_finished_and_quit_stay_within_their_share():
