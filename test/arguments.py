@@ -3,37 +3,28 @@
 import itertools
 import random
 import socket
-import subprocess
-import sys
-from subprocess import DEVNULL, PIPE
+from subprocess import DEVNULL
 
-sys.dont_write_bytecode = True
-from resuming import MEET, PORT, children, running_relay
-
-RELAY = f"127.0.0.1:{PORT}"
+from helpers.checks import time_limit
+from helpers.clients import Client
+from helpers.relay import PORT, address_at, running_relay
 
 
-def start(*arguments, stdin=PIPE):
-    command = [sys.executable, MEET, *arguments]
-    children.append(client := subprocess.Popen(command, stdin=stdin, stdout=PIPE, stderr=PIPE))
-    return client
-
-
-def run(*arguments):
+def run(*request, **options):
     """Runs a client whose input is `hello`, and returns its status and its lines."""
-    client = start(*arguments)
+    client = Client(*request, **options)
     _, said = client.communicate(b"hello")
     return client.returncode, said.decode().splitlines()
 
 
 def line_break_after_the_code_is_a_space(prefix, line_break):
-    opener = start(RELAY, "open", stdin=DEVNULL)
-    words = opener.stderr.readline().decode().strip().removeprefix("code ") + line_break
+    opener = Client("open", stdin=DEVNULL)
+    words = opener.expect_line("code ") + line_break
 
-    status, lines = run(RELAY, *prefix, "join", words + "more")
+    status, lines = run(*prefix, "join", words + "more")
     assert status == 1 and len(lines) == 1 and lines[0].startswith("error unknown-word 5 "), lines
 
-    status, lines = run(RELAY, *prefix, "join", words)
+    status, lines = run(*prefix, "join", words)
     assert opener.stdout.read() == b"hello"
     assert status == 0 and opener.wait() == 0, lines
 
@@ -44,9 +35,8 @@ def any_arguments_make_one_line(rng):
     request = [b"".join(rng.choices(pieces, k=rng.randrange(5))) for _ in range(rng.randint(1, 4))]
     with socket.create_server(("127.0.0.1", 0)) as server:
         server.settimeout(20)
-        client = start(f"127.0.0.1:{server.getsockname()[1]}", *request)
-        client.stdin.write(b"hello")
-        client.stdin.close()
+        client = Client(*request, address=address_at(server.getsockname()[1]))
+        client.finish(b"hello")
         with server.accept()[0] as meeting:
             meeting.sendall(b"joined 123\n")
             line, _, rest = meeting.makefile("rb").read().partition(b"\n")
@@ -55,11 +45,11 @@ def any_arguments_make_one_line(rng):
 
 
 def bad_address_gets_one_line(address):
-    status, lines = run(address, "open")
+    status, lines = run("open", address=address)
     assert status == 1 and len(lines) == 1, (address, status, lines)
 
 
-with running_relay(time_limit=120):
+with running_relay(), time_limit(120):
     for prefix, line_break in itertools.product([[], ["resumable"]], ["\n", "\r\n"]):
         line_break_after_the_code_is_a_space(prefix, line_break)
     for address in ["nohost", "127.0.0.1:", "a..b:1"]:

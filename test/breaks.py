@@ -5,46 +5,45 @@ import contextlib
 import os
 import random
 import re
-import socket
-import sys
 
-sys.dont_write_bytecode = True
-from resuming import PORT, counts, in_background, reset_on_close, running_relay
+from helpers.callers import call, counts, expect_line, finish, in_background, read_line
+from helpers.callers import reset_on_close
+from helpers.checks import time_limit
+from helpers.relay import running_relay
 
 RESUMES = 20_000
 PAYLOAD = random.randbytes(3_000_000)
 
 
-def call(request, source):
-    caller = socket.create_connection(("127.0.0.1", PORT), 30, (source, 0))
+def ask(request, source):
+    """Returns a caller that's reset when it's closed, and the words of its reply."""
+    caller = call(request, source=source, timeout=30)
     reset_on_close(caller, True)
-    caller.sendall(f"{request}\n".encode())
-    return caller, caller.makefile("rb", 0).readline().decode().split()
+    return caller, read_line(caller).split()
 
 
-def finish(caller, payload=b""):
+def try_to_finish(caller, payload=b""):
     with contextlib.suppress(OSError):  # A meeting that goes wrong shows at the joiner.
-        caller.sendall(payload)
-        caller.shutdown(socket.SHUT_WR)
+        finish(caller, payload)
 
 
 def joiner_resets_after_every_read(source):
     """Returns how many times it resumed before the meeting was over."""
-    opener, (_, *code) = call("open", source)
-    joiner, (_, ticket, key) = call(f"resumable join {' '.join(code)}", source)
-    in_background(finish, opener, PAYLOAD)
+    opener, (_, *code) = ask("open", source)
+    joiner, (_, ticket, key) = ask(f"resumable join {' '.join(code)}", source)
+    in_background(try_to_finish, opener, PAYLOAD)
     received = resumes = 0
     while True:
         with joiner:
-            finish(joiner)
+            try_to_finish(joiner)
             chunk = joiner.recv(1 << 16)
         assert chunk == PAYLOAD[received : received + len(chunk)], f"wrong bytes at {received}"
         received += len(chunk)
         assert chunk or received == len(PAYLOAD), f"it ended at {received}"
 
-        joiner, reply = call(f"resume {key} {received}", source)
+        joiner, reply = ask(f"resume {key} {received}", source)
         if reply[:2] == ["error", "no-such-key"]:
-            assert counts(ticket) == "counts opener 3000000 finished joiner 0 finished"
+            assert counts(ticket) == "opener 3000000 finished joiner 0 finished"
             joiner.close()
             opener.close()
             return resumes
@@ -54,22 +53,21 @@ def joiner_resets_after_every_read(source):
         # Asking every time changes the timing, so that no write is cut short.
         if random.randrange(10) == 0:
             line = counts(ticket)
-            assert received <= int(re.match(r"counts opener (\d+)", line)[1]) <= 3_000_000, line
+            assert received <= int(re.match(r"opener (\d+)", line)[1]) <= 3_000_000, line
 
 
 def close_after_a_quit_is_not_a_finish(source):
-    opener, (_, *code) = call("resumable open", source)
-    joiner, (_, ticket) = call(f"join {' '.join(code)}", source)
-    key = opener.makefile("rb", 0).readline().decode().split()[2]
+    opener, (_, *code) = ask("resumable open", source)
+    joiner, (_, ticket) = ask(f"join {' '.join(code)}", source)
+    key = expect_line(opener, "joined").split()[1]
     with joiner, opener:
         reset_on_close(opener, False)
         opener.sendall(b"half")
         assert joiner.recv(4) == b"half"
-        with socket.create_connection(("127.0.0.1", PORT)) as quitter:
-            quitter.sendall(f"quit {key}\n".encode())
+        with call(f"quit {key}") as quitter:
             assert quitter.recv(3) == b"ok\n"
             opener.close()
-        assert (line := counts(ticket)) == "counts opener 4 broken joiner 0 broken", line
+        assert (line := counts(ticket)) == "opener 4 broken joiner 0 broken", line
 
 
 def any_address():
@@ -79,7 +77,7 @@ def any_address():
 
 if hasattr(os, "sched_setaffinity"):
     os.sched_setaffinity(0, {max(os.sched_getaffinity(0))})
-with running_relay(time_limit=300):
+with running_relay(), time_limit(300):
     for _ in range(2000):
         close_after_a_quit_is_not_a_finish(any_address())
 

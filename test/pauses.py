@@ -1,14 +1,14 @@
 #!/usr/bin/env python3
 """Leaves a resumable example client's output unread for a while, as both sides send."""
 import random
-import re
-import sys
 import time
 from concurrent.futures import ThreadPoolExecutor
 
-sys.dont_write_bytecode = True
-from hurried import SPEED, Client, run_together, wait
-from resuming import PORT, Link, in_background
+from helpers.callers import in_background
+from helpers.checks import run_together
+from helpers.clients import SPEED, HurriedClient, wait
+from helpers.proxy import Proxy
+from helpers.relay import PORT, address_at, megabytes_in
 
 MB = 1_000_000
 BLOCK = random.randbytes(MB)
@@ -25,10 +25,7 @@ def feed(client, megabytes):
 
 
 def peak_megabytes(client):
-    """That's 0 once it has exited."""
-    with open(f"/proc/{client.pid}/status") as status:
-        peak = re.search(r"VmHWM:\s+(\d+)", status.read())
-    return int(peak[1]) / 1024 if peak else 0
+    return megabytes_in(client, "VmHWM")
 
 
 def expect_output(client, megabytes):
@@ -41,10 +38,10 @@ def expect_output(client, megabytes):
 class Transfer:
     """The opener is resumable, and nothing reads either output until `finish` is called."""
 
-    def __init__(self, back, port=PORT):
+    def __init__(self, back, address=address_at(PORT)):
         self.there, self.back = 30, back
-        self.opener = Client("resumable open", port)
-        self.joiner = Client("join " + self.opener.expect_line("code "))
+        self.opener = HurriedClient("resumable open", address=address)
+        self.joiner = HurriedClient("join " + self.opener.expect_line("code "))
         assert self.opener.expect_line("joined ") == self.joiner.expect_line("joined ")
         in_background(feed, self.opener, self.there)
         in_background(feed, self.joiner, self.back)
@@ -59,8 +56,8 @@ class Transfer:
                 self.joiner.kill()
                 raise
             reading.result()
-        self.opener.expect_exit(0)
-        self.joiner.expect_exit(0)
+        self.opener.expect_success()
+        self.joiner.expect_success()
         return time.monotonic() - began
 
 
@@ -72,11 +69,11 @@ def transfer_is_done_soon_after_a_pause(megabytes):
 
 
 def breaks_during_a_pause_take_no_more_memory():
-    link = Link()
-    transfer, peaks = Transfer(100, link.port), []
+    proxy = Proxy()
+    transfer, peaks = Transfer(100, proxy.address), []
     wait(10)
     for _ in range(60):
-        link.end_transfer("reset")
+        proxy.end_transfer("reset")
         transfer.opener.expect_loss()
         transfer.opener.expect_return()
         time.sleep(0.1)
@@ -90,31 +87,31 @@ def dead_link_is_noticed_during_a_pause(earlier_resumes):
 
     def wait_for_resumes(count):
         began = time.monotonic()
-        while sum(line.startswith("resume ") for line, _ in link.requests) < count:
+        while sum(line.startswith("resume ") for line, _ in proxy.requests) < count:
             assert (time.monotonic() - began) * SPEED < 90
             wait(1)
 
-    link = Link()
-    transfer = Transfer(100, link.port)
+    proxy = Proxy()
+    transfer = Transfer(100, proxy.address)
     for count in range(earlier_resumes):
         wait_for_resumes(count + 1)
     wait(10)
-    link.end_transfer("silent")
+    proxy.end_transfer("silent")
     wait_for_resumes(earlier_resumes + 1)
     transfer.finish()
 
 
 def pause_behind_a_large_tunnel_does_no_harm():
     """The tunnel holds more than the relay keeps, so a needless resume would be refused."""
-    link = Link(buffer_size=2 << 20)
-    transfer = Transfer(100, link.port)
+    proxy = Proxy(buffer_size=2 << 20)
+    transfer = Transfer(100, proxy.address)
     wait(120)
     transfer.finish()
 
 
 def input_in_small_pieces_takes_no_more_memory():
-    opener = Client("resumable open")
-    joiner = Client("join " + opener.expect_line("code "))
+    opener = HurriedClient("resumable open")
+    joiner = HurriedClient("join " + opener.expect_line("code "))
     peaks = []
     for pieces in 1000, 30_000:
         for _ in range(pieces):
@@ -124,9 +121,9 @@ def input_in_small_pieces_takes_no_more_memory():
     assert peaks[1] - peaks[0] < 0.6, peaks
 
 
-run_together([(transfer_is_done_soon_after_a_pause, size) for size in [200, 1000]], time_limit=120)
+run_together([(transfer_is_done_soon_after_a_pause, size) for size in [200, 1000]], seconds=120)
 checks = [(dead_link_is_noticed_during_a_pause, resumes) for resumes in [0, 3]]
 checks += [(breaks_during_a_pause_take_no_more_memory,)]
 checks += [(pause_behind_a_large_tunnel_does_no_harm,)]
 checks += [(input_in_small_pieces_takes_no_more_memory,)]
-run_together(checks, time_limit=400)
+run_together(checks, seconds=400)

@@ -4,11 +4,10 @@ import contextlib
 import ctypes
 import socket
 import struct
-import sys
 
-sys.dont_write_bytecode = True
-from hurried import SPEED, Client, run_together, wait
-from resuming import PORT
+from helpers.checks import run_together
+from helpers.clients import SPEED, HurriedClient, wait
+from helpers.relay import PORT, address_at
 
 DROP = ctypes.create_string_buffer(struct.pack("HBBI", 6, 0, 0, 0))  # a filter that returns 0
 SO_ATTACH_FILTER, SO_DETACH_FILTER = 26, 27
@@ -23,7 +22,7 @@ def drop_every_packet(connection):
 def through_a_proxy(request):
     """Gives a client, the proxy's connection to it, and the relay's reply, which isn't passed on."""
     with socket.create_server(("127.0.0.1", 0)) as server:
-        client = Client(request, server.getsockname()[1])
+        client = HurriedClient(request, address=address_at(server.getsockname()[1]))
         with server.accept()[0] as link, socket.create_connection(("127.0.0.1", PORT)) as relay:
             relay.sendall(link.makefile("rb").readline())
             yield client, link, relay.makefile("rb").readline()
@@ -31,7 +30,7 @@ def through_a_proxy(request):
 
 def expect_loss_within(seconds, client):
     client.wait(seconds / SPEED)
-    client.expect_exit(1, "lost the relay")
+    client.expect_failure("lost the relay")
 
 
 def opener_notices_a_dead_link(request, after):
@@ -70,16 +69,16 @@ def plain_pair_sits_out_a_silence():
 
 
 def opener_waits_on_a_healthy_link(request, seconds):
-    opener = Client(request)
+    opener = HurriedClient(request)
     code = opener.expect_line("code ")
     opener.finish(b"there")
     wait(seconds)
-    joiner = Client("join " + code)
+    joiner = HurriedClient("join " + code)
     joiner.finish(b"back")
     assert opener.expect_line("joined ") == joiner.expect_line("joined ")
     assert joiner.stdout.read() == b"there" and opener.stdout.read() == b"back"
-    opener.expect_exit(0)
-    joiner.expect_exit(0)
+    opener.expect_success()
+    joiner.expect_success()
 
 
 OPENS = ["open", "resumable open"]
@@ -90,4 +89,4 @@ checks += [(opener_waits_on_a_healthy_link, request, 180) for request in OPENS]
 if SPEED == 1:  # Even in a hurry, these would take a minute.
     checks += [(opener_waits_on_a_healthy_link, request, 595) for request in OPENS]
     checks += [(opener_behind_a_stuck_tunnel_stops_once_its_code_has_expired,)]
-run_together(checks, time_limit=100 + 800 // SPEED)
+run_together(checks, seconds=100 + 800 // SPEED)
