@@ -6,80 +6,34 @@ import os
 import random
 import signal
 import socket
-import struct
-import subprocess
 import sys
 import time
-from concurrent.futures import ThreadPoolExecutor
-from signal import SIGCONT, SIGHUP, SIGINT, SIGKILL, SIGSTOP, SIGTERM
-from subprocess import DEVNULL, PIPE
+from signal import SIGCONT, SIGHUP, SIGINT, SIGKILL, SIGTERM
+from subprocess import DEVNULL
 
-HOST = "127.0.0.1"
-PORT = int(os.environ["PORT"])
-MEET = os.path.join(os.path.dirname(__file__), "..", "examples", "meet.py")
+from helpers.callers import call, counts, expect_line, in_background, reset
+from helpers.checks import time_limit
+from helpers.clients import Client
+from helpers.relay import PORT, address_at, running_relay
+
 ROLES = ["opener", "joiner"]
 SIGNALS = [SIGINT, SIGTERM, SIGHUP, SIGKILL]
-children = []
-threads = ThreadPoolExecutor(2)
-
-
-class Client(subprocess.Popen):
-    def __init__(self, *request, stdin=PIPE, stdout=PIPE, host=HOST, port=PORT, **options):
-        command = [sys.executable, MEET, f"{host}:{port}", *request]
-        super().__init__(command, stdin=stdin, stdout=stdout, stderr=PIPE, **options)
-        children.append(self)
-
-    def expect_line(self, word):
-        line = self.stderr.readline().decode().strip()
-        assert line.startswith(word + " "), f"expected {word}, but got {line!r}"
-        return line.removeprefix(word + " ")
-
-    def give(self, payload):
-        self.stdin.write(payload)
-        self.stdin.flush()
-
-    def pause(self):
-        self.send_signal(SIGSTOP)
-        os.waitpid(self.pid, os.WUNTRACED)
-
-    def ending(self):
-        """Waits for it to exit. Returns its status, and the lines that haven't been read yet."""
-        return self.wait(), self.stderr.read().decode().splitlines()
-
-    def expect_success(self):
-        ending = self.ending()
-        assert ending == (0, []), ending
-
-    def expect_failure(self, words, status=1):
-        ending = actual, lines = self.ending()
-        assert actual == status and len(lines) == 1 and words in lines[0], ending
-
-    def expect_stopped_by(self, number):
-        if number == SIGKILL:
-            assert self.wait() == -SIGKILL
-        else:
-            self.expect_failure(number.name, status=-number)
 
 
 def pair(sender_role, sending={}, receiving={"stdin": DEVNULL}, port=PORT):
     """Joins two clients with these options. Returns the sender, the receiver and the ticket."""
     order = 1 if sender_role == "opener" else -1
-    opening, joining = [sending, receiving][::order]
-    opener = Client("open", port=port, **opening)
-    joiner = Client("join", opener.expect_line("code"), port=port, **joining)
-    ticket = opener.expect_line("joined")
-    assert joiner.expect_line("joined") == ticket
+    options = [{"address": address_at(port), **own} for own in [sending, receiving]]
+    opening, joining = options[::order]
+    opener = Client("open", **opening)
+    joiner = Client("join", opener.expect_line("code "), **joining)
+    ticket = opener.expect_line("joined ")
+    assert joiner.expect_line("joined ") == ticket
     return *[opener, joiner][::order], ticket
 
 
-def counts(ticket, port=PORT):
-    with socket.create_connection(("127.0.0.1", port)) as caller:
-        caller.sendall(f"counts {ticket}\n".encode())
-        return caller.makefile().readline().strip()
-
-
 def side(ticket, role):
-    _, _, opener_bytes, opener_state, _, joiner_bytes, joiner_state = counts(ticket).split()
+    _, opener_bytes, opener_state, _, joiner_bytes, joiner_state = counts(ticket).split()
     if role == "opener":
         return int(opener_bytes), opener_state
     return int(joiner_bytes), joiner_state
@@ -102,7 +56,7 @@ def opener_is_interrupted_half_way():
     assert joiner.stdout.read(10) == b"first half"
     opener.send_signal(SIGINT)
     joiner.expect_failure("cut short")
-    assert counts(ticket) == "counts opener 10 broken joiner 0 finished"
+    assert counts(ticket) == "opener 10 broken joiner 0 finished"
 
 
 def joiner_is_killed_half_way():
@@ -111,14 +65,14 @@ def joiner_is_killed_half_way():
     assert opener.stdout.read(10) == b"first half"
     joiner.send_signal(SIGKILL)
     opener.expect_failure("cut short")
-    assert counts(ticket) == "counts opener 0 finished joiner 10 broken"
+    assert counts(ticket) == "opener 0 finished joiner 10 broken"
 
 
 def opener_cannot_read_its_input():
     opener, joiner, ticket = pair("opener", {"stdin": open(os.devnull, "wb")})
     joiner.expect_failure("cut short")
     opener.expect_failure("Bad file descriptor")
-    assert counts(ticket).startswith("counts opener 0 broken ")
+    assert counts(ticket).startswith("opener 0 broken ")
 
 
 def receiver_is_interrupted_before_anything_is_sent():
@@ -126,14 +80,13 @@ def receiver_is_interrupted_before_anything_is_sent():
     wait_for_counts(ticket, "joiner 0 finished")
     receiver.send_signal(SIGINT)
     receiver.wait()
-    sender.give(bytes(5000))
-    sender.stdin.close()
+    sender.finish(bytes(5000))
     sender.expect_failure("cut short")
 
 
 def opener_is_interrupted_while_it_waits():
     opener = Client("open", stdin=DEVNULL)
-    code = opener.expect_line("code")
+    code = opener.expect_line("code ")
     opener.send_signal(SIGINT)
     time.sleep(2)
     Client("join", code, stdin=file_of(bytes(5000))).expect_failure("error no-such-code ")
@@ -146,18 +99,18 @@ def output_is_not_read_for_three_seconds():
     assert joiner.stdout.read() == payload
     opener.expect_success()
     joiner.expect_success()
-    assert counts(ticket) == "counts opener 3000000 finished joiner 0 finished"
+    assert counts(ticket) == "opener 3000000 finished joiner 0 finished"
 
 
 def both_inputs_are_empty():
     opener, joiner, ticket = pair("opener", {"stdin": DEVNULL})
     opener.expect_success()
     joiner.expect_success()
-    assert counts(ticket) == "counts opener 0 finished joiner 0 finished"
+    assert counts(ticket) == "opener 0 finished joiner 0 finished"
 
 
 def an_ipv6_address_is_written_as_the_relay_takes_it():
-    ipv6 = {"stdin": file_of(b"hello"), "host": f"[::ffff:{HOST}]"}
+    ipv6 = {"stdin": file_of(b"hello"), "address": f"[::ffff:127.0.0.1]:{PORT}"}
     sender, receiver, _ = pair("opener", ipv6)
     assert receiver.stdout.read() == b"hello"
     sender.expect_success()
@@ -167,8 +120,7 @@ def a_whole_question_can_be_answered(role, size):
     question = random.randbytes(size)
     asker, answerer, _ = pair(role, {"stdin": file_of(question)}, {})
     assert answerer.stdout.read() == question  # This reads to the end, as `sort` or `wc` would.
-    answerer.give(b"answer")
-    answerer.stdin.close()
+    answerer.finish(b"answer")
     assert asker.stdout.read() == b"answer"
     asker.expect_success()
     answerer.expect_success()
@@ -186,8 +138,7 @@ class Source:
         self.writer.close()
 
     def fail(self):
-        self.writer.setsockopt(socket.SOL_SOCKET, socket.SO_LINGER, struct.pack("ii", 1, 0))
-        self.writer.close()
+        reset(self.writer)
 
 
 def only_a_whole_input_looks_finished(role, size, reply, fate):
@@ -198,7 +149,7 @@ def only_a_whole_input_looks_finished(role, size, reply, fate):
     if reply == "finished":
         receiver.stdin.close()
     assert sender.stdout.read(5) == b"hello"
-    threads.submit(source.writer.sendall, payload)
+    in_background(source.writer.sendall, payload)
     assert receiver.stdout.read(size) == payload
 
     match fate:
@@ -260,16 +211,14 @@ def only_ctrl_d_finishes_a_terminal(role, fate):
 
 def stopped_opener_gives_up_its_code(number, size):
     opener = Client("open", stdin=file_of(bytes(size)))
-    code = opener.expect_line("code")
+    code = opener.expect_line("code ")
     opener.send_signal(number)
     opener.expect_stopped_by(number)
     time.sleep(0.3)
 
     # This comes from an address of its own, since one address only gets ten wrong guesses.
-    source = (f"127.0.1.{int(number)}", 0)
-    with socket.create_connection(("127.0.0.1", PORT), source_address=source) as joiner:
-        joiner.sendall(f"join {code}\n".encode())
-        assert joiner.makefile().readline().startswith("error no-such-code ")
+    with call("join " + code, source=f"127.0.1.{int(number)}") as joiner:
+        assert expect_line(joiner, "error").startswith("no-such-code ")
 
 
 def closed(descriptor):
@@ -291,7 +240,7 @@ def output_that_cannot_be_written_is_a_failure(role, output):
 
 def closed_standard_error_changes_no_bytes():
     opener = Client("open", stdin=file_of(b"there"))
-    joiner = Client("join", opener.expect_line("code"), **closed(2))
+    joiner = Client("join", opener.expect_line("code "), **closed(2))
     assert joiner.communicate(b"back") == (b"there", b"") and joiner.wait() == 0
     assert opener.stdout.read() == b"back" and opener.wait() == 0
 
@@ -325,35 +274,36 @@ def bytes_for_a_stopped_receiver_never_look_sent(role, number, reply, size):
 def sender_waits_for_bytes_that_are_on_their_way(role, fate):
     """This much fits in the buffers along the way, but not in the receiver's own."""
     payload, port = random.randbytes(1_000_000), PORT + 1
-    children.append(own_relay := start_relay(port))
-    sender, receiver, ticket = pair(role, {"stdin": file_of(payload)}, port=port)
-    wait_for_counts(ticket, " 0 finished", port)
-    time.sleep(0.3)
-    assert " sending" in counts(ticket, port) and sender.poll() is None
+    with running_relay(port) as own_relay:
+        sender, receiver, ticket = pair(role, {"stdin": file_of(payload)}, port=port)
+        wait_for_counts(ticket, " 0 finished", port)
+        time.sleep(0.3)
+        assert " sending" in counts(ticket, port) and sender.poll() is None
 
-    match fate:
-        case "receiver reads":
-            assert receiver.stdout.read() == payload
-            sender.expect_success()
-            receiver.expect_success()
-        case "receiver is killed":
-            receiver.kill()
-            sender.expect_failure("cut short")
-        case "receiver's output is closed":
-            receiver.stdout.close()
-            receiver.expect_failure("cut short")
-            sender.expect_failure("cut short")
-        case "sender is killed":
-            # How it ends depends on whether the relay had taken it all yet.
-            sender.kill()
-            is_whole = receiver.stdout.read() == payload
-            is_finished = "broken" not in counts(ticket, port)
-            assert receiver.wait() == (0 if is_finished else 1) and (is_whole or not is_finished)
-        case "relay is killed":
-            own_relay.kill()
-            sender.expect_failure("meet.py: ")
-            receiver.stdout.read()
-            receiver.expect_failure("cut short")
+        match fate:
+            case "receiver reads":
+                assert receiver.stdout.read() == payload
+                sender.expect_success()
+                receiver.expect_success()
+            case "receiver is killed":
+                receiver.kill()
+                sender.expect_failure("cut short")
+            case "receiver's output is closed":
+                receiver.stdout.close()
+                receiver.expect_failure("cut short")
+                sender.expect_failure("cut short")
+            case "sender is killed":
+                # How it ends depends on whether the relay had taken it all yet.
+                sender.kill()
+                is_whole = receiver.stdout.read() == payload
+                is_finished = "broken" not in counts(ticket, port)
+                assert receiver.wait() == (0 if is_finished else 1)
+                assert is_whole or not is_finished
+            case "relay is killed":
+                own_relay.kill()
+                sender.expect_failure("meet.py: ")
+                receiver.stdout.read()
+                receiver.expect_failure("cut short")
 
 
 def finished_bytes_are_written_out_whatever_becomes_of_the_reply(role, reply):
@@ -376,11 +326,12 @@ def against_a_stand_in(sent, answers):
     """Joins a client to a stand-in for the relay, which takes its input, sends it a reply and gives
     these answers to `counts`, in turn. Returns the client, once it has written out the reply."""
     with socket.create_server(("127.0.0.1", 0)) as server:
-        client = Client("join", "a b c d e", stdin=file_of(sent), port=server.getsockname()[1])
+        address = address_at(server.getsockname()[1])
+        client = Client("join", "a b c d e", stdin=file_of(sent), address=address)
         meeting = server.accept()[0]
         meeting.sendall(b"joined 123\n")
         assert meeting.makefile("rb").read() == b"join a b c d e\n" + sent
-        client.expect_line("joined")
+        client.expect_line("joined ")
 
         server.settimeout(10)
         for answer in answers:
@@ -418,22 +369,13 @@ def sender_succeeds_only_if_the_relay_confirms_every_byte():
         against_a_stand_in(b"hello", answers).expect_failure("couldn't find out")
 
 
-def time_out(*_):
-    raise AssertionError("it took over a minute")
-
-
 def run(check, *arguments):
-    signal.alarm(60)
     try:
-        check(*arguments)
+        with time_limit(60):
+            check(*arguments)
     except AssertionError as failure:
         failures.append(check)
         print(f"{check.__name__}{arguments} failed: {failure}", flush=True)
-    finally:
-        signal.alarm(0)
-        while children:
-            with children.pop() as child:
-                child.kill()
 
 
 def run_each(check, *choices):
@@ -441,21 +383,8 @@ def run_each(check, *choices):
         run(check, *arguments)
 
 
-def start_relay(port):
-    command = [os.environ["PROGRAM"], "--listen", f"127.0.0.1:{port}"]
-    relay = subprocess.Popen(command, stdout=PIPE)
-    assert relay.stdout.readline().startswith(b"listening on ")
-    return relay
-
-
-# If this script was started with these signals ignored, its clients would ignore them too.
-for number in [SIGINT, SIGHUP]:
-    signal.signal(number, signal.default_int_handler)
-signal.signal(signal.SIGALRM, time_out)
-
 failures = []
-relay = start_relay(PORT)
-try:
+with running_relay():
     run(opener_is_interrupted_half_way)
     run(joiner_is_killed_half_way)
     run(opener_cannot_read_its_input)
@@ -487,7 +416,4 @@ try:
     pieces = [[b"a"], [b"a", b"b"]]
     run_each(finished_bytes_are_written_out_whatever_becomes_of_the_reply, ROLES, pieces)
     run(sender_succeeds_only_if_the_relay_confirms_every_byte)
-finally:
-    relay.kill()
-    relay.wait()
 sys.exit(f"{len(failures)} failed" if failures else 0)
