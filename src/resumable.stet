@@ -13,19 +13,24 @@ import ./switchboard { Board, Flow, FlowState, Party, ResumeKey, Role }
 
 const away_limit = 5m
 
-type Presence = here | away(since: MonotonicTime) | gone
+// Whether a side is connected, and whether it can come back from a break. It's `gone` for good if
+// it broke without a key or before it was told its key, and once it has quit or stayed away.
+type Presence =
+  | plain
+  | resumable(key: ResumeKey)
+  | away(key: ResumeKey, since: MonotonicTime)
+  | gone
 
 // How far a side's finish has got, on its way to its partner's latest connection.
 type Finish = not_yet | taken | passed_on | arrived
 
 type Side {
   role: Role,
-  key: ResumeKey?,
+  presence: Presence,
 
   // These are about its latest connection. One that has broken may still have bytes to read.
   socket: net.ConnId,
   early_bytes: List<u8>,
-  presence: Presence = :here,
   has_input: Bool = true,
 
   // These are about what it has sent.
@@ -42,10 +47,21 @@ type Side {
 fn Side.new(role: Role, party: Party, partner: Party) -> Side {
   Side {
     role,
-    key: party.key,
+    presence: if party.key is some(key) { :resumable(key) } else { :plain },
     socket: party.socket,
     early_bytes: party.early_bytes,
     backlog: Backlog.new(if partner.key is none { 0 } else { resumable_lookback }),
+  }
+}
+
+fn Side.is_here(self) -> Bool { @presence is :plain | :resumable(_) }
+
+fn Side.can_resume(self) -> Bool { @presence is :resumable(_) | :away(_, _) }
+
+fn Side.key(self) -> Str? {
+  match @presence {
+    :resumable(key) | :away(key, _) => key
+    :plain | :gone => none
   }
 }
 
@@ -72,12 +88,12 @@ pub fn both_ways(code: Code, opening: Party, joining: Party, ticket: Str) {
   joiner.welcome(ticket)
   {
     exchange(code, edit opener, edit joiner)
-    if joiner.state is :finished { opener.close() }
-    if opener.state is :finished { joiner.close() }
+    if gets_clean_close(opener, joiner) { Net.close(opener.socket) }
+    if gets_clean_close(joiner, opener) { Net.close(joiner.socket) }
   } catch Broken(_) {}
 
-  opener.cut_short(code)
-  joiner.cut_short(code)
+  opener.record_outcome(code)
+  joiner.record_outcome(code)
   Places.end(code)
 }
 
@@ -92,8 +108,10 @@ fn exchange(code: Code, edit opener: Side, edit joiner: Side) {
     one_way(code, edit joiner, edit opener, edit chunk)
     if is_settled(opener, joiner) and is_settled(joiner, opener) { return }
 
-    update_place(opener, joiner)
-    update_place(joiner, opener)
+    record_range(opener, joiner)
+    record_range(joiner, opener)
+    opener.let_go_if_broken()
+    joiner.let_go_if_broken()
 
     // Nothing signals an acknowledgment, or a break behind a finish, so this polls as well.
     is_ready = wait_for_sockets(code, opener, joiner, pause)
@@ -106,20 +124,17 @@ fn Side.welcome(edit self, ticket: Str) {
   // A key is only shown to its own side.
   claim before Net.write_some(to, line) {
     identical(to.id(), old @socket)
-      and if old @key is some(own) {
+      and if (old self).key() is some(own) {
         line == "joined {ticket} {own}\n".bytes
       } else {
         line == "joined {ticket}\n".bytes
       }
   }
 
-  @greet(if @key is some(key) { "joined {ticket} {key}\n" } else { "joined {ticket}\n" })
+  @greet(if @key() is some(key) { "joined {ticket} {key}\n" } else { "joined {ticket}\n" })
 
   // A side that was never sent its key can't come back.
-  if @presence is :away(_) {
-    @key = none
-    @presence = :gone
-  }
+  if not @is_here() { @presence = :gone }
 }
 
 // Begins a connection's stream. It has been sent next to nothing yet, so there's room for a line.
@@ -129,8 +144,11 @@ fn Side.greet(edit self, line: Str) {
 }
 
 fn Side.note_break(edit self) {
-  if @presence is not :here { return }
-  @presence = if @key is none { :gone } else { :away(Clock.monotonic()) }
+  match @presence {
+    :plain => @presence = :gone
+    :resumable(key) => @presence = :away(key, Clock.monotonic())
+    :away(_, _) | :gone => {}
+  }
 }
 
 // Acts on a `resume` or a `quit`, or on the end of the side's five minutes.
@@ -138,19 +156,19 @@ fn follow_place(code: Code, edit side: Side, edit partner: Side, edit chunk: Lis
   // A side's connection is only replaced by one that brought its key.
   claim before come_back(_, _, _, arrival) {
     last Places.take_news(asked) returned :returned(brought)
-      and old side.key is some(own)
+      and (old side).key() is some(own)
       and asked == own
       and identical(arrival, brought)
   }
 
-  key = side.key else return
+  key = side.key() else return
   match Places.take_news(key) {
     :returned(arrival) => come_back(code, edit side, edit partner, arrival)
     :given_up => {
       take_last_bytes(code, edit side, edit partner, edit chunk)
       side.give_up()
     }
-    :nothing => if side.presence is :away(since) and Clock.monotonic() - since >= away_limit {
+    :nothing => if side.presence is :away(_, since) and Clock.monotonic() - since >= away_limit {
       _ = Places.revoke(key)
       side.give_up()
     }
@@ -189,7 +207,7 @@ fn come_back(code: Code, edit side: Side, edit partner: Side, arrival: Return) {
 
   side.socket = arrival.socket
   side.early_bytes = arrival.early_bytes
-  side.presence = :here
+  if side.presence is :away(key, _) { side.presence = :resumable(key) }
   side.has_input = true
   side.greet("resumed {side.backlog.taken()}\n")
 }
@@ -199,7 +217,7 @@ fn take_last_bytes(code: Code, edit side: Side, edit partner: Side, edit chunk: 
   // A connection that a `resume` has just replaced is closed, which could be read as a finish.
   if not Net.is_open(side.socket) { return }
 
-  if partner.presence is :here { deliver(code, edit side, edit partner) }  // This may make room.
+  if partner.is_here() { deliver(code, edit side, edit partner) }  // This may make room.
   while side.is_worth_reading() {
     before = side.backlog.taken()
     side.read(edit chunk)
@@ -208,37 +226,38 @@ fn take_last_bytes(code: Code, edit side: Side, edit partner: Side, edit chunk: 
 }
 
 fn Side.give_up(edit self) {
-  if @key is some(key) { Places.vacate(key) }
-  @key = none
+  if @key() is some(key) { Places.vacate(key) }
   @presence = :gone
   @has_input = false
 }
 
-fn update_place(side: Side, partner: Side) {
+fn record_range(side: Side, partner: Side) {
   // A `resume` is judged by just the offsets from which its partner's bytes can start again.
   claim before Places.record_range(key, first, final) {
-    side.key == some(key) and every offset: Int {
+    side.key() == some(key) and every offset: Int {
       (first <= offset <= final) == partner.backlog.can_restart_at(offset)
     }
   }
 
-  claim side.key is none or Places.record_range called
+  claim not side.can_resume() or Places.record_range called
 
-  key = side.key else return
+  key = side.key() else return
   Places.record_range(key, partner.backlog.oldest, partner.backlog.offered)
-  if side.presence is :away(_) and not side.has_input and Net.is_open(side.socket) {
-    Places.vacate(key)
-  }
+}
+
+// Frees the connection of a side that's away, once all that it brought has been read.
+fn Side.let_go_if_broken(self) {
+  if @presence is :away(key, _) and not @has_input and Net.is_open(@socket) { Places.vacate(key) }
 }
 
 fn one_way(code: Code, edit sender: Side, edit receiver: Side, edit chunk: List<u8>) {
   if sender.is_worth_reading() { sender.read(edit chunk) }
-  if receiver.presence is :here { deliver(code, edit sender, edit receiver) }
+  if receiver.is_here() { deliver(code, edit sender, edit receiver) }
 
   if receiver.presence is :gone and sender.state is :sending {
     // An empty stream needs no receiver.
     if sender.finish is :taken and sender.backlog.taken() == 0 { sender.state = :finished }
-    sender.cut_short(code)
+    sender.record_outcome(code)
   }
 
   if sender.presence is :gone and not sender.has_input and sender.finish is :not_yet {
@@ -267,15 +286,15 @@ fn Side.read(edit self, edit chunk: List<u8>) {
       and @finish == if Net.read_some returned :closed { :taken } else { :not_yet }
   }
 
-  is_open = @finish is :not_yet  // Otherwise this only drops bytes, until it finishes again.
-  most = if is_open { @backlog.room() } else { chunk_size }
+  has_finished = @finish is not :not_yet  // Then this only drops bytes, until it finishes again.
+  most = if has_finished { chunk_size } else { @backlog.room() }
   chunk.clear()
   if @early_bytes.is_empty() {
     match Net.read_some(@socket, edit chunk, min(most, chunk_size)) {
       :ok(_) => {}
       :closed => {
         @has_input = false
-        if is_open { @finish = :taken }
+        if not has_finished { @finish = :taken }
         return
       }
       :broken => {
@@ -289,7 +308,7 @@ fn Side.read(edit self, edit chunk: List<u8>) {
     @early_bytes.remove_range(0, chunk.size)
   }
 
-  if is_open { @backlog.add(chunk) }
+  if not has_finished { @backlog.add(chunk) }
 }
 
 fn deliver(code: Code, edit sender: Side, edit receiver: Side) {
@@ -326,10 +345,10 @@ fn deliver(code: Code, edit sender: Side, edit receiver: Side) {
   claim before Net.shutdown(to) {
     identical(to.id(), old receiver.socket)
       and old sender.finish is :taken
-      and last has_all_arrived returned true
+      and last take_acknowledgments returned :complete
   }
 
-  claim sender.state == old sender.state or has_all_arrived returned true
+  claim sender.state == old sender.state or take_acknowledgments returned :complete
 
   if not sender.backlog.unsent().is_empty() {
     :sent(count) = Net.write_some(receiver.socket, sender.backlog.unsent()) else {
@@ -342,33 +361,37 @@ fn deliver(code: Code, edit sender: Side, edit receiver: Side) {
     sender.record(code)
   }
 
-  if has_all_arrived(edit sender, edit receiver) and sender.finish is :taken {
+  delivery = take_acknowledgments(edit sender, edit receiver)
+  if delivery is :complete and sender.finish is :taken {
     // This comes first, so that a receiver who has seen the end finds it in the counts.
     sender.state = :finished
     sender.record(code)
     Net.shutdown(receiver.socket)
 
     // A resumable receiver keeps its place until the finish has reached it too.
-    sender.finish = if receiver.key is none { :arrived } else { :passed_on }
+    sender.finish = if receiver.can_resume() { :passed_on } else { :arrived }
   }
 
-  if sender.finish is :passed_on and has_all_arrived(edit sender, edit receiver) {
+  if sender.finish is :passed_on and take_acknowledgments(edit sender, edit receiver) is :complete {
     sender.finish = :arrived
   }
 
   sender.check_for_stall()
 }
 
-// Finds out what the receiver's computer has acknowledged, and returns whether that's everything.
-fn has_all_arrived(edit sender: Side, edit receiver: Side) -> Bool {
-  claim if result {
+// How far the sender's bytes so far have got, toward the receiver's computer.
+type Delivery = complete | pending | broken
+
+// Records what the receiver's computer has acknowledged, or else that its connection has broken.
+fn take_acknowledgments(edit sender: Side, edit receiver: Side) -> Delivery {
+  claim if result is :complete {
     sender.backlog.next == sender.backlog.all.size
       and last Net.unacked_bytes(old receiver.socket) returned 0
       and last Net.is_open(old receiver.socket) returned true
   }
 
-  claim if result
-      and (receiver.key is not none or (sender.state is :sending and sender.backlog.all.size > 0)) {
+  claim if result is :complete
+      and (receiver.can_resume() or (sender.state is :sending and sender.backlog.all.size > 0)) {
     after Net.unacked_bytes returned _ {
       last Net.peek(old receiver.socket) returned state and state is not :broken
     }
@@ -378,17 +401,17 @@ fn has_all_arrived(edit sender: Side, edit receiver: Side) -> Bool {
 
   // A system may forget what was unacknowledged at a reset, so then that number shows nothing.
   // A plain receiver's break only matters here while something is owed to it.
-  is_needed = receiver.key is not none
+  is_needed = receiver.can_resume()
     or (sender.state is :sending and (sender.backlog.taken() > 0 or unacknowledged > 0))
   if not Net.is_open(receiver.socket) or (is_needed and Net.peek(receiver.socket) is :broken) {
     receiver.note_break()
-    return false
+    return :broken
   }
 
   before = sender.backlog.acknowledged
   sender.backlog.acknowledge(unacknowledged)
   if sender.backlog.acknowledged > before { sender.held_up_since = none }
-  unacknowledged == 0 and sender.backlog.unsent().is_empty()
+  if unacknowledged == 0 and sender.backlog.unsent().is_empty() { :complete } else { :pending }
 }
 
 fn Side.check_for_stall(edit self) {
@@ -414,8 +437,8 @@ fn Side.record(self, code: Code) {
   Board.record_flow(code, @role, Flow { bytes: @backlog.passed_on, state: @state })
 }
 
-// Counts the side as broken, unless it has finished.
-fn Side.cut_short(edit self, code: Code) {
+// Records how the side's bytes ended up, which is broken unless they had finished.
+fn Side.record_outcome(edit self, code: Code) {
   if @state is :sending { @state = :broken }
   @record(code)
 }
@@ -423,16 +446,17 @@ fn Side.cut_short(edit self, code: Code) {
 // A side that's away may want bytes again, and one that's back has to finish again.
 fn is_settled(sender: Side, receiver: Side) -> Bool {
   match receiver.presence {
-    :here => sender.finish is :arrived and not sender.has_input
-    :away(_) => false
+    :plain | :resumable(_) => sender.finish is :arrived and not sender.has_input
+    :away(_, _) => false
     :gone => sender.state is not :sending
   }
 }
 
-// Ends a side's connection once its partner has finished. A reset could discard that partner's last
-// bytes or their end, so a plain side that's broken only finds that out when it next sends.
-fn Side.close(self) {
-  if @key is none or @state is :finished { Net.close(@socket) }
+// Whether a side's connection is closed at the end of the meeting, and not left to be reset. A
+// reset could discard a finished partner's last bytes or their end, so a plain side that's broken
+// only finds that out when it next sends.
+fn gets_clean_close(side: Side, partner: Side) -> Bool {
+  partner.state is :finished and (side.state is :finished or not side.can_resume())
 }
 
 // Returns false if nothing happened before the pause was over.
@@ -451,5 +475,5 @@ fn wait_for_sockets(code: Code, opener: Side, joiner: Side, pause: Duration) -> 
 }
 
 fn has_bytes_for(sender: Side, receiver: Side) -> Bool {
-  receiver.presence is :here and not sender.backlog.unsent().is_empty()
+  receiver.is_here() and not sender.backlog.unsent().is_empty()
 }
