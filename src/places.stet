@@ -7,6 +7,7 @@ must not panic
 
 import net
 import ./code { Code }
+import ./shares { Address }
 import ./switchboard { ResumeKey, changes_to }
 
 const max_places = 1024
@@ -26,18 +27,21 @@ pub shared port Places = Register {
   is_held_by,
 }
 
-// Each connection to hold a place has the next turn, starting from 0.
+// Each connection to hold a place has the next turn.
 pub type Turn = u64
+
+// This is the turn of the connection that asked for the place.
+pub const first_turn: Turn = 0
 
 // A side that's back on a new connection, and has `received` of its partner's bytes.
 pub data Return { socket: net.ConnId, early_bytes: List<u8>, received: Int }
 
 type Place {
   code: Code,
-  address: u64,  // who asked for it
+  address: Address,  // who asked for it
   holder: net.ConnId?,
   is_revoked: Bool = false,  // Its side has quit or stayed away, so its key no longer works.
-  turn: Turn = 0,
+  turn: Turn = first_turn,
   arrival: Return? = none,  // This is only here until the meeting's task takes it.
 
   // The side may resume from these two offsets, and any between them.
@@ -48,7 +52,7 @@ type Place {
 pub type Register { limit: Int, share: Int, places: Map<ResumeKey, Place> = Map() }
   // There are only so many places, and no address has more than a quarter of that number.
   claim @places.size <= @limit <= 1024 and 0 <= 4 * @share <= @limit
-  claim every address: u64 { @held(address) <= @share }
+  claim every address: Address { @held(address) <= @share }
   // A meeting keeps its backlogs until it ends, so nothing else gives an address any room back.
   claim every method except [end] {
     every key, was in old @places { @places.get(key)?.address == was.address }
@@ -90,16 +94,16 @@ fn Register.is_live(self, key: Str) -> Bool {
   @places.get(key) is some(place) and not place.is_revoked
 }
 
-fn Register.held(self, address: u64) -> Int {
+fn Register.held(self, address: Address) -> Int {
   @places.count((_, place) => place.address == address)
 }
 
-pub fn Register.has_room(self, address: u64) -> Bool {
+pub fn Register.has_room(self, address: Address) -> Bool {
   @places.size < @limit and @held(address) < @share
 }
 
 // Returns false if there's no room, or the key is in use.
-pub fn Register.add(edit self, key: Str, code: Code, address: u64, holder: net.ConnId) -> Bool {
+pub fn Register.add(edit self, key: Str, code: Code, address: Address, holder: net.ConnId) -> Bool {
   claim result == ((old self).has_room(address) and not (old @places).has(key))
   claim if result { identical(@places[key], Place { code, address, holder }) }
   claim is_same_except(key, old self, self)

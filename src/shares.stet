@@ -12,12 +12,15 @@ must not panic
 // the switchboard's 250,000 meetings.
 const max_share = 200_000
 
+// What the listener calls a caller's source. It stands for one IPv4 address or one IPv6 /48.
+pub type Address = u64
+
 pub shared port Shares = Tally { admit, release }
 
 // One connection's part of its address's share, which is given back when this is dropped.
-pub unique type Seat { address: u64 } cleanup Shares.release(address)
+pub unique type Seat { address: Address } cleanup Shares.release(address)
 
-pub type Tally { share: Int, seats: Map<u64, Int> = Map() }
+pub type Tally { share: Int, seats: Map<Address, Int> = Map() }
   claim every _, count in @seats { 0 < count <= @share }
 
 // `room` is how many connections the relay can have.
@@ -28,13 +31,13 @@ pub fn Tally.new(room: Int) -> Tally {
   Tally { share: min(room.ceil_div(2), max_share) }
 }
 
-fn Tally.held(self, address: u64) -> Int { @seats.get(address) else 0 }
+fn Tally.held(self, address: Address) -> Int { @seats.get(address) else 0 }
 
-pub fn Tally.admit(edit self, address: u64) -> Seat? {
+pub fn Tally.admit(edit self, address: Address) -> Seat? {
   // An address is refused just when it has its whole share, whatever the others have.
   claim (result is none) == ((old self).held(address) >= @share)
   claim if result is some(seat) { seat.address == address }
-  claim @share == old @share and every other: u64 {
+  claim @share == old @share and every other: Address {
     @held(other)
       == (old self).held(other) + if other == address and result is not none { 1 } else { 0 }
   }
@@ -45,8 +48,8 @@ pub fn Tally.admit(edit self, address: u64) -> Seat? {
   Seat { address }
 }
 
-pub fn Tally.release(edit self, address: u64) {
-  claim @share == old @share and every other: u64 {
+pub fn Tally.release(edit self, address: Address) {
+  claim @share == old @share and every other: Address {
     @held(other) == max((old self).held(other) - if other == address { 1 } else { 0 }, 0)
   }
 

@@ -8,10 +8,10 @@ import server/rate
 import ./carry
 import ./code { Code, random_code }
 import ./pieces { Pieces }
-import ./places { Places, Return, Turn }
+import ./places { Places, Return, Turn, first_turn }
 import ./protocol { Refusal }
 import ./resumable
-import ./shares { Seat, Shares }
+import ./shares { Address, Seat, Shares }
 import ./switchboard { Board, Party, ResumeKey, Ticket }
 
 const code_lifetime = 10m
@@ -118,7 +118,9 @@ pub fn handle_connection(edit connection: listener.Connection) {
 
   claim after Board.join(code, _) returned true {
     reset_unless_done(old connection.socket, code) called
-      or hold_place(old connection.socket, code) called
+      or any hold_place(socket, tenure) returned _ {
+        identical(socket.id(), old connection.socket) and tenure.code == code
+      }
   }
 
   // It only takes or gives up the place whose key it brought, and from the offset that it gave.
@@ -201,7 +203,7 @@ fn end_meeting(code: Code) {
   Board.end(code, Clock.monotonic())
 }
 
-fn hold_new_code(address: Str) -> Hold {
+fn hold_new_code(address: Address) -> Hold {
   // A meeting gets a random code as it was drawn, and a ticket that spells out 16 random bytes.
   claim before Board.open(code, ticket) {
     last random_code returned drawn
@@ -213,7 +215,7 @@ fn hold_new_code(address: Str) -> Hold {
   // The meeting that a Hold ends is its own.
   claim if succeeds { Board.open(result.code, result.ticket) returned :opened }
 
-  if not rate.spend(new_codes, address, 1) {
+  if not rate.spend(new_codes, rate_key(address), 1) {
     fail Refusal.too_many_codes(seconds_to_wait(new_codes, address))
   }
 
@@ -229,20 +231,33 @@ fn hold_new_code(address: Str) -> Hold {
   }
 }
 
-// Draws a key, if there's room for a place. Nothing may wait between this and `add_place`.
-fn new_key(address: u64) -> ResumeKey {
-  claim if succeeds {
-    last Random.bytes(16) returned secret and codec.hex_decoded(result) == some(secret)
+// One connection's hold on a resumable side's place.
+type Tenure { code: Code, key: ResumeKey, turn: Turn }
+
+// Draws a key for a resumable caller, if there's room for its place. Nothing may wait between this
+// and `take_place`.
+fn new_key(address: Address, is_resumable: Bool) -> ResumeKey? {
+  claim if succeeds and is_resumable {
+    result is some(key)
+      and last Random.bytes(16) returned secret
+      and codec.hex_decoded(key) == some(secret)
   }
 
+  claim is_resumable or (succeeds and result is none)
+
+  if not is_resumable { return none }
   if not Places.has_room(address) { fail Refusal.busy }
   codec.hex(Random.bytes(16))
 }
 
-fn add_place(connection: listener.Connection, key: Str, code: Code) {
-  if not Places.add(key, code, connection.source(), connection.socket) {
+// Gives a caller that has a key its place in the code's meeting.
+fn take_place(connection: listener.Connection, key: ResumeKey?, code: Code) -> Tenure? {
+  own = try key
+  if not Places.add(own, code, connection.source(), connection.socket) {
     panic("there was room just now, and the key is random")
   }
+
+  Tenure { code, key: own, turn: first_turn }
 }
 
 // The opener's task runs the whole meeting, on both sockets, even once its own has been replaced.
@@ -272,32 +287,35 @@ fn open(edit connection: listener.Connection, edit seat: Seat?, is_resumable: Bo
 
   claim carry.both_ways.calls.size + resumable.both_ways.calls.size <= 1
 
-  key: ResumeKey? = if is_resumable { new_key(connection.source()) } else { none }
-  hold = hold_new_code("{connection.source()}")
-  if key is some(own) { add_place(connection, own, hold.code) }
+  key = new_key(connection.source(), is_resumable)
+  hold = hold_new_code(connection.source())
+  place = take_place(connection, key, hold.code)
   connection.send("code {hold.code.spoken()}\n")
   connection.flush()
 
   joiner = wait_for_joiner(edit connection, hold.code, edit seat)
   opener = party_of(edit connection, key)
-  if key is some(own) {
+  if place is some(tenure) {
     _ = tasks.all(
       () => {
-        hold_place(opener.socket, hold.code, own, 0)
+        hold_place(opener.socket, tenure)
         seat = none
       },
-      () => resumable.both_ways(hold.code, opener, joiner, hold.ticket),
+      () => run_meeting(hold, opener, joiner),
     )
-    fail listener.EndReason.aborted
+    abandon_socket()
+  } else {
+    run_meeting(hold, opener, joiner)
+    reset_unless_done(connection.socket, hold.code)
   }
+}
 
-  if joiner.key is none {
+fn run_meeting(hold: Hold, opener: Party, joiner: Party) {
+  if opener.key is none and joiner.key is none {
     carry.both_ways(hold.code, opener, joiner, "joined {hold.ticket}\n")
   } else {
     resumable.both_ways(hold.code, opener, joiner, hold.ticket)
   }
-
-  reset_unless_done(connection.socket, hold.code)
 }
 
 fn wait_for_joiner(edit connection: listener.Connection, code: Code, edit seat: Seat?) -> Party {
@@ -320,16 +338,15 @@ fn wait_for_joiner(edit connection: listener.Connection, code: Code, edit seat: 
 
 // Lends the joiner's socket to the opener's task, and keeps it open until the meeting is over.
 fn join(edit connection: listener.Connection, typed: Pieces, is_resumable: Bool) {
-  key: ResumeKey? = if is_resumable { new_key(connection.source()) } else { none }
-  code = guess("{connection.source()}", typed, party_of(edit connection, key))
-  if key is some(own) {
-    add_place(connection, own, code)
-    hold_place(connection.socket, code, own, 0)
-    fail listener.EndReason.aborted
+  key = new_key(connection.source(), is_resumable)
+  code = guess(connection.source(), typed, party_of(edit connection, key))
+  if take_place(connection, key, code) is some(tenure) {
+    hold_place(connection.socket, tenure)
+    abandon_socket()
+  } else {
+    _ = switchboard.changes_to(code).wait_until(forever, () => not Board.is_joined(code))
+    reset_unless_done(connection.socket, code)
   }
-
-  _ = switchboard.changes_to(code).wait_until(forever, () => not Board.is_joined(code))
-  reset_unless_done(connection.socket, code)
 }
 
 // Lends the socket to the meeting's task, in place of the one that this side had.
@@ -341,8 +358,8 @@ fn resume(edit connection: listener.Connection, key: Str, received: Int) {
     :bad_offset => fail Refusal.bad_offset
     :resumed(code, turn, replaced) => {
       if replaced is some(socket) { net.reset(socket) }
-      hold_place(connection.socket, code, key, turn)
-      fail listener.EndReason.aborted
+      hold_place(connection.socket, Tenure { code, key, turn })
+      abandon_socket()
     }
   }
 }
@@ -351,27 +368,33 @@ fn quit(edit connection: listener.Connection, key: Str) {
   :revoked(code, turn) = Places.revoke(key) else fail Refusal.no_such_key
 
   // Once it has its `ok`, the caller may close its old connection, and that mustn't be read.
-  wait_while_held(code, key, turn)
+  wait_while_held(Tenure { code, key, turn })
   connection.send("ok\n")
 }
 
 // Keeps a resumable side's socket open for as long as it holds the place. If the meeting ended
 // well, it has been closed by then, and the reset does nothing.
-fn hold_place(socket: net.Conn, code: Code, key: Str, turn: Turn) {
+fn hold_place(socket: net.Conn, tenure: Tenure) {
   claim net.reset(socket) called
 
-  wait_while_held(code, key, turn)
+  wait_while_held(tenure)
   net.reset(socket)
 }
 
-fn wait_while_held(code: Code, key: Str, turn: Turn) {
-  _ = switchboard.changes_to(code).wait_until(forever, () => not Places.is_held_by(key, turn))
+fn wait_while_held(tenure: Tenure) {
+  changes = switchboard.changes_to(tenure.code)
+  _ = changes.wait_until(forever, () => not Places.is_held_by(tenure.key, tenure.turn))
 }
+
+// Ends a connection whose socket has already been closed or reset, even if all went well. Left to
+// itself, the listener would go on accepting the caller's bytes for a moment, and after a normal
+// return it would end the stream cleanly, as if it were whole.
+fn abandon_socket() { fail listener.EndReason.aborted }
 
 // Every guess is charged before it's looked at, and only one that joins a meeting is refunded. So
 // an address that's out of guesses learns nothing, even about a right one.
-fn guess(address: Str, typed: Pieces, take joiner: Party) -> Code {
-  receipt = rate.try_charge(wrong_guesses, address, 1)
+fn guess(address: Address, typed: Pieces, take joiner: Party) -> Code {
+  receipt = rate.try_charge(wrong_guesses, rate_key(address), 1)
     else fail Refusal.too_many_guesses(seconds_to_wait(wrong_guesses, address))
 
   code = join_by_words(typed, joiner) catch refusal {
@@ -389,9 +412,11 @@ fn join_by_words(typed: Pieces, take joiner: Party) -> Code {
   code
 }
 
-fn seconds_to_wait(limit: rate.Rate, address: Str) -> Int {
-  rate.remaining(limit, address).wait_ms.ceil_div(1000)
+fn seconds_to_wait(limit: rate.Rate, address: Address) -> Int {
+  rate.remaining(limit, rate_key(address)).wait_ms.ceil_div(1000)
 }
+
+fn rate_key(address: Address) -> Text { "{address}" }
 
 fn party_of(edit connection: listener.Connection, key: ResumeKey?) -> Party {
   // All that was read ahead is handed over with the socket.
@@ -403,14 +428,12 @@ fn party_of(edit connection: listener.Connection, key: ResumeKey?) -> Party {
   Party { socket: connection.socket, early_bytes, key }
 }
 
-// Left to itself, the listener would go on accepting the caller's bytes for a moment, and after a
-// normal return it would end the stream cleanly, as if it were whole.
 fn reset_unless_done(socket: net.Conn, code: Code) {
   claim Board.is_done(code) returned true or (net.reset(socket) called and fails :aborted)
 
   if Board.is_done(code) { return }
   net.reset(socket)
-  fail listener.EndReason.aborted
+  abandon_socket()
 }
 
 // The listener calls this whenever a connection ends, unless handle_connection returned normally.
