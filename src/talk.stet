@@ -27,72 +27,16 @@ pub const options: listener.Options = listener.Options {
   limits: tasks.Limits { cpu: :per_slice(10s), memory: 6 << 20 },  // Two backlogs take 4 MiB.
 }
 
-// Whether `key` stands for the address that this socket's caller comes from.
-spec fn is_address_of(socket: net.ConnId, key: Str) -> Bool {
-  any listener.Connection.source(asked) returned source {
-    identical(asked.socket, socket) and key == "{source}"
-  }
-}
-
 pub fn handle_connection(edit connection: listener.Connection) {
+  // Reading:
   // No request is read unless the caller's own address had room in its share.
-  claim before listener.Connection.read_line(_, _) {
-    any listener.Connection.source(asked) returned source {
-      identical(asked.socket, old connection.socket) and Shares.admit(source) returned some(_)
-    }
-  }
-
-  // A connection gets at most one guess, and only after it has been charged for it.
-  claim Board.join.calls.size <= 1
-  claim before Board.join(_, _) { rate.try_charge(wrong_guesses, _, 1) returned some(_) }
-
-  // The charge is to the caller's own address, which has 10 guesses and then one a minute.
-  claim before rate.try_charge(limit, key, _) {
-    limit.burst == 10
-      and limit.n == 1
-      and limit.per == 1m
-      and limit.multiplier is none
-      and is_address_of(old connection.socket, key)
-  }
-
-  // A guess is given back just when it joined a meeting.
-  claim before rate.refund(_, _) { Board.join returned true and rate.refund never called }
-  claim after Board.join returned true { rate.refund(wrong_guesses) called }
-
-  // A connection gets at most one code, out of its own address's 500 and then one a second.
-  claim before Board.open(_, _) {
-    Board.open never returned :opened and any rate.spend(limit, key, cost) returned true {
-      cost == 1
-        and limit.burst == 500
-        and limit.n == 1
-        and limit.per == 1s
-        and limit.multiplier is none
-        and is_address_of(old connection.socket, key)
-    }
-  }
-
-  // The code that it tries is the one that its own words were read as, and the socket that it
-  // offers is its own.
-  claim before Board.join(code, joiner) {
-    last protocol.parse_request returned :join(typed, _)
-      and last protocol.read_code(spelled) returned heard
-      and spelled == typed
-      and heard == code
-      and last party_of returned own
-      and identical(joiner, own)
-      and identical(joiner.socket, old connection.socket)
-  }
-
+  claim before listener.Connection.read_line(_, _) { is_admitted(old connection.socket) }
   claim before protocol.parse_request(request) {
     last listener.Connection.read_line returned line and line == request
   }
 
   // Nothing but the request is taken from a caller's bytes before they're handed over.
-  claim before party_of(handed) {
-    last listener.Connection.read_line returned line
-      and handed.consumed
-        == (old connection).consumed + line + listener.line_ending(handed.had_crlf)
-  }
+  claim before party_of(handed) { has_only_read_request(old connection, handed) }
 
   // Nor is any lost, unless in an opener's wait, about which the listener claims nothing.
   claim before party_of(handed) {
@@ -101,29 +45,45 @@ pub fn handle_connection(edit connection: listener.Connection) {
     }
   }
 
-  // Once a caller is in a pair, no line of the relay's own gets mixed into its stream.
-  claim before listener.Connection.send(_, _) {
-    carry.both_ways never called
-      and Board.join never returned true
-      and resumable.both_ways never called
-      and Places.resume never returned :resumed(_, _, _)
+  // Opening:
+  // A connection gets at most one code, of its own address's 500 and then one a second.
+  claim before Board.open(_, _) {
+    Board.open never returned :opened and any rate.spend(limit, key, cost) returned true {
+      cost == 1 and is_allowance(limit, 500, 1s) and is_address_of(old connection.socket, key)
+    }
   }
 
-  // A meeting that isn't done on both sides ends in a reset, for the opener and for the joiner.
-  claim after carry.both_ways(code, _, _, _) returned _ {
-    reset_unless_done(old connection.socket, code) called
+  // It only ends a meeting that it opened. A proof can't follow a cleanup after a panic.
+  claim if succeeds or fails {
+    every code: Code {
+      Board.end(code, _) never called or Board.open(code, _) returned :opened
+    }
   }
 
-  claim resumable.both_ways never called or Board.is_done returned true or fails :aborted
-
-  claim after Board.join(code, _) returned true {
-    reset_unless_done(old connection.socket, code) called
-      or any hold_place(socket, tenure) returned _ {
-        identical(socket.id(), old connection.socket) and tenure.code == code
-      }
+  // Guessing:
+  // A connection gets at most one guess, with its own words and its own socket.
+  claim Board.join.calls.size <= 1
+  claim before Board.join(code, joiner) {
+    is_typed_code(code) and is_party_on(old connection.socket, joiner)
   }
 
-  // It only takes or gives up the place whose key it brought, and from the offset that it gave.
+  // It's charged first, to its own address, which has 10 guesses and then one a minute.
+  claim before Board.join(_, _) { rate.try_charge(wrong_guesses, _, 1) returned some(_) }
+  claim before rate.try_charge(limit, key, _) {
+    is_allowance(limit, 10, 1m) and is_address_of(old connection.socket, key)
+  }
+
+  // Only a `join` is charged a guess, and not if there was no room for it to be resumable.
+  claim before rate.try_charge(_, _, _) {
+    last protocol.parse_request returned :join(_, _) and new_key never failed _
+  }
+
+  // A guess is given back just when it joined a meeting.
+  claim before rate.refund(_, _) { Board.join returned true and rate.refund never called }
+  claim after Board.join returned true { rate.refund(wrong_guesses) called }
+
+  // Resuming:
+  // It only takes or gives up the place whose key it brought, and from its own offset.
   claim before Places.resume(key, arrival) {
     last protocol.parse_request returned :resume(brought, received)
       and key == brought
@@ -135,25 +95,10 @@ pub fn handle_connection(edit connection: listener.Connection) {
     last protocol.parse_request returned :quit(brought) and key == brought
   }
 
-  // Only a `join` is charged a guess, and not if there was no room for it to be resumable.
-  claim before rate.try_charge(_, _, _) {
-    last protocol.parse_request returned :join(_, _) and new_key never failed _
-  }
-
-  // It only ends a meeting that it opened. A proof can't follow a cleanup after a panic.
-  claim if succeeds or fails {
-    every code: Code {
-      Board.end(code, _) never called or Board.open(code, _) returned :opened
-    }
-  }
-
-  // It's only sent its own code, the counts for its ticket, the `ok` to its `quit`, or a refusal.
-  claim before listener.Connection.send(_, bytes) {
-    (last Board.open(own, _) returned :opened and bytes == "code {own.spoken()}\n".bytes)
-      or (last Board.counts returned some(counts) and bytes == protocol.counts_line(counts).bytes)
-      or (last Places.revoke returned :revoked(_, _) and bytes == "ok\n".bytes)
-      or (last Refusal.line returned line and bytes == line.bytes)
-  }
+  // Replying:
+  // It's only sent its own reply, and none once it's in a pair, whose stream is raw.
+  claim before listener.Connection.send(_, bytes) { is_own_reply(bytes) }
+  claim before listener.Connection.send(_, _) { is_unpaired() }
 
   // A code that was drawn and found taken is near somebody's, so no later refusal holds a number.
   claim before Refusal.line(refusal) {
@@ -171,6 +116,18 @@ pub fn handle_connection(edit connection: listener.Connection) {
     resumable.both_ways,
     net.reset,
   ]
+
+  // Ending:
+  // A meeting that isn't done on both sides ends in a reset, for the opener and the joiner.
+  claim after carry.both_ways(code, _, _, _) returned _ {
+    reset_unless_done(old connection.socket, code) called
+  }
+
+  claim resumable.both_ways never called or Board.is_done returned true or fails :aborted
+  claim after Board.join(code, _) returned true {
+    reset_unless_done(old connection.socket, code) called
+      or has_held_place(old connection.socket, code)
+  }
 
   var seat = Shares.admit(connection.source())
   if seat is none { fail listener.EndReason.full }
@@ -190,6 +147,63 @@ pub fn handle_connection(edit connection: listener.Connection) {
   } catch Refusal(refusal) {
     connection.send(refusal.line())
   }
+}
+
+// These name the parts of those claims.
+
+spec fn is_admitted(socket: net.ConnId) -> Bool {
+  any listener.Connection.source(asked) returned source {
+    identical(asked.socket, socket) and Shares.admit(source) returned some(_)
+  }
+}
+
+spec fn has_only_read_request(at_first: listener.Connection, now: listener.Connection) -> Bool {
+  last listener.Connection.read_line returned line
+    and now.consumed == at_first.consumed + line + listener.line_ending(now.had_crlf)
+}
+
+// Whether `key` stands for the address that this socket's caller comes from.
+spec fn is_address_of(socket: net.ConnId, key: Str) -> Bool {
+  any listener.Connection.source(asked) returned source {
+    identical(asked.socket, socket) and key == "{source}"
+  }
+}
+
+// Whether the limit allows `at_first`, and then one in each `interval`.
+spec fn is_allowance(limit: rate.Rate, at_first: Int, interval: Duration) -> Bool {
+  limit.burst == at_first and limit.n == 1 and limit.per == interval and limit.multiplier is none
+}
+
+// Whether this is the code that the request's words were read as.
+spec fn is_typed_code(code: Code) -> Bool {
+  last protocol.parse_request returned :join(typed, _)
+    and last protocol.read_code(spelled) returned heard
+    and spelled == typed
+    and heard == code
+}
+
+// Whether this is the party that was last made from a connection, and has this socket.
+spec fn is_party_on(socket: net.ConnId, party: Party) -> Bool {
+  last party_of returned own and identical(party, own) and identical(party.socket, socket)
+}
+
+// That's its own code, the counts for its ticket, the `ok` to its `quit`, or a refusal.
+spec fn is_own_reply(bytes: [u8]) -> Bool {
+  (last Board.open(own, _) returned :opened and bytes == "code {own.spoken()}\n".bytes)
+    or (last Board.counts returned some(counts) and bytes == protocol.counts_line(counts).bytes)
+    or (last Places.revoke returned :revoked(_, _) and bytes == "ok\n".bytes)
+    or (last Refusal.line returned line and bytes == line.bytes)
+}
+
+spec fn is_unpaired() -> Bool {
+  carry.both_ways never called
+    and Board.join never returned true
+    and resumable.both_ways never called
+    and Places.resume never returned :resumed(_, _, _)
+}
+
+spec fn has_held_place(socket: net.ConnId, code: Code) -> Bool {
+  any hold_place(held, tenure) returned _ { identical(held.id(), socket) and tenure.code == code }
 }
 
 // However the opener's connection ends, even in a panic, this is dropped, which ends the meeting.
@@ -260,29 +274,28 @@ fn take_place(connection: listener.Connection, key: ResumeKey?, code: Code) -> T
   Tenure { code, key: own, turn: first_turn }
 }
 
+// Whether the pair is this socket's caller, and whoever joined with the code that it was given.
+spec fn is_own_pair(socket: net.ConnId, code: Code, opener: Party, joiner: Party) -> Bool {
+  last Board.open(opened, _) returned :opened
+    and opened == code
+    and is_party_on(socket, opener)
+    and last Board.take_joiner(code) returned some(taken)
+    and identical(joiner, taken)
+}
+
 // The opener's task runs the whole meeting, on both sockets, even once its own has been replaced.
 fn open(edit connection: listener.Connection, edit seat: Seat?, is_resumable: Bool) {
-  // The pair is this caller, and whoever joined with the code that this caller was given.
+  // The pair is this caller and its joiner, and they're given their own meeting's ticket.
   claim before carry.both_ways(code, opener, joiner, greeting) {
-    last Board.open(opened, ticket) returned :opened
-      and opened == code
+    is_own_pair(old connection.socket, code, opener, joiner)
+      and last Board.open(_, ticket) returned :opened
       and greeting == "joined {ticket}\n"
-      and last party_of returned own
-      and identical(opener, own)
-      and identical(opener.socket, old connection.socket)
-      and last Board.take_joiner(code) returned some(taken)
-      and identical(joiner, taken)
   }
 
   claim before resumable.both_ways(code, opener, joiner, ticket) {
-    last Board.open(opened, given) returned :opened
-      and opened == code
+    is_own_pair(old connection.socket, code, opener, joiner)
+      and last Board.open(_, given) returned :opened
       and given == ticket
-      and last party_of returned own
-      and identical(opener, own)
-      and identical(opener.socket, old connection.socket)
-      and last Board.take_joiner(code) returned some(taken)
-      and identical(joiner, taken)
   }
 
   claim carry.both_ways.calls.size + resumable.both_ways.calls.size <= 1
