@@ -86,8 +86,8 @@ pub proof fn codes_differ_in_two_words(a: Code, b: Code) {
   }
 }
 
-// Whether the codes have three words in common, each in its place. A blank and one misheard word
-// could then turn one into the other.
+// Whether the codes have three words in common, each in its position. A blank and one misheard
+// word could then turn one into the other.
 pub spec fn is_near(a: Code, b: Code) -> Bool {
   any k in 0..code_length {
     any j in 0..k {
@@ -98,8 +98,8 @@ pub spec fn is_near(a: Code, b: Code) -> Bool {
   }
 }
 
-// Three of a code's words, with a bit for each one's place. A full relay keeps millions of these.
-pub type Trio { places: u8, first: u8, second: u8, third: u8 }
+// Three of a code's words, with a bit for each one's position. A full relay keeps millions.
+pub type Trio { positions: u8, first: u8, second: u8, third: u8 }
 
 pub fn Code.trios(self) -> [Trio; 10] {
   [
@@ -116,11 +116,11 @@ pub fn Code.trios(self) -> [Trio; 10] {
   ]
 }
 
-type Place = Int where 0 <= it < code_length
+type Position = Int where 0 <= it < code_length
 
-fn Code.trio(self, i: Place, j: Place, k: Place) -> Trio {
-  places = u8((1 << i) + (1 << j) + (1 << k))
-  Trio { places, first: u8(@words[i]), second: u8(@words[j]), third: u8(@words[k]) }
+fn Code.trio(self, i: Position, j: Position, k: Position) -> Trio {
+  positions = u8((1 << i) + (1 << j) + (1 << k))
+  Trio { positions, first: u8(@words[i]), second: u8(@words[j]), third: u8(@words[k]) }
 }
 
 pub proof fn near_codes_share_a_trio(a: Code, b: Code) {

@@ -4,7 +4,7 @@ import net
 import server/scenarios { checkpoint, wait }
 import ./callers { Caller, ask, call, open, pair_with_ticket, with_relay, with_word }
 import ./code { Code }
-import ./protocol
+import ./hearing
 import ./words
 
 with scenarios
@@ -41,7 +41,7 @@ fn set_up(world: World) -> Secrets {
 // Returns a valid code that's as close as can be: it differs here, and in its check word.
 fn neighbor(code: Str, position: Int) -> Text {
   [a, b, c, d, e] = code.words().list() else panic("a code has five words")
-  var near = copy (protocol.read_code([a, b, c, d, e]) catch _ { panic("it's a code") }).words
+  var near = copy (hearing.read_code([a, b, c, d, e]) catch _ { panic("it's a code") }).words
   near[position] = (near[position] + 1) % words.word_count
   Code.new(near[0], near[1], near[2], near[3]).spoken()
 }
@@ -81,11 +81,11 @@ test "a wrong guess with a blank is told nothing about a code, nor the missing w
   with_relay(() => {
     world = each(World.all)
     secrets = set_up(world)
-    for place in 0..5 {
-      near = neighbor(secrets.code, place % 4)
-      expect ask("join {with_word(near, place, "_")}") == no_such_code
+    for position in 0..5 {
+      near = neighbor(secrets.code, position % 4)
+      expect ask("join {with_word(near, position, "_")}") == no_such_code
       if world is not :waiting {
-        expect ask("join {with_word(secrets.code, place, "_")}") == no_such_code
+        expect ask("join {with_word(secrets.code, position, "_")}") == no_such_code
       }
     }
   })

@@ -7,6 +7,7 @@ import server/listener
 import server/rate
 import ./carry
 import ./code { Code, random_code }
+import ./hearing
 import ./pieces { Pieces }
 import ./places { Places, Return, Turn, first_turn }
 import ./protocol { Refusal }
@@ -177,7 +178,7 @@ spec fn is_allowance(limit: rate.Rate, at_first: Int, interval: Duration) -> Boo
 // Whether this is the code that the request's words were read as.
 spec fn is_typed_code(code: Code) -> Bool {
   last protocol.parse_request returned :join(typed, _)
-    and last protocol.read_code(spelled) returned heard
+    and last hearing.read_code(spelled) returned heard
     and spelled == typed
     and heard == code
 }
@@ -420,7 +421,7 @@ fn guess(address: Address, typed: Pieces, take joiner: Party) -> Code {
 }
 
 fn join_by_words(typed: Pieces, take joiner: Party) -> Code {
-  code = protocol.read_code(typed)
+  code = hearing.read_code(typed)
   if not Board.join(code, joiner) { fail Refusal.no_such_code }
   code
 }
