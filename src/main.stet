@@ -7,9 +7,9 @@ import net
 import runtime
 import tasks
 import server/listener
-import ./carry
 import ./code { Code }
 import ./places { Places, Register }
+import ./plain
 import ./protocol
 import ./resumable
 import ./shares { Shares, Tally }
@@ -87,9 +87,9 @@ claim never uses Board except [
 
 // These have their rules on one function each, so nothing else may call them.
 claim never uses Board.open except [talk.hold_new_code]
-claim never uses carry.both_ways except [talk.open]
+claim never uses plain.both_ways except [talk.open]
 claim never uses resumable.both_ways except [talk.open]
-claim never uses carry.one_way except [carry.both_ways]
-claim never uses Board.record_flow except [carry.one_way, resumable.both_ways]
+claim never uses plain.one_way except [plain.both_ways]
+claim never uses Board.record_flow except [plain.one_way, resumable.both_ways]
 claim never uses Places.end except [resumable.both_ways, talk.end_meeting]
 claim never uses Board.forget_old except [forget_old_meetings]

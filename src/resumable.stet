@@ -1,6 +1,6 @@
 // Carries bytes both ways for a pair in which either side is resumable.
 //
-// A `resume` has to find the offsets exactly as they stand. So where carry.stet waits inside its
+// A `resume` has to find the offsets exactly as they stand. So where plain.stet waits inside its
 // reads and writes, this does all that it can without waiting, records the offsets, and only then
 // waits. No other task runs in between.
 import net

@@ -5,11 +5,11 @@ import tasks
 import server/config
 import server/listener
 import server/rate
-import ./carry
 import ./code { Code, random_code }
 import ./hearing
 import ./pieces { Pieces }
 import ./places { Places, Return, Turn, first_turn }
+import ./plain
 import ./protocol { Refusal }
 import ./resumable
 import ./shares { Address, Seat, Shares }
@@ -113,14 +113,14 @@ pub fn handle_connection(edit connection: listener.Connection) {
     listener.Connection.flush,
     listener.Connection.wait_for,
     listener.Connection.source,
-    carry.both_ways,
+    plain.both_ways,
     resumable.both_ways,
     net.reset,
   ]
 
   // Ending:
   // A meeting that isn't done on both sides ends in a reset, for the opener and the joiner.
-  claim after carry.both_ways(code, _, _, _) returned _ {
+  claim after plain.both_ways(code, _, _, _) returned _ {
     reset_unless_done(old connection.socket, code) called
   }
 
@@ -197,7 +197,7 @@ spec fn is_own_reply(bytes: [u8]) -> Bool {
 }
 
 spec fn is_unpaired() -> Bool {
-  carry.both_ways never called
+  plain.both_ways never called
     and Board.join never returned true
     and resumable.both_ways never called
     and Places.resume never returned :resumed(_, _, _)
@@ -287,7 +287,7 @@ spec fn is_own_pair(socket: net.ConnId, code: Code, opener: Party, joiner: Party
 // The opener's task runs the whole meeting, on both sockets, even once its own has been replaced.
 fn open(edit connection: listener.Connection, edit seat: Seat?, is_resumable: Bool) {
   // The pair is this caller and its joiner, and they're given their own meeting's ticket.
-  claim before carry.both_ways(code, opener, joiner, greeting) {
+  claim before plain.both_ways(code, opener, joiner, greeting) {
     is_own_pair(old connection.socket, code, opener, joiner)
       and last Board.open(_, ticket) returned :opened
       and greeting == "joined {ticket}\n"
@@ -299,7 +299,7 @@ fn open(edit connection: listener.Connection, edit seat: Seat?, is_resumable: Bo
       and given == ticket
   }
 
-  claim carry.both_ways.calls.size + resumable.both_ways.calls.size <= 1
+  claim plain.both_ways.calls.size + resumable.both_ways.calls.size <= 1
 
   key = new_key(connection.source(), is_resumable)
   hold = hold_new_code(connection.source())
@@ -326,7 +326,7 @@ fn open(edit connection: listener.Connection, edit seat: Seat?, is_resumable: Bo
 
 fn run_meeting(hold: Hold, opener: Party, joiner: Party) {
   if opener.key is none and joiner.key is none {
-    carry.both_ways(hold.code, opener, joiner, "joined {hold.ticket}\n")
+    plain.both_ways(hold.code, opener, joiner, "joined {hold.ticket}\n")
   } else {
     resumable.both_ways(hold.code, opener, joiner, hold.ticket)
   }
