@@ -12,6 +12,8 @@ import ./words
 // This is the address of `scenarios.main_host()`, which other simulated machines can call too.
 const relay_address: net.Host = "10.0.0.1"
 
+pub const busy = "error busy try again later"
+
 pub fn with_relay(scene: fn()) {
   scenarios.run(main.main, settings: ["--listen", "0.0.0.0:8090"], scene)
 }
@@ -83,11 +85,16 @@ pub fn ask(request: Str) -> Text {
   reply
 }
 
+// Reads a `code` line, and returns its words.
+pub fn Caller.code(self) -> Text {
+  line = @line()
+  line.strip_prefix("code ") else panic("expected a code, but got {line}")
+}
+
 // Returns a waiting opener and its code.
 pub fn open() -> (Caller, Text) {
   opener = call("open\n")
-  line = opener.line()
-  code: Text = line.strip_prefix("code ") else panic("expected a code, but got {line}")
+  code = opener.code()
   (opener, code)
 }
 
@@ -107,34 +114,29 @@ pub fn with_word(code: Str, position: Int, word: Str) -> Text {
   spoken.join(" ")
 }
 
+pub table Kind | prefix: Str  | key_size: Int {
+  plain        | ""           | 0
+  resumable    | "resumable " | 32
+}
+
+// A plain side has an empty key. A caller that a scene doesn't keep is closed.
+pub data Meeting {
+  opener: Caller,
+  joiner: Caller,
+  ticket: Text,
+  opener_key: Text,
+  joiner_key: Text,
+}
+
 // Returns an opener and a joiner who have both been told that they're joined.
-pub fn pair() -> (Caller, Caller) {
-  (opener, joiner, _) = pair_with_ticket()
-  (opener, joiner)
-}
-
-pub fn pair_with_ticket() -> (Caller, Caller, Text) {
-  (opener, code) = open()
-  joiner = call("join {code}\n")
-  line = opener.line()
-  expect joiner.line() == line
-  ticket: Text = line.strip_prefix("joined ") else panic("expected a ticket, but got {line}")
-  (opener, joiner, ticket)
-}
-
-// A opened and B joined. A side that isn't resumable has an empty key.
-pub data Meeting { a: Caller, b: Caller, ticket: Text, a_key: Text, b_key: Text }
-
-pub fn meet(is_a_resumable: Bool, is_b_resumable: Bool) -> Meeting {
-  a = call(if is_a_resumable { "resumable open\n" } else { "open\n" })
-  code = a.line().trim_prefix("code ")
-  b = call(if is_b_resumable { "resumable join {code}\n" } else { "join {code}\n" })
-  (ticket, a_key) = a.joined()
-  (b_ticket, b_key) = b.joined()
-  expect ticket == b_ticket
-  expect a_key.size == if is_a_resumable { 32 } else { 0 }
-  expect b_key.size == if is_b_resumable { 32 } else { 0 }
-  Meeting { a, b, ticket, a_key, b_key }
+pub fn meet(opening: Kind = :plain, joining: Kind = :plain) -> Meeting {
+  opener = call("{opening.prefix}open\n")
+  joiner = call("{joining.prefix}join {opener.code()}\n")
+  (ticket, opener_key) = opener.joined()
+  (joiner_ticket, joiner_key) = joiner.joined()
+  expect ticket == joiner_ticket
+  expect opener_key.size == opening.key_size and joiner_key.size == joining.key_size
+  Meeting { opener, joiner, ticket, opener_key, joiner_key }
 }
 
 // Reads a `joined` line, and returns its ticket and its key.
@@ -142,15 +144,28 @@ pub fn Caller.joined(self) -> (Text, Text) {
   line = @line()
   match line.split(' ').list() {
     ["joined", ticket] => (ticket, "")
-    ["joined", ticket, key] => (ticket, key)
+    ["joined", ticket, key] if key != "" => (ticket, key)
     else => panic("expected to be joined, but got {line}")
   }
+}
+
+// The same, for a plain side, which is given no key.
+pub fn Caller.ticket(self) -> Text {
+  (ticket, key) = @joined()
+  expect key == ""
+  ticket
 }
 
 // Resets the connection, and gives the relay time to see that.
 pub fn Caller.reset(self) {
   net.reset(@socket)
   scenarios.wait(1s)
+}
+
+// Reads a `resumed` line, and returns how many of the caller's bytes the relay has taken.
+pub fn Caller.resumed(self) -> Int {
+  line = @line()
+  line.strip_prefix("resumed ")?.to_int() else panic("expected to have resumed, but got {line}")
 }
 
 // Resumes, and checks how many of the caller's bytes the relay has taken.

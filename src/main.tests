@@ -1,7 +1,7 @@
 import net
 import tasks
 import server/scenarios { checkpoint, host, move_clock, send_sigterm, wait }
-import ./callers { ask, call, open, open_with, pair, pair_with_ticket, with_relay, with_word }
+import ./callers { Meeting, ask, call, meet, open, open_with, with_relay, with_word }
 
 with scenarios
 
@@ -21,7 +21,7 @@ test "the codes and tickets that callers are given vary in every word and every 
     for at in 0..5 { expect Set.of(codes.map(code => code[at])).size > 145 }
 
     wait(5m)  // This restores the address's allowance of codes.
-    tickets = List.filled_by(300, _ => pair_with_ticket().2)
+    tickets = List.filled_by(300, _ => meet().ticket)
     expect tickets.all(ticket => ticket.size == 32)
     for at in 0..32 { expect Set.of(tickets.map(ticket => ticket[at])).size == 16 }
   })
@@ -171,7 +171,7 @@ test "a code joins its own opener, whatever its case and hyphens" {
     (ann, _) = open()
     (bob, code) = open()
     joiner = call("Join {code.upper_ascii().replace(" ", "-")}\r\n")
-    expect joiner.line().starts_with("joined ") and bob.line().starts_with("joined ")
+    expect joiner.ticket() == bob.ticket()
     expect ann.hear() == ("", :open)
   })
 }
@@ -182,7 +182,7 @@ test "of several callers who bring one code together, only one is joined" {
     replies = simulate(only: [], () => tasks.map_index(3, _ => call("join {code}\n").line()))
     expect replies.count(reply => reply.starts_with("joined")) == 1
     expect replies.count(reply => reply.starts_with("error no-such-code ")) == 2
-    expect opener.line().starts_with("joined")
+    expect replies.has(opener.line())
     expect ask("join {code}").starts_with("error no-such-code ")
   })
 }
@@ -235,7 +235,7 @@ test "a misheard word is refused, and the code still works" {
     expect ask("join {with_word(code, position, "xyzzy")}")
       == "error unknown-word {position + 1} ask for that word again, or type _ in place of one word"
     expect opener.hear() == ("", :open)
-    expect call("join {code}\n").line().starts_with("joined")
+    expect call("join {code}\n").ticket() == opener.ticket()
   })
 }
 
@@ -243,8 +243,7 @@ test "a slip in every word is forgiven" {
   with_relay(() => {
     (opener, code) = open()
     typed = code.words().map(word => "{word[..2]}{word[3..]}").join(" ")
-    expect call("join {typed}\n").line().starts_with("joined")
-    expect opener.line().starts_with("joined")
+    expect call("join {typed}\n").ticket() == opener.ticket()
   })
 }
 
@@ -257,8 +256,7 @@ test "a word may be typed as two pieces, with slips too" {
       "back-pak dolfin jely fish volcano haircut",
       "back pack dol phin jelly fish vol cano hair cut",
     )
-    expect call("join {typed}\n").line().starts_with("joined ")
-    expect opener.line().starts_with("joined ")
+    expect call("join {typed}\n").ticket() == opener.ticket()
   })
 }
 
@@ -317,7 +315,7 @@ test "a blank may stand for any one word, and the pair is like any other" {
     (opener, code) = open_with("walrus dolphin pretzel volcano")
     joiner = call("{each("join", "resumable join")} {with_word(code, each(0..5), "_")}\n")
     (ticket, _) = joiner.joined()
-    expect opener.line() == "joined {ticket}"
+    expect opener.ticket() == ticket
 
     opener.send("hello")
     opener.finish()
@@ -419,8 +417,7 @@ test "an address gets ten wrong guesses, even at once, and then one a minute" {
     // The right code is refused too, and isn't used up.
     expect ask("join {code}").starts_with("error too-many-guesses ")
     wait(1m)
-    expect call("join {code}\n").line().starts_with("joined")
-    expect opener.line().starts_with("joined")
+    expect call("join {code}\n").ticket() == opener.ticket()
   })
 }
 
@@ -436,7 +433,7 @@ test "of two guesses that race for an address's last one, only one is looked at"
 test "right codes neither cost guesses nor earn more" {
   with_relay(() => {
     _ = guess_together(9)
-    for _ in 0..12 { _ = pair() }
+    for _ in 0..12 { _ = meet() }
     expect ask("join xyzzy b c d e").starts_with("error unknown-word ")
     expect ask("join {unused_code}") == "error too-many-guesses 60 wait that many seconds"
   })
@@ -489,7 +486,7 @@ test "guessing all the time earns one guess a minute, and waiting saves up only 
 test "neither a new code, a right guess nor a change of date restores any guesses" {
   with_relay(() => {
     _ = guess_together(9)
-    _ = pair()
+    _ = meet()
     move_clock(24h)
     expect guesses_left() == 1
   })
@@ -531,7 +528,7 @@ test "an address gets 500 codes, and then one a second" {
 
 test "the counts follow a meeting, and are kept for an hour after it" {
   with_relay(() => {
-    (opener, joiner, ticket) = pair_with_ticket()
+    Meeting { opener, joiner, ticket, .. } = meet()
     expect ask("counts {ticket}") == "counts opener 0 sending joiner 0 sending"
 
     opener.send("hello")
@@ -553,7 +550,7 @@ test "the counts follow a meeting, and are kept for an hour after it" {
 
 test "the counts' hour begins when the meeting ends, and they're gone a minute after it" {
   with_relay(() => {
-    (opener, _joiner, ticket) = pair_with_ticket()
+    Meeting { opener, joiner: _joiner, ticket, .. } = meet()
     wait(2h + 30s)
     net.reset(opener.socket)
     wait(1h - 1s)
@@ -565,7 +562,7 @@ test "the counts' hour begins when the meeting ends, and they're gone a minute a
 
 test "the counts say which side was cut short" {
   with_relay(() => {
-    (opener, joiner, ticket) = pair_with_ticket()
+    Meeting { opener, joiner, ticket, .. } = meet()
     opener.send("hello")
     opener.finish()
     joiner.send("good")
@@ -578,14 +575,14 @@ test "the counts say which side was cut short" {
 
 test "each ticket shows only its own meeting, with early bytes counted" {
   with_relay(() => {
-    (ann, bob, other_ticket) = pair_with_ticket()
+    Meeting { opener: ann, joiner: bob, ticket: other_ticket, .. } = meet()
     ann.finish()
     bob.finish()
 
     opener = call("open\nabc")
-    code = opener.line().trim_prefix("code ")
+    code = opener.code()
     joiner = call("join {code}\nz")
-    ticket = joiner.line().trim_prefix("joined ")
+    ticket = joiner.ticket()
     expect joiner.hear() == ("abc", :open)
 
     expect ask("counts {ticket}") == "counts opener 3 sending joiner 1 sending"

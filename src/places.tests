@@ -1,7 +1,9 @@
 import tasks
 import server/scenarios { checkpoint, host, wait }
 import ./backlog
-import ./callers { Meeting, ask, call, meet, noise, open, resume, with_relay, with_small_relay }
+import ./callers {
+  Meeting, ask, busy, call, meet, noise, open, resume, with_relay, with_small_relay,
+}
 
 with scenarios
 
@@ -54,14 +56,12 @@ test "a place goes to its latest good resume" {
   })
 }
 
-const busy = "error busy try again later"
-
 // With 32 connections, an address may have 8 places.
 fn take_places(count: Int) -> List<Meeting> {
   List.filled_by(count / 2, _ => {
-    meeting = meet(true, true)
-    meeting.a.reset()
-    meeting.b.reset()
+    meeting = meet(:resumable, :resumable)
+    meeting.opener.reset()
+    meeting.joiner.reset()
     meeting
   })
 }
@@ -74,8 +74,8 @@ test "without room, a resumable request is busy, costs no guess and leaves the c
     expect ask("resumable open") == busy
     expect call("join {code}\n").line() == opener.line()
 
-    _ = resume(meetings[0].b_key, 0, 0)
-    host("ann").run_function(() => _ = resume(take_places(2)[0].a_key, 0, 0))
+    _ = resume(meetings[0].joiner_key, 0, 0)
+    host("ann").run_function(() => _ = resume(take_places(2)[0].opener_key, 0, 0))
   })
 }
 
@@ -99,12 +99,12 @@ test "a place is given back however its meeting ends" {
     outcome = each(Outcome.all)
     for _ in 0..9 {
       match outcome {
-        :quits => expect ask("quit {take_places(2)[0].b_key}") == "ok"
+        :quits => expect ask("quit {take_places(2)[0].joiner_key}") == "ok"
         :stays_away => {
           _ = take_places(2)
           wait(100s)
         }
-        :finishes => _ = meet(true, true)
+        :finishes => _ = meet(:resumable, :resumable)
         :withdraws | :expires => {
           opener = call("resumable open\n")
           expect opener.line().starts_with("code ")
@@ -122,26 +122,26 @@ test "a side that has gone keeps its room for as long as its bytes are kept" {
   with_small_relay(32, () => {
     (quits, sent) = (each(false, true), noise(1, 200_000))
     meetings = List.filled_by(8, _ => {
-      meeting = meet(true, false)
-      meeting.a.send(sent)
-      meeting.a.finish()
+      meeting = meet(:resumable, :plain)
+      meeting.opener.send(sent)
+      meeting.opener.finish()
       wait(1s)
       if quits {
-        expect ask("quit {meeting.a_key}") == "ok"
+        expect ask("quit {meeting.opener_key}") == "ok"
       } else {
-        meeting.a.reset()
-        meeting.b.send("x")  // Here only a write shows a reset that follows a finish.
+        meeting.opener.reset()
+        meeting.joiner.send("x")  // Here only a write shows a reset that follows a finish.
       }
 
       meeting
     })
 
     wait(6m)
-    expect ask("resume {meetings[0].a_key} 0").starts_with("error no-such-key ")
+    expect ask("resume {meetings[0].opener_key} 0").starts_with("error no-such-key ")
     expect ask("resumable open") == busy
-    host("ann").run_function(() => _ = meet(true, true))
+    host("ann").run_function(() => _ = meet(:resumable, :resumable))
 
-    expect meetings[0].b.bytes() == (sent, :finished)
+    expect meetings[0].joiner.bytes() == (sent, :finished)
     wait(1s)
     waiting = call("resumable open\n")
     expect waiting.line().starts_with("code ")
@@ -151,8 +151,11 @@ test "a side that has gone keeps its room for as long as its bytes are kept" {
 
 test "a connection that has been replaced leaves its address's share" {
   with_small_relay(32, () => {
-    meeting = meet(true, true)
-    _all = List.filled_by(40, i => resume(if i < 20 { meeting.a_key } else { meeting.b_key }, 0, 0))
+    meeting = meet(:resumable, :resumable)
+    _all = List.filled_by(
+      40,
+      i => resume(if i < 20 { meeting.opener_key } else { meeting.joiner_key }, 0, 0),
+    )
     _others = List.filled_by(14, _ => open())
     expect ask("open") == busy
   })
@@ -163,10 +166,10 @@ test "keys vary in every digit, and aren't logged or printed" {
     since = checkpoint()
     keys = List
       .filled_by(150, _ => {
-        meeting = meet(true, true)
-        _back = resume(meeting.a_key, 0, 0)
-        expect ask("quit {meeting.b_key}") == "ok"
-        copy [meeting.a_key, meeting.b_key][..]
+        meeting = meet(:resumable, :resumable)
+        _back = resume(meeting.opener_key, 0, 0)
+        expect ask("quit {meeting.joiner_key}") == "ok"
+        copy [meeting.opener_key, meeting.joiner_key][..]
       })
       .join([])
     for at in 0..32 { expect Set.of(keys.map(key => key[at])).size == 16 }

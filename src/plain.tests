@@ -1,13 +1,13 @@
 import net
 import tasks
 import server/scenarios { checkpoint, kill, send_sigterm, wait }
-import ./callers { Caller, Ending, ask, call, noise, open, pair, pair_with_ticket, with_relay }
+import ./callers { Caller, Ending, Meeting, ask, call, meet, noise, open, with_relay }
 
 with scenarios
 
 test "either side can finish sending and keep listening" {
   with_relay(() => {
-    (opener, joiner) = pair()
+    Meeting { opener, joiner, .. } = meet()
     (first, second) = if each(false, true) { (opener, joiner) } else { (joiner, opener) }
     first.send("question")
     expect second.hear() == ("question", :open)
@@ -24,14 +24,14 @@ test "either side can finish sending and keep listening" {
 test "bytes that are sent before the other side arrives are kept for it" {
   with_relay(() => {
     opener = call("open\nearly ")
-    code = opener.line().trim_prefix("code ")
+    code = opener.code()
     opener.send("and later")
     opener.finish()
     wait(1m)
 
     joiner = call("join {code}\nhello")
     joiner.finish()
-    expect joiner.line().starts_with("joined") and opener.line().starts_with("joined")
+    expect joiner.ticket() == opener.ticket()
     expect joiner.hear() == ("early and later", :finished)
     expect opener.hear() == ("hello", :finished)
   })
@@ -58,7 +58,7 @@ test "what an opener sends as it waits arrives in order and is counted, whatever
     first = noise(0, behind_request)
     later = List.filled_by(pieces.size, i => noise(i + 1, pieces[i].size))
     opener = call(concat(["open\n", first]))
-    code = opener.line().trim_prefix("code ")
+    code = opener.code()
     (_, (ticket, received)) = tasks.all(
       () => {
         for part in later {
@@ -71,7 +71,7 @@ test "what an opener sends as it waits arrives in order and is counted, whatever
       () => {
         wait(1s * Int(joins_after_seconds % 5))
         joiner = call("join {code}\n")
-        ("{joiner.line().trim_prefix("joined ")}", joiner.bytes())
+        (joiner.ticket(), joiner.bytes())
       },
     )
 
@@ -86,11 +86,9 @@ test "bytes that look like a request, HTTP or TLS are only carried" {
     payload: Str =
       each("open\n", "GET / HTTP/1.1\r\nHost: a\r\n\r\n", "\u{16}\u{3}\u{1}\u{2}\u{0}\u{1}")
     opener = call("open\n{payload}")
-    joiner = call("join {opener.line().trim_prefix("code ")}\n{payload}")
-    for caller in [opener, joiner] {
-      expect caller.line().starts_with("joined")
-      expect caller.hear() == (payload, :open)
-    }
+    joiner = call("join {opener.code()}\n{payload}")
+    expect opener.ticket() == joiner.ticket()
+    expect opener.hear() == (payload, :open) and joiner.hear() == (payload, :open)
   })
 }
 
@@ -102,7 +100,7 @@ fn trade(caller: Caller, outgoing: [u8]) -> List<u8> {
       caller.finish()
     },
     () => {
-      expect caller.line().starts_with("joined")
+      _ = caller.ticket()
       caller.bytes()
     },
   )
@@ -122,7 +120,7 @@ test "pairs that send both ways at once each get just their partner's bytes" {
 
 test "a receiver that pauses for half an hour loses nothing" {
   with_relay(() => {
-    (opener, joiner) = pair()
+    Meeting { opener, joiner, .. } = meet()
     sent = noise(1, each(1000, 500_000))
     (_, received) = tasks.all(
       () => {
@@ -140,7 +138,7 @@ test "a receiver that pauses for half an hour loses nothing" {
 
 test "a receiver that accepts nothing for an hour is cut off, and so is its sender" {
   with_relay(() => {
-    (opener, joiner) = pair()
+    Meeting { opener, joiner, .. } = meet()
     (outcome, _) =
       tasks.all(() => net.write_counted(opener.socket, noise(1, 500_000), 2h).0, () => wait(62m))
     expect outcome is :closed
@@ -150,7 +148,7 @@ test "a receiver that accepts nothing for an hour is cut off, and so is its send
 
 test "a receiver that keeps accepting bytes within the hour is never cut off" {
   with_relay(() => {
-    (opener, joiner, ticket) = pair_with_ticket()
+    Meeting { opener, joiner, ticket, .. } = meet()
     sent = noise(1, 300_000)
     (_, received) = tasks.all(
       () => {
@@ -172,7 +170,7 @@ test "a receiver that keeps accepting bytes within the hour is never cut off" {
 
 test "a receiver may take hours over the last bytes, so long as it keeps accepting some" {
   with_relay(() => {
-    (opener, joiner, ticket) = pair_with_ticket()
+    Meeting { opener, joiner, ticket, .. } = meet()
     sent = noise(1, 60_000)  // The relay can write this at once, and then waits for its delivery.
     opener.send(sent)
     opener.finish()
@@ -192,7 +190,7 @@ test "a receiver may take hours over the last bytes, so long as it keeps accepti
 
 test "a side whose last bytes are never acknowledged doesn't count as finished" {
   with_relay(() => {
-    (opener, joiner, ticket) = pair_with_ticket()
+    Meeting { opener, joiner, ticket, .. } = meet()
     opener.send(noise(1, 60_000))  // The relay can write this, but the joiner has no room for it.
     opener.finish()
     wait(59m)
@@ -208,7 +206,7 @@ test "a side whose last bytes are never acknowledged doesn't count as finished" 
 // The simulated network hides a reset that follows a finish, so test/sockets.py has that case.
 test "a receiver that breaks with bytes unacknowledged never makes them look delivered" {
   with_relay(() => {
-    (opener, joiner, ticket) = pair_with_ticket()
+    Meeting { opener, joiner, ticket, .. } = meet()
 
     // This blocks the other direction, whose read would otherwise notice the reset first.
     _ = net.write_counted(joiner.socket, noise(2, 500_000), 1s)
@@ -226,7 +224,7 @@ test "a receiver that breaks with bytes unacknowledged never makes them look del
 
 test "a side whose receiver has gone is broken at once, even with bytes still waiting for it" {
   with_relay(() => {
-    (opener, joiner, ticket) = pair_with_ticket()
+    Meeting { opener, joiner, ticket, .. } = meet()
     role: Str = each("opener", "joiner")
     (sender, receiver) = if role == "opener" { (opener, joiner) } else { (joiner, opener) }
     _ = net.write_counted(receiver.socket, noise(1, 500_000), 1s)
@@ -241,7 +239,7 @@ test "a side whose receiver has gone is broken at once, even with bytes still wa
 
 test "once a receiver has finished and gone, only a sender with nothing to send can finish" {
   with_relay(() => {
-    (opener, joiner, ticket) = pair_with_ticket()
+    Meeting { opener, joiner, ticket, .. } = meet()
     joiner.send("bye")
     joiner.finish()
     expect opener.hear() == ("bye", :finished)
@@ -258,7 +256,7 @@ test "once a receiver has finished and gone, only a sender with nothing to send 
 
 test "when one side's connection breaks, the other's is reset" {
   with_relay(() => {
-    (opener, joiner) = pair()
+    Meeting { opener, joiner, .. } = meet()
     (first, second) = if each(false, true) { (opener, joiner) } else { (joiner, opener) }
     first.send("half of")
     expect second.hear() == ("half of", :open)
@@ -269,7 +267,7 @@ test "when one side's connection breaks, the other's is reset" {
 
 test "a shutdown resets a pair that hasn't finished, and adds nothing to its stream" {
   with_relay(() => {
-    (opener, joiner) = pair()
+    Meeting { opener, joiner, .. } = meet()
     since = checkpoint()
     send_sigterm()
     expect since.exit_codes() == [0]
@@ -279,7 +277,7 @@ test "a shutdown resets a pair that hasn't finished, and adds nothing to its str
 
 test "a shutdown gives a pair a moment to finish" {
   with_relay(() => {
-    (opener, joiner) = pair()
+    Meeting { opener, joiner, .. } = meet()
     _ = tasks.all(send_sigterm, () => {
       wait(2s)
       opener.send("bye")
@@ -312,7 +310,7 @@ fn try_to_trade(caller: Caller, outgoing: [u8]) -> (List<u8>, Ending) {
 test "whenever a transfer is cut short, what arrives is its start, and only all of it ends cleanly" {
   set_time_limit(120s)
   with_relay(() => {
-    (opener, joiner) = pair()
+    Meeting { opener, joiner, .. } = meet()
     (there, back) = (noise(1, 160_000), noise(2, 80_000))
     (mishap, delay) = (each(Mishap.all), each(0s, 1s, 2s, 4s))
     (to_opener, to_joiner, _) = simulate(

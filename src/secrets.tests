@@ -2,7 +2,7 @@
 // connections, so these tests expect the same replies, byte for byte, in each of several worlds.
 import net
 import server/scenarios { checkpoint, wait }
-import ./callers { Caller, ask, call, open, pair_with_ticket, with_relay, with_word }
+import ./callers { Caller, Meeting, ask, call, meet, open, with_relay, with_word }
 import ./code { Code }
 import ./hearing
 import ./words
@@ -28,7 +28,7 @@ fn set_up(world: World) -> Secrets {
   if world is :waiting | :given_up | :expired { return Secrets { code, callers: [ann] } }
 
   bob = call("join {code}\n")
-  ticket: Text = bob.line().trim_prefix("joined ")
+  ticket = bob.ticket()
   callers: List<Caller> = [ann, bob]
   for caller in callers {
     caller.send("private")
@@ -113,7 +113,7 @@ test "nothing but the whole ticket shows a meeting's counts, or that there is on
 test "an outsider's own meeting shows nothing of another" {
   with_relay(() => {
     secrets = set_up(each(World.all))
-    (opener, joiner, ticket) = pair_with_ticket()
+    Meeting { opener, joiner, ticket, .. } = meet()
     expect ticket.size == 32 and ticket != secrets.ticket
     opener.send("mine")
     opener.finish()

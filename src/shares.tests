@@ -2,12 +2,11 @@
 import net
 import tasks
 import server/scenarios { host, wait }
-import ./callers { Caller, ask, call, open, pair_with_ticket, with_small_relay }
+import ./callers { Caller, ask, busy, call, meet, open, with_small_relay }
 
 with scenarios
 
 const room = 32
-const busy = "error busy try again later"
 
 // The ways to take up a connection, and to give one back.
 type Move =
@@ -102,10 +101,10 @@ test "whatever one address holds, others can meet, and nothing is ended to make 
 
     host("bob").run_function(() => {
       bob = call("join {code}\n")
-      line = bob.line()
-      expect line.starts_with("joined ") and ann.line() == line
-      expect ask("counts {line.trim_prefix("joined ")}").starts_with("counts ")
-      _ = pair_with_ticket()
+      ticket = bob.ticket()
+      expect ann.ticket() == ticket
+      expect ask("counts {ticket}").starts_with("counts ")
+      _ = meet()
     })
 
     for (opener, joiner) in hoard.pairs {
@@ -116,7 +115,7 @@ test "whatever one address holds, others can meet, and nothing is ended to make 
 
     for (opener, waiting_code) in hoard.waiting {
       joiner = host("bob").run_function(() => call("join {waiting_code}\n"))
-      expect joiner.line().starts_with("joined ") and opener.line().starts_with("joined ")
+      expect joiner.ticket() == opener.ticket()
       net.reset(joiner.socket)
       wait(10ms)
     }
