@@ -174,3 +174,15 @@ pub fn resume(key: Str, received: Int, taken: Int) -> Caller {
   expect caller.line() == "resumed {taken}"
   caller
 }
+
+// This is a well-formed code, which a scene's few openers are all but sure not to have.
+pub const unused_code = "acrobat acrobat acrobat acrobat acrobat"
+
+pub fn guess_together(count: Size) -> List<Text> {
+  tasks.map_index(count, _ => call("join {unused_code}\n").line())
+}
+
+// Guesses wrongly until it's refused, and returns how many guesses were looked at.
+pub fn guesses_left() -> Int {
+  guess_together(12).count(reply => reply.starts_with("error no-such-code "))
+}
