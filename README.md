@@ -119,7 +119,7 @@ To resume, do all of that, and this too:
 - A code lasts ten minutes. The counts are kept for an hour after the meeting.
 - A pair may be silent for any time, but is cut off if one side accepts nothing for an hour while that holds up the other's bytes or its finish.
 - The relay saves nothing, so a restart loses every code, count and key, and all that was kept for resuming. At SIGTERM, pairs get about three seconds to finish. The counts can't be asked for any more, so a client that's sending then can't find out whether its input arrived.
-- A relay with 250,000 meetings and 8,000 waiting callers takes about 215 MB. Filling all the room for resuming takes about 3 GiB.
+- A relay with 250,000 meetings and 8,000 waiting callers takes about 225 MB. Filling all the room for resuming takes about 3 GiB.
 
 ### One address
 An address is one IPv4 address or one IPv6 /48. Local and private ones are limited too, so callers behind one proxy share their limits.
